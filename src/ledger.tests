@@ -1,0 +1,51 @@
+import uuid { Uuid }
+
+fn character(n: Int) -> CharacterId { CharacterId(Uuid { high: 0, low: u64(n) }) }
+fn scene(n: Int) -> SceneId { SceneId(Uuid { high: 1, low: u64(n) }) }
+
+const ada = character(0)
+const bram = character(1)
+const cleo = character(2)
+
+// In these helpers, each story time has one scene.
+fn Ledger.reveal_to(edit self, listener: CharacterId, time: StoryTime) {
+  expect @record(Telling { scene: scene(time), time, teller: none, listener })
+}
+
+fn Ledger.share(edit self, teller: CharacterId, listener: CharacterId, time: StoryTime) -> Bool {
+  @record(Telling { scene: scene(time), time, teller, listener })
+}
+
+fn Ledger.known_since(self, who: CharacterId) -> Int? { @first_heard(who, 1_000_000)?.time }
+
+test "a fact is known from the very time it's heard, and not before" {
+  var ledger = Ledger()
+  ledger.reveal_to(ada, 20)
+  expect ledger.first_heard(ada, 19) is none
+  expect ledger.first_heard(ada, 20) is not none
+  expect ledger.known_since(bram) is none
+}
+
+test "a fact can't be shared before it's learned" {
+  var ledger = Ledger()
+  ledger.reveal_to(ada, 20)
+  expect not ledger.share(ada, bram, 19)
+  expect not ledger.share(cleo, bram, 30)
+  expect ledger.share(ada, bram, 20)
+  expect ledger.known_since(bram) == 20
+}
+
+test "a flashback that's typed in later moves knowledge earlier" {
+  var ledger = Ledger()
+  ledger.reveal_to(ada, 20)
+  ledger.reveal_to(ada, 5)
+  expect ledger.known_since(ada) == 5
+  expect ledger.share(ada, bram, 10)
+}
+
+test "hearing a fact back in the same scene doesn't change its source" {
+  var ledger = Ledger()
+  ledger.reveal_to(ada, 10)
+  expect ledger.share(ada, bram, 10) and ledger.share(bram, ada, 10)
+  expect ledger.first_heard(ada, 10) is some(Telling { teller: none, .. })
+}
