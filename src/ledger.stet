@@ -12,8 +12,12 @@ pub data Telling { scene: SceneId, time: StoryTime, teller: CharacterId?, listen
 // `number` is the order in which tellings were typed in. It never decides who knows the fact.
 pub data Entry { number: Size, telling: Telling }
 
+// The scene that was rewound, and when that was done on the real clock.
+pub data Rewind { scene: SceneId, at: Moment }
+pub data Canceled { entry: Entry, rewind: Rewind }
+
 // A telling is kept even if its listener already knew, since it may turn out to be their only one.
-pub type Ledger { pub readonly standing: List<Entry> }
+pub type Ledger { pub readonly standing: List<Entry>, pub readonly canceled: List<Canceled> }
   claim every method {
     if is_founded(old @standing) { is_founded(@standing) }
   }
@@ -21,7 +25,7 @@ pub type Ledger { pub readonly standing: List<Entry> }
 pub fn Ledger.new() -> Ledger {
   claim result.standing.is_empty() and is_founded(result.standing)
 
-  Ledger { standing: [] }
+  Ledger { standing: [], canceled: [] }
 }
 
 // What it means to know the fact at some time.
@@ -68,6 +72,131 @@ pub fn Ledger.record(edit self, telling: Telling) -> Bool {
   }
 
   if telling.teller is some(teller) and @first_heard(teller, telling.time) is none { return false }
-  @standing.push(Entry { number: @standing.size, telling })
+  @standing.push(Entry { number: @standing.size + @canceled.size, telling })
   true
+}
+
+pub fn Telling.is_reveal_in(self, scene: SceneId) -> Bool { @teller is none and @scene == scene }
+
+// Cancels the scene's reveals, and every share that's left with no way back to another reveal.
+pub fn Ledger.rewind(edit self, rewind: Rewind) {
+  claim is_founded(@standing)
+  claim every entry in @standing {
+    (old @standing).has(entry)
+      and (entry.telling.teller is not none or entry.telling.scene != rewind.scene)
+  }
+
+  claim loses_only_dependents(old @standing, @standing, rewind.scene)
+  claim every entry in old @standing {
+    @standing.has(entry) or @canceled.has(Canceled { entry, rewind })
+  }
+
+  claim every earlier in old @canceled { @canceled.has(earlier) }
+
+  reveals = @standing.filter(entry => entry.telling.is_reveal_in(rewind.scene))
+  others = @standing.filter(entry => not entry.telling.is_reveal_in(rewind.scene))
+  (founded, unfounded) = split_founded(others)
+  @standing = founded
+  mark_canceled(edit @canceled, reveals, rewind)
+  mark_canceled(edit @canceled, unfounded, rewind)
+}
+
+fn mark_canceled(edit canceled: List<Canceled>, entries: [Entry], rewind: Rewind) {
+  claim every earlier in old canceled { canceled.has(earlier) }
+  claim every entry in entries { canceled.has(Canceled { entry, rewind }) }
+
+  for entry in entries { canceled.push(Canceled { entry, rewind }) }
+}
+
+// Each entry that's lost was one of the scene's reveals, or has a teller who no longer knew by
+// then.
+pub spec fn loses_only_dependents(before: [Entry], after: [Entry], scene: SceneId) -> Bool {
+  every entry in before {
+    after.has(entry) or entry.telling.is_reveal_in(scene) or not has_source(after, entry.telling)
+  }
+}
+
+// A chain of tellings that owes nothing to the rewound scene's reveals is kept whole, whatever its
+// length and whatever order it was typed in.
+pub proof fn independent_chain_is_kept(
+  before: [Entry],
+  after: [Entry],
+  scene: SceneId,
+  chain: [Entry],
+) {
+  require loses_only_dependents(before, after, scene), is_founded(chain)
+  require every entry in chain {
+    before.has(entry) and (entry.telling.teller is not none or entry.telling.scene != scene)
+  }
+
+  claim every entry in chain { after.has(entry) }
+
+  if chain.size > 0 {
+    independent_chain_is_kept(before, after, scene, chain[..chain.size - 1])
+  }
+}
+
+// Returns the entries that lead back to a reveal, each after its source, and then those that don't.
+// This builds up from the reveals, since striking out shares instead would leave a circle standing.
+fn split_founded(take entries: List<Entry>) -> (List<Entry>, List<Entry>) {
+  claim is_founded(result.0)
+  claim every entry in result.0 { (old entries).has(entry) }
+  claim every entry in result.1 { not has_source(result.0, entry.telling) }
+  claim every entry in old entries { result.0.has(entry) or result.1.has(entry) }
+
+  var replay = Replay { kept: [], known_since: Map() }, waiting = entries
+
+  // A source may have been typed in after its share, so one pass isn't always enough.
+  loop {
+    invariant every entry in replay.kept { (old entries).has(entry) }
+    invariant every entry in waiting { (old entries).has(entry) }
+    invariant every entry in old entries { replay.kept.has(entry) or waiting.has(entry) }
+
+    kept_before = replay.kept.size
+    waiting = replay.keep_sourced(waiting)
+    if replay.kept.size == kept_before { return (replay.kept, waiting) }
+  }
+}
+
+// The entries that have been traced to a reveal so far, and each listener's earliest time in them.
+type Replay { kept: List<Entry>, known_since: Map<CharacterId, StoryTime> }
+  claim is_founded(@kept)
+  claim every character, time in @known_since { has_heard(@kept, character, time) }
+  claim every entry in @kept {
+    @known_since.get(entry.telling.listener) is some(time) and time <= entry.telling.time
+  }
+
+fn Replay.knows(self, character: CharacterId, time: StoryTime) -> Bool {
+  claim result == has_heard(@kept, character, time)
+
+  @known_since.get(character) is some(since) and since <= time
+}
+
+fn Replay.try_keep(edit self, entry: Entry) -> Bool {
+  claim result == has_source(old @kept, entry.telling)
+  claim @kept == if result { old @kept + [entry] } else { old @kept }
+
+  Telling { teller, listener, time, .. } = entry.telling
+  if teller is some(character) and not @knows(character, time) { return false }
+  if not @knows(listener, time) { @known_since[listener] = time }
+  @kept.push(entry)
+  true
+}
+
+// Keeps each entry that has a source by its turn, and returns the others.
+fn Replay.keep_sourced(edit self, entries: [Entry]) -> List<Entry> {
+  claim every entry in old @kept { @kept.has(entry) }
+  claim every entry in @kept { (old @kept).has(entry) or entries.has(entry) }
+  claim every entry in result { entries.has(entry) }
+  claim every entry in entries { @kept.has(entry) or result.has(entry) }
+  claim if @kept.size == (old @kept).size {
+    every entry in result { not has_source(@kept, entry.telling) }
+  }
+
+  var left = List<Entry>()
+  for entry in entries {
+    if not @try_keep(entry) { left.push(entry) }
+  }
+
+  left
 }

@@ -49,3 +49,52 @@ test "hearing a fact back in the same scene doesn't change its source" {
   expect ledger.share(ada, bram, 10) and ledger.share(bram, ada, 10)
   expect ledger.first_heard(ada, 10) is some(Telling { teller: none, .. })
 }
+
+fn Ledger.rewind_at(edit self, time: StoryTime) {
+  @rewind(Rewind { scene: scene(time), at: Moment.epoch() })
+}
+
+test "a rewind cancels a long chain to its end" {
+  var ledger = Ledger()
+  ledger.reveal_to(ada, 0)
+  for i in 0..500 { expect ledger.share(character(i), character(i + 1), i + 1) }
+  ledger.rewind_at(0)
+  expect ledger.standing.is_empty() and ledger.canceled.size == 501
+}
+
+test "an independent source keeps the fact, but only from its own time on" {
+  var ledger = Ledger()
+  ledger.reveal_to(ada, 10)
+  expect ledger.share(ada, bram, 20) and ledger.share(ada, cleo, 40)
+  ledger.reveal_to(ada, 30)
+  ledger.rewind_at(10)
+  expect [ada, bram, cleo].map(who => ledger.known_since(who)) == [30, none, 40]
+}
+
+test "characters who told each other don't keep a rewound fact alive" {
+  var ledger = Ledger()
+  ledger.reveal_to(ada, 10)
+  expect ledger.share(ada, bram, 20) and ledger.share(bram, ada, each(20, 30))
+  ledger.rewind_at(10)
+  expect ledger.standing.is_empty()
+}
+
+test "a share in the rewound scene stands if its fact came from elsewhere" {
+  var ledger = Ledger()
+  ledger.reveal_to(ada, 10)
+  expect ledger.share(ada, bram, 20)
+  ledger.reveal_to(cleo, 20)
+  ledger.rewind_at(20)
+  expect ledger.known_since(bram) == 20 and ledger.known_since(cleo) is none
+}
+
+test "revealing again doesn't bring back a canceled share" {
+  var ledger = Ledger()
+  ledger.reveal_to(ada, 10)
+  expect ledger.share(ada, bram, 20)
+  ledger.rewind_at(10)
+  ledger.reveal_to(ada, 10)
+  ledger.rewind_at(99)
+  expect ledger.known_since(ada) == 10 and ledger.known_since(bram) is none
+  expect ledger.standing.map(entry => entry.number) == [2]
+}
