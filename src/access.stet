@@ -2,12 +2,49 @@
 // route can't skip a check or act as someone else.
 part of state
 
-// Someone who belongs to a campaign.
-pub check Viewer { campaign_id: CampaignId, pub readonly campaign: Campaign }
+// Someone who has a seat at a campaign: its game master, or a player.
+pub check Viewer { user_id: Text, campaign_id: CampaignId, pub readonly campaign: Campaign }
 
 // An outsider gets 404, as if there were no such campaign.
 pub fn State.viewer(self, caller: SignedIn<Text>, campaign_id: CampaignId) -> Viewer {
-  campaign = error.found(@campaigns.get(campaign_id))
-  if campaign.game_master != caller.id { fail error.not_found() }
-  Viewer { campaign_id, campaign }
+  claim succeeds
+    == (@campaigns.has(campaign_id) and @seats.row((campaign_id, caller.id))?.has_left == false)
+  claim if succeeds {
+    result.user_id == caller.id
+      and result.campaign_id == campaign_id
+      and @campaigns.row(campaign_id) == result.campaign
+  }
+
+  if not @is_seated(campaign_id, caller.id) { fail error.not_found() }
+  Viewer { user_id: caller.id, campaign_id, campaign: error.found(@campaigns.get(campaign_id)) }
+}
+
+fn State.is_seated(self, campaign_id: CampaignId, user_id: Str) -> Bool {
+  @seats.get((campaign_id, user_id)) is some(seat) and not seat.has_left
+}
+
+pub type Role = game_master | player
+
+pub fn Viewer.role(self) -> Role { @campaign.role_of(@user_id) }
+
+fn Campaign.role_of(self, user_id: Str) -> Role {
+  if user_id == @game_master { :game_master } else { :player }
+}
+
+pub check GameMaster { user_id: Text, campaign_id: CampaignId }
+
+pub fn State.game_master(self, caller: SignedIn<Text>, campaign_id: CampaignId) -> GameMaster {
+  claim if succeeds { @campaigns.row(result.campaign_id)?.game_master == caller.id }
+
+  if @viewer(caller, campaign_id).role() != :game_master { fail game_master_only() }
+  GameMaster { user_id: caller.id, campaign_id }
+}
+
+fn game_master_only() -> error.Error {
+  error.forbidden("Only the game master can do that.", code: "game_master_only")
+}
+
+// A player may leave, and the game master may dismiss one.
+fn Viewer.check_may_unseat(self, player_id: Str) {
+  if @role() != :game_master and player_id != @user_id { fail game_master_only() }
 }

@@ -1,9 +1,88 @@
 // Campaigns, and the people who sit at them.
 part of state
 
-pub data Campaign { name: Name, game_master: Text }
+pub data Campaign { name: Name, game_master: Text, invitation_hash: [u8; 32]? = none }
+
+data CampaignIndexes { game_master: store.Index<Text> }
+
+CampaignIndexes is store.Indexes<CampaignId, Campaign> {
+  fn add_keys(edit self, _id: CampaignId, campaign: Campaign) {
+    @game_master.add(campaign.game_master)
+  }
+}
+
+// The game master has a seat too. A seat is kept when its player leaves, so that coming and going
+// doesn't get around a quota.
+data Seat { name: Text, has_left: Bool = false }
+
+data SeatIndexes { user: store.Index<Text> }
+
+SeatIndexes is store.Indexes<(CampaignId, Text), Seat> {
+  fn add_keys(edit self, key: (CampaignId, Text), seat: Seat) {
+    if not seat.has_left { @user.add(key.1) }
+  }
+}
 
 // Whoever starts a campaign is its game master.
 pub fn State.start_campaign(edit self, tx: Tx, id: CampaignId, name: Name) {
   @campaigns.insert(id, Campaign { name, game_master: tx.user_id })
+  @take_seat(tx, id)
+}
+
+pub fn State.campaigns_of(self, caller: SignedIn<Text>, paging: Paging) -> store.Page<CampaignId> {
+  @seats.all_with_key(it => it.user, caller.id).page(paging.from, paging.limit, ((id, _), _) => id)
+}
+
+pub fn State.delete_campaign(edit self, master: GameMaster) {
+  // A new table won't compile until it's listed here.
+  State { campaigns: _, seats: _ } = self
+  @campaigns.remove(master.campaign_id)
+  _ = @seats.remove_range(:under(master.campaign_id))
+}
+
+pub data Person is Json { id: Text, name: Text, role: Role }
+
+pub fn State.people(self, viewer: Viewer) -> List<Person> {
+  var people = List<Person>()
+  for ((_, id), seat) in @seats.all().under(viewer.campaign_id).to_list() {
+    if seat.has_left { continue }
+    people.push(Person { id, name: seat.name, role: viewer.campaign.role_of(id) })
+  }
+
+  people.sorted_by(person => person.name[..])
+}
+
+fn State.edit_campaign(edit self, id: CampaignId, change: fn(edit Campaign)) {
+  if not @campaigns.update(id, change) { panic("the caller's check has just found the campaign") }
+}
+
+// A campaign has one invitation at a time, so this withdraws the last one.
+pub fn State.invite(edit self, master: GameMaster, code: Str) {
+  @edit_campaign(master.campaign_id, campaign => { campaign.invitation_hash = sha256.sha256(code) })
+}
+
+pub fn State.accept_invitation(edit self, tx: Tx, id: CampaignId, code: Str) {
+  if @campaigns.get(id)?.invitation_hash != sha256.sha256(code) { fail error.not_found() }
+  @take_seat(tx, id)
+}
+
+fn State.take_seat(edit self, tx: Tx, id: CampaignId) {
+  account = tx.members.get(tx.user_id) else panic("a signed-in caller has an account")
+  had_seat = @seats.update((id, tx.user_id), seat => { seat.has_left = false })
+  if not had_seat { @seats.insert((id, tx.user_id), Seat { name: account.name }) }
+}
+
+pub fn State.unseat_player(edit self, viewer: Viewer, player_id: Str) {
+  viewer.check_may_unseat(player_id)
+  if not @is_seated(viewer.campaign_id, player_id) { fail error.not_found() }
+  if player_id == viewer.campaign.game_master {
+    fail error.conflict("A campaign can't lose its game master.", code: "is_game_master")
+  }
+
+  _ = @seats.update((viewer.campaign_id, player_id), seat => { seat.has_left = true })
+
+  // Otherwise a dismissed player could come straight back with the code that they were given.
+  if player_id != viewer.user_id {
+    @edit_campaign(viewer.campaign_id, campaign => { campaign.invitation_hash = none })
+  }
 }

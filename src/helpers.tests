@@ -1,11 +1,37 @@
 // Steps for the tests that run the real server on a simulated network, disk and clock.
-import server/scenarios { TestClient, anonymous, as_user }
+import json
+import server/scenarios { Reply, TestClient, anonymous, as_user }
 
-pub fn sign_up(name: Str) -> TestClient {
-  as_user(name).with_login(anonymous().post("/join", "name={name}&password={name}+password", :form))
+fn join(name: Str) -> Reply {
+  anonymous().post("/join", "name={name}&password={name}+password", :form)
 }
+
+pub fn sign_up(name: Str) -> TestClient { as_user(name).with_login(join(name)) }
 
 pub fn log_in(name: Str) -> TestClient {
   as_user(name)
     .with_login(anonymous().post("/login", "name={name}&password={name}+password", :form))
+}
+
+pub fn body_with(field: Str, value: Str) -> Text { json.object().put(field, value).finish() }
+
+pub data Player { client: TestClient, id: Text }
+
+// A campaign on the running server, and its game master.
+pub data Game { master: TestClient, path: Text }
+
+pub fn Game.new(master_name: Str) -> Game {
+  master = sign_up(master_name)
+  id = master.post("/campaigns", body_with("name", "{master_name}'s campaign")).text_at("id")
+  Game { master, path: "/campaigns/{id}" }
+}
+
+// Returns the body that accepts it.
+pub fn Game.invitation(self) -> Text { @master.post("{@path}/invitation", "").body }
+
+pub fn Game.add_player(self, name: Str) -> Player {
+  account = join(name)
+  client = as_user(name).with_login(account)
+  expect client.post("{@path}/players", @invitation()).status() == 204
+  Player { client, id: account.text_at("id") }
 }

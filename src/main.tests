@@ -4,7 +4,7 @@ import server/access_test { Customer }
 import server/request_search
 import server/scenarios { Reply, TestClient, anonymous }
 import server/two_worlds
-import ./helpers { log_in, sign_up }
+import ./helpers { Game, log_in, sign_up }
 
 pub fn with_server(scenario: fn()) { scenarios.run(main, scenario) }
 
@@ -26,13 +26,28 @@ test "whatever fails, an acknowledged campaign is kept and a retry doesn't save 
 }
 
 fn set_up_customer(name: Str) -> Customer {
-  (owner, spare) = (sign_up(name), log_in(name))
-  Customer { people: [owner], leavers: [(spare, spare.new_request("POST", "/logout", ""))] }
+  game = Game(name)
+  (player, dismissed) = (game.add_player("{name}-player"), game.add_player("{name}-dismissed"))
+  spare = log_in(name)
+  Customer {
+    people: [game.master, player.client],
+    leavers: [
+      (spare, spare.new_request("POST", "/logout", "")),
+      (
+        dismissed.client,
+        game.master.new_request("DELETE", "{game.path}/players/{dismissed.id}", ""),
+      ),
+    ],
+  }
 }
 
 test "each route keeps campaigns apart" with scenarios {
   set_time_limit(5m)
-  access_test.run(with_server, set_up_customer)
+
+  // An invitation is meant to work for whoever has its code.
+  access_test.run(with_server, set_up_customer, [
+    :shared_input("POST /campaigns/:campaign/players", "code"),
+  ])
 }
 
 test "no sequence of requests breaks a rule" (seed: request_search.Seed) with scenarios {

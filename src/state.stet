@@ -1,18 +1,26 @@
-// The stored data, and the rules that every change has to follow. The tables are private, so routes
-// reach them only through this module's parts, which check who is asking.
-part access, campaigns
+// The stored data. The tables are private, so routes reach them only through this module's parts,
+// which check who is asking.
+part access, campaigns, rules
 
 import error
+import json { Json }
+import sha256
 import unicode
 import server/http { SignedIn }
 import server/saved_state { Tx }
 import server/store
 import ./ids { CampaignId }
+import ./paging { Paging }
 
 pub type Name = Text
   where not unicode.trim(it).is_empty() and it.char_count() <= 200, "must be 1 to 200 characters"
 
-pub type State { campaigns: store.Table<CampaignId, Campaign> = store.Table() }
+// Every key begins with its campaign, so an id from another campaign finds nothing.
+pub type State {
+  campaigns: store.Table<CampaignId, Campaign, store.InMemory, CampaignIndexes> = store.Table(),
+  seats: store.Table<(CampaignId, Text), Seat, store.InMemory, SeatIndexes> = store.Table(),
+}
+
 pub State is store.Tables
 
 pub const database = saved_state.Database<State>.new()
@@ -21,11 +29,7 @@ pub State is saved_state.Stored {
   keeps_members = true
 
   fn rules(before: State, after: State, edit tx: Tx) {
-    // A new table won't compile until it's listed here.
-    State { campaigns } = after
-
-    own_campaigns = campaigns.all_old_rows(before.campaigns, row => row.game_master == tx.user_id)
-      and campaigns.all_new_values(before.campaigns, row => row.game_master, id => id == tx.user_id)
-    tx.guard_rule("only its game master changes a campaign", own_campaigns)
+    guard_authority(before, after, edit tx)
+    guard_quotas(before, after, edit tx)
   }
 }

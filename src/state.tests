@@ -6,10 +6,11 @@ const ravenmoor = CampaignId(uuid.nil)
 
 fn tx_for(user_id: Str) -> Tx { saved_state.fake_tx(user_id, Moment.epoch()) }
 
-// Returns whether the rules let `user_id` make this edit to a campaign that Gail runs.
+// Returns whether the rules let `user_id` make this edit to a campaign that Gail runs for Ann.
 fn is_allowed(user_id: Str, make_edit: fn(edit State)) -> Bool {
   var before = State {}
   before.campaigns.put(ravenmoor, Campaign { name: "Ravenmoor", game_master: "gail" })
+  for name in ["gail", "ann"] { before.add_seat(name) }
   var after = copy before, tx = tx_for(user_id)
   make_edit(edit after)
   saved_state.run_rules(before, after, edit tx)
@@ -22,4 +23,25 @@ test "only its game master changes a campaign" {
 
   taken_over = Campaign { name: "Ravenmoor", game_master: "ann" }
   expect not is_allowed(each("ann", "gail"), state => state.campaigns.put(ravenmoor, taken_over))
+}
+
+fn State.add_seat(edit self, name: Str) { @seats.put((ravenmoor, name), Seat { name }) }
+
+test "only the game master changes another's seat" {
+  expect is_allowed(each("gail", "ann"), state => state.seats.remove((ravenmoor, "ann")))
+  expect not is_allowed("ann", state => state.add_seat("eve"))
+  expect not is_allowed("ann", state => state.seats.remove((ravenmoor, "gail")))
+}
+
+// Returns whether Gail may add that many rows, but not one more.
+fn has_room_for(count: Int, add_row: fn(edit State, uuid.Uuid)) -> Bool {
+  [count, count + 1].map(size => is_allowed("gail", state => {
+    for i in 0..size { add_row(edit state, uuid.Uuid { high: 1, low: u64(i) }) }
+  })) == [true, false]
+}
+
+test "a game master has 50 campaigns, and each has 25 players" {
+  another = Campaign { name: "Another", game_master: "gail" }
+  expect has_room_for(49, (state, id) => state.campaigns.put(CampaignId(id), another))
+  expect has_room_for(24, (state, id) => state.add_seat("{id}"))
 }

@@ -1,0 +1,60 @@
+import server/scenarios { anonymous }
+import /src/helpers { Game, sign_up }
+import /src/main { with_server }
+
+with scenarios
+
+test "a campaign is listed for its people, and is missing for anyone else" {
+  with_server(() => {
+    game = Game("gail")
+    (ann, eve) = (game.add_player("ann").client, sign_up("eve"))
+    expect game.master.get("/campaigns").text_at("items.0.role") == "game_master"
+    expect ann.get("/campaigns").text_at("items.0.role") == "player"
+    expect ann.get(game.path).int_at("people.size") == 2
+    expect eve.get("/campaigns").int_at("items.size") == 0
+    expect eve.get(game.path).status() == 404
+    expect anonymous().get(game.path).status() == 401
+  })
+}
+
+test "joining takes the game master's latest invitation" {
+  with_server(() => {
+    game = Game("gail")
+    eve = sign_up("eve")
+    expect eve.post("{game.path}/players", `{"code":""}`).status() == 404
+
+    (earlier, latest) = (game.invitation(), game.invitation())
+    expect eve.post("{game.path}/players", earlier).status() == 404
+    expect eve.post("{game.path}/players", latest).status() == 204
+    expect eve.post("{game.path}/invitation", "").status() == 403
+  })
+}
+
+test "a player can leave or be dismissed, and once dismissed needs a new invitation" {
+  with_server(() => {
+    game = Game("gail")
+    (ann, bo) = (game.add_player("ann"), game.add_player("bo"))
+    old_invitation = game.invitation()
+    expect ann.client.delete("{game.path}/players/{bo.id}").status() == 403
+    expect ann.client.delete("{game.path}/players/{ann.id}").status() == 204
+    expect game.master.delete("{game.path}/players/{bo.id}").status() == 204
+    expect bo.client.get(game.path).status() == 404
+    expect ann.client.get("/campaigns").int_at("items.size") == 0
+
+    gail_id = game.master.get(game.path).text_at("people.0.id")
+    expect game.master.delete("{game.path}/players/{gail_id}").status() == 409
+    expect bo.client.post("{game.path}/players", old_invitation).status() == 404
+    expect bo.client.post("{game.path}/players", game.invitation()).status() == 204
+    expect bo.client.get(game.path).status() == 200
+  })
+}
+
+test "only the game master deletes a campaign" {
+  with_server(() => {
+    game = Game("gail")
+    ann = game.add_player("ann").client
+    expect ann.delete(game.path).status() == 403
+    expect game.master.delete(game.path).status() == 204
+    expect ann.get("/campaigns").int_at("items.size") == 0
+  })
+}

@@ -1,0 +1,38 @@
+// Rules that are checked after every change, whichever route made it. If one is broken, nothing is
+// saved.
+part of state
+
+fn guard_authority(before: State, after: State, edit tx: Tx) {
+  // A new table won't compile until it's listed here.
+  State { campaigns, seats } = after
+  user = copy tx.user_id
+
+  own_campaigns = campaigns.all_old_rows(before.campaigns, row => row.game_master == user)
+    and campaigns.all_new_values(before.campaigns, row => row.game_master, id => id == user)
+  tx.guard_rule("only its game master changes a campaign", own_campaigns)
+
+  own_seats = seats.all_changes(before.seats, ((id, holder), _, _) => {
+    runs(before, after, user, id) or holder == user
+  })
+
+  tx.guard_rule("only the game master changes another's seat", own_seats)
+}
+
+// This looks at both states, since the change may be the one that starts or deletes the campaign.
+fn runs(before: State, after: State, user: Str, id: CampaignId) -> Bool {
+  (before.campaigns.get(id) else after.campaigns.get(id)) is some(row) and row.game_master == user
+}
+
+// A request may break these, and then gets 409 with the message.
+fn guard_quotas(before: State, after: State, edit tx: Tx) {
+  tx.guard_rule(
+    "the quota of campaigns",
+    after.campaigns.count_by(it => it.game_master, tx.user_id) <= 50,
+    message: "You can run at most 50 campaigns.",
+  )
+  tx.guard_rule(
+    "the quota of seats",
+    after.seats.all_changes(before.seats, ((id, _), _, _) => after.seats.count_under(id) <= 1 + 25),
+    message: "A campaign can have at most 25 players, counting those who have left.",
+  )
+}
