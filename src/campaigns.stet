@@ -29,15 +29,16 @@ pub fn State.start_campaign(edit self, tx: Tx, id: CampaignId, name: Name) {
   @take_seat(tx, id)
 }
 
-pub fn State.campaigns_of(self, caller: SignedIn<Text>, paging: Paging) -> store.Page<CampaignId> {
-  @seats.all_with_key(it => it.user, caller.id).page(paging.from, paging.limit, ((id, _), _) => id)
+pub fn State.campaigns_of(self, caller: SignedIn<Text>, wanted: Paging) -> store.Page<CampaignId> {
+  @seats.all_with_key(it => it.user, caller.id).page(wanted.from, wanted.limit, ((id, _), _) => id)
 }
 
 pub fn State.delete_campaign(edit self, master: GameMaster) {
   // A new table won't compile until it's listed here.
-  State { campaigns: _, seats: _ } = self
+  State { campaigns: _, seats: _, characters: _ } = self
   @campaigns.remove(master.campaign_id)
   _ = @seats.remove_range(:under(master.campaign_id))
+  _ = @characters.remove_range(:under(master.campaign_id))
 }
 
 pub data Person is Json { id: Text, name: Text, role: Role }
@@ -80,6 +81,7 @@ pub fn State.unseat_player(edit self, viewer: Viewer, player_id: Str) {
   }
 
   _ = @seats.update((viewer.campaign_id, player_id), seat => { seat.has_left = true })
+  @release_characters(viewer.campaign_id, player_id)
 
   // Otherwise a dismissed player could come straight back with the code that they were given.
   if player_id != viewer.user_id {

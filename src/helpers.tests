@@ -35,3 +35,9 @@ pub fn Game.add_player(self, name: Str) -> Player {
   expect client.post("{@path}/players", @invitation()).status() == 204
   Player { client, id: account.text_at("id") }
 }
+
+// Returns the character's id.
+pub fn Game.add_character(self, name: Str, player: Player? = none) -> Text {
+  body = json.object().put("name", name).put("player", player?.id).finish()
+  @master.post("{@path}/characters", body).text_at("id")
+}

@@ -29,6 +29,7 @@ fn set_up_customer(name: Str) -> Customer {
   game = Game(name)
   (player, dismissed) = (game.add_player("{name}-player"), game.add_player("{name}-dismissed"))
   spare = log_in(name)
+  _ = game.add_character("{name}'s hero", player)
   Customer {
     people: [game.master, player.client],
     leavers: [

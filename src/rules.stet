@@ -4,7 +4,7 @@ part of state
 
 fn guard_authority(before: State, after: State, edit tx: Tx) {
   // A new table won't compile until it's listed here.
-  State { campaigns, seats } = after
+  State { campaigns, seats, characters } = after
   user = copy tx.user_id
 
   own_campaigns = campaigns.all_old_rows(before.campaigns, row => row.game_master == user)
@@ -16,6 +16,15 @@ fn guard_authority(before: State, after: State, edit tx: Tx) {
   })
 
   tx.guard_rule("only the game master changes another's seat", own_seats)
+
+  own_characters = characters.all_changes(before.characters, ((id, _), old_row, new_row) => {
+    runs(before, after, user, id)
+      or (old_row is some(row)
+        and row.player == user
+        and new_row == Character { ..row, player: none })
+  })
+
+  tx.guard_rule("a player can give up a character, and change nothing else of one", own_characters)
 }
 
 // This looks at both states, since the change may be the one that starts or deletes the campaign.
@@ -34,5 +43,13 @@ fn guard_quotas(before: State, after: State, edit tx: Tx) {
     "the quota of seats",
     after.seats.all_changes(before.seats, ((id, _), _, _) => after.seats.count_under(id) <= 1 + 25),
     message: "A campaign can have at most 25 players, counting those who have left.",
+  )
+  tx.guard_rule(
+    "the quota of characters",
+    after.characters.all_changes(
+      before.characters,
+      ((id, _), _, _) => after.characters.count_under(id) <= 500,
+    ),
+    message: "A campaign can have at most 500 characters.",
   )
 }

@@ -1,6 +1,6 @@
 // The stored data. The tables are private, so routes reach them only through this module's parts,
 // which check who is asking.
-part access, campaigns, rules
+part access, campaigns, characters, rules
 
 import error
 import json { Json }
@@ -9,16 +9,20 @@ import unicode
 import server/http { SignedIn }
 import server/saved_state { Tx }
 import server/store
-import ./ids { CampaignId }
+import ./ids { CampaignId, CharacterId }
 import ./paging { Paging }
 
 pub type Name = Text
   where not unicode.trim(it).is_empty() and it.char_count() <= 200, "must be 1 to 200 characters"
 
 // Every key begins with its campaign, so an id from another campaign finds nothing.
+type ByCampaign<Id: store.SavedKey, Row: Copy + Owned, By: store.Indexes<(CampaignId, Id), Row>> =
+  store.Table<(CampaignId, Id), Row, store.InMemory, By>
+
 pub type State {
   campaigns: store.Table<CampaignId, Campaign, store.InMemory, CampaignIndexes> = store.Table(),
-  seats: store.Table<(CampaignId, Text), Seat, store.InMemory, SeatIndexes> = store.Table(),
+  seats: ByCampaign<Text, Seat, SeatIndexes> = store.Table(),
+  characters: ByCampaign<CharacterId, Character, CharacterIndexes> = store.Table(),
 }
 
 pub State is store.Tables

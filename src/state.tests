@@ -3,6 +3,7 @@
 import uuid
 
 const ravenmoor = CampaignId(uuid.nil)
+const ada = (ravenmoor, CharacterId(uuid.nil))
 
 fn tx_for(user_id: Str) -> Tx { saved_state.fake_tx(user_id, Moment.epoch()) }
 
@@ -11,6 +12,7 @@ fn is_allowed(user_id: Str, make_edit: fn(edit State)) -> Bool {
   var before = State {}
   before.campaigns.put(ravenmoor, Campaign { name: "Ravenmoor", game_master: "gail" })
   for name in ["gail", "ann"] { before.add_seat(name) }
+  before.characters.put(ada, Character { name: "Ada", player: "ann" })
   var after = copy before, tx = tx_for(user_id)
   make_edit(edit after)
   saved_state.run_rules(before, after, edit tx)
@@ -44,4 +46,20 @@ test "a game master has 50 campaigns, and each has 25 players" {
   another = Campaign { name: "Another", game_master: "gail" }
   expect has_room_for(49, (state, id) => state.campaigns.put(CampaignId(id), another))
   expect has_room_for(24, (state, id) => state.add_seat("{id}"))
+}
+
+fn State.give_ada_to(edit self, player: Text?) {
+  @characters.put(ada, Character { name: "Ada", player })
+}
+
+test "a player can give up a character, and change nothing else of one" {
+  expect is_allowed("ann", state => state.give_ada_to(none))
+  expect is_allowed("gail", state => state.give_ada_to("bo"))
+  expect not is_allowed("bo", state => state.give_ada_to(none))
+  expect not is_allowed(each("ann", "bo"), state => state.give_ada_to("bo"))
+}
+
+test "a campaign has 500 characters" {
+  extra = Character { name: "Extra", player: none }
+  expect has_room_for(499, (state, id) => state.characters.put((ravenmoor, CharacterId(id)), extra))
 }

@@ -1,0 +1,44 @@
+import server/scenarios
+import /src/helpers { body_with, Game }
+import /src/main { with_server }
+
+with scenarios
+
+test "characters are listed by name, a page at a time" {
+  with_server(() => {
+    game = Game("gail")
+    ann = game.add_player("ann").client
+    for name in ["Cleo", "Ada", "Bram"] { _ = game.add_character(name) }
+
+    first = ann.get("{game.path}/characters?limit=2")
+    expect first.text_at("items.0.name") == "Ada" and first.text_at("items.1.name") == "Bram"
+    last = ann.get("{game.path}/characters?from={first.text_at("next")}")
+    expect last.text_at("items.0.name") == "Cleo" and last.json_at("next") == "null"
+  })
+}
+
+test "only the game master adds or assigns a character, and only to a player of the campaign" {
+  with_server(() => {
+    game = Game("gail")
+    (ann, outsider) = (game.add_player("ann"), Game("hal").add_player("eve"))
+    path = "{game.path}/characters/{game.add_character("Ada")}/player"
+    expect ann.client.post("{game.path}/characters", `{"name":"Bram"}`).status() == 403
+    expect game.master.post("{game.path}/characters", `{"name":" "}`).status() == 400
+    expect ann.client.put(path, body_with("player", ann.id)).status() == 403
+    expect game.master.put(path, body_with("player", outsider.id)).status() == 400
+    expect game.master.put(path, body_with("player", ann.id)).status() == 204
+    expect ann.client.get("{game.path}/characters").text_at("items.0.player") == ann.id
+  })
+}
+
+test "a player who leaves gives up their characters, and nobody else's" {
+  with_server(() => {
+    game = Game("gail")
+    (ann, bo) = (game.add_player("ann"), game.add_player("bo"))
+    _ = (game.add_character("Ada", ann), game.add_character("Bram", bo))
+    expect ann.client.delete("{game.path}/players/{ann.id}").status() == 204
+
+    listed = game.master.get("{game.path}/characters")
+    expect listed.json_at("items.0.player") == "null" and listed.text_at("items.1.player") == bo.id
+  })
+}
