@@ -1,7 +1,12 @@
 // Campaigns, and the people who sit at them.
 part of state
 
-pub data Campaign { name: Name, game_master: Text, invitation_hash: [u8; 32]? = none }
+pub data Campaign {
+  name: Name,
+  game_master: Text,
+  invitation_hash: [u8; 32]? = none,
+  current_scene: SceneId? = none,
+}
 
 data CampaignIndexes { game_master: store.Index<Text> }
 
@@ -35,10 +40,11 @@ pub fn State.campaigns_of(self, caller: SignedIn<Text>, wanted: Paging) -> store
 
 pub fn State.delete_campaign(edit self, master: GameMaster) {
   // A new table won't compile until it's listed here.
-  State { campaigns: _, seats: _, characters: _ } = self
+  State { campaigns: _, seats: _, characters: _, scenes: _ } = self
   @campaigns.remove(master.campaign_id)
   _ = @seats.remove_range(:under(master.campaign_id))
   _ = @characters.remove_range(:under(master.campaign_id))
+  _ = @scenes.remove_range(:under(master.campaign_id))
 }
 
 pub data Person is Json { id: Text, name: Text, role: Role }

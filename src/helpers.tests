@@ -41,3 +41,13 @@ pub fn Game.add_character(self, name: Str, player: Player? = none) -> Text {
   body = json.object().put("name", name).put("player", player?.id).finish()
   @master.post("{@path}/characters", body).text_at("id")
 }
+
+// Returns the scene's id.
+pub fn Game.add_scene(self, title: Str, time: Int) -> Text {
+  body = json.object().put("title", title).put("time", time).finish()
+  @master.post("{@path}/scenes", body).text_at("id")
+}
+
+pub fn Game.play(self, scene: Str) {
+  expect @master.put("{@path}/current-scene", body_with("scene", scene)).status() == 204
+}

@@ -16,12 +16,14 @@ import server/saved_state
 import ./routes/accounts
 import ./routes/campaigns
 import ./routes/characters
+import ./routes/scenes
 import ./state { database }
 
 fn add_routes(edit router: http.Router<Text>) {
   accounts.add_routes(edit router)
   campaigns.add_routes(edit router)
   characters.add_routes(edit router)
+  scenes.add_routes(edit router)
   router.health("/healthz", () => true)
 }
 

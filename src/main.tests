@@ -30,6 +30,7 @@ fn set_up_customer(name: Str) -> Customer {
   (player, dismissed) = (game.add_player("{name}-player"), game.add_player("{name}-dismissed"))
   spare = log_in(name)
   _ = game.add_character("{name}'s hero", player)
+  game.play(game.add_scene("{name}'s scene", 10))
   Customer {
     people: [game.master, player.client],
     leavers: [

@@ -4,7 +4,7 @@ part of state
 
 fn guard_authority(before: State, after: State, edit tx: Tx) {
   // A new table won't compile until it's listed here.
-  State { campaigns, seats, characters } = after
+  State { campaigns, seats, characters, scenes } = after
   user = copy tx.user_id
 
   own_campaigns = campaigns.all_old_rows(before.campaigns, row => row.game_master == user)
@@ -25,6 +25,13 @@ fn guard_authority(before: State, after: State, edit tx: Tx) {
   })
 
   tx.guard_rule("a player can give up a character, and change nothing else of one", own_characters)
+
+  // Tellings keep a copy of their scene's time, so a scene mustn't be moved.
+  own_scenes = scenes.all_changes(before.scenes, ((id, _), old_row, _) => {
+    runs(before, after, user, id) and (old_row is none or not campaigns.has(id))
+  })
+
+  tx.guard_rule("only the game master adds a scene, which then never changes", own_scenes)
 }
 
 // This looks at both states, since the change may be the one that starts or deletes the campaign.
@@ -34,22 +41,25 @@ fn runs(before: State, after: State, user: Str, id: CampaignId) -> Bool {
 
 // A request may break these, and then gets 409 with the message.
 fn guard_quotas(before: State, after: State, edit tx: Tx) {
+  State { campaigns, seats, characters, scenes } = after
   tx.guard_rule(
     "the quota of campaigns",
-    after.campaigns.count_by(it => it.game_master, tx.user_id) <= 50,
+    campaigns.count_by(it => it.game_master, tx.user_id) <= 50,
     message: "You can run at most 50 campaigns.",
   )
   tx.guard_rule(
     "the quota of seats",
-    after.seats.all_changes(before.seats, ((id, _), _, _) => after.seats.count_under(id) <= 1 + 25),
+    seats.all_changes(before.seats, ((id, _), _, _) => seats.count_under(id) <= 1 + 25),
     message: "A campaign can have at most 25 players, counting those who have left.",
   )
   tx.guard_rule(
     "the quota of characters",
-    after.characters.all_changes(
-      before.characters,
-      ((id, _), _, _) => after.characters.count_under(id) <= 500,
-    ),
+    characters.all_changes(before.characters, ((id, _), _, _) => characters.count_under(id) <= 500),
     message: "A campaign can have at most 500 characters.",
+  )
+  tx.guard_rule(
+    "the quota of scenes",
+    scenes.all_changes(before.scenes, ((id, _), _, _) => scenes.count_under(id) <= 5_000),
+    message: "A campaign can have at most 5,000 scenes.",
   )
 }

@@ -1,6 +1,6 @@
 // The stored data. The tables are private, so routes reach them only through this module's parts,
 // which check who is asking.
-part access, campaigns, characters, rules
+part access, campaigns, characters, rules, scenes
 
 import error
 import json { Json }
@@ -9,7 +9,8 @@ import unicode
 import server/http { SignedIn }
 import server/saved_state { Tx }
 import server/store
-import ./ids { CampaignId, CharacterId }
+import ./ids { CampaignId, CharacterId, SceneId }
+import ./ledger { StoryTime }
 import ./paging { Paging }
 
 pub type Name = Text
@@ -23,6 +24,7 @@ pub type State {
   campaigns: store.Table<CampaignId, Campaign, store.InMemory, CampaignIndexes> = store.Table(),
   seats: ByCampaign<Text, Seat, SeatIndexes> = store.Table(),
   characters: ByCampaign<CharacterId, Character, CharacterIndexes> = store.Table(),
+  scenes: ByCampaign<SceneId, Scene, SceneIndexes> = store.Table(),
 }
 
 pub State is store.Tables

@@ -4,6 +4,7 @@ import uuid
 
 const ravenmoor = CampaignId(uuid.nil)
 const ada = (ravenmoor, CharacterId(uuid.nil))
+const feast = (ravenmoor, SceneId(uuid.nil))
 
 fn tx_for(user_id: Str) -> Tx { saved_state.fake_tx(user_id, Moment.epoch()) }
 
@@ -13,6 +14,7 @@ fn is_allowed(user_id: Str, make_edit: fn(edit State)) -> Bool {
   before.campaigns.put(ravenmoor, Campaign { name: "Ravenmoor", game_master: "gail" })
   for name in ["gail", "ann"] { before.add_seat(name) }
   before.characters.put(ada, Character { name: "Ada", player: "ann" })
+  before.scenes.put(feast, Scene { title: "The feast", time: 10 })
   var after = copy before, tx = tx_for(user_id)
   make_edit(edit after)
   saved_state.run_rules(before, after, edit tx)
@@ -62,4 +64,18 @@ test "a player can give up a character, and change nothing else of one" {
 test "a campaign has 500 characters" {
   extra = Character { name: "Extra", player: none }
   expect has_room_for(499, (state, id) => state.characters.put((ravenmoor, CharacterId(id)), extra))
+}
+
+test "only the game master adds a scene, which then never changes" {
+  key = (ravenmoor, SceneId(uuid.max_value))
+  scene = Scene { title: "The feast", time: 20 }
+  expect is_allowed("gail", state => state.scenes.put(key, scene))
+  expect not is_allowed("ann", state => state.scenes.put(key, scene))
+  expect not is_allowed("gail", state => state.scenes.put(feast, scene))
+  expect not is_allowed("gail", state => state.scenes.remove(feast))
+}
+
+test "a campaign has 5,000 scenes" {
+  extra = Scene { title: "Extra", time: 0 }
+  expect has_room_for(4_999, (state, id) => state.scenes.put((ravenmoor, SceneId(id)), extra))
 }

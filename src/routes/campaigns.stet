@@ -5,7 +5,7 @@ import server/http { Created, Reply, Request, Response, SignedIn }
 import server/verbs { Verbs }
 import /src/ids { CampaignId }
 import /src/paging { Listing, listing, Paging }
-import /src/state { database, Name, Person, Role, State }
+import /src/state { database, Name, Person, Role, SceneView, State }
 
 pub fn add_routes(edit router: http.Router<Text>) {
   router.write("POST /campaigns", create)
@@ -17,12 +17,25 @@ pub fn add_routes(edit router: http.Router<Text>) {
   router.write("DELETE /campaigns/:campaign/players/:player", remove_player)
 }
 
-data CampaignView { id: CampaignId, name: Text, role: Role, people: List<Person> }
+data CampaignView {
+  id: CampaignId,
+  name: Text,
+  role: Role,
+  people: List<Person>,
+  current_scene: SceneView?,
+}
+
 CampaignView is Json { writes_null = true }
 
 fn view(state: State, caller: SignedIn<Text>, id: CampaignId) -> CampaignView {
   viewer = state.viewer(caller, id)
-  CampaignView { id, name: viewer.campaign.name, role: viewer.role(), people: state.people(viewer) }
+  CampaignView {
+    id,
+    name: viewer.campaign.name,
+    role: viewer.role(),
+    people: state.people(viewer),
+    current_scene: state.current_scene(viewer),
+  }
 }
 
 data NewCampaign is Json { name: Name }
