@@ -40,11 +40,12 @@ pub fn State.campaigns_of(self, caller: SignedIn<Text>, wanted: Paging) -> store
 
 pub fn State.delete_campaign(edit self, master: GameMaster) {
   // A new table won't compile until it's listed here.
-  State { campaigns: _, seats: _, characters: _, scenes: _ } = self
+  State { campaigns: _, seats: _, characters: _, scenes: _, facts: _ } = self
   @campaigns.remove(master.campaign_id)
   _ = @seats.remove_range(:under(master.campaign_id))
   _ = @characters.remove_range(:under(master.campaign_id))
   _ = @scenes.remove_range(:under(master.campaign_id))
+  _ = @facts.remove_range(:under(master.campaign_id))
 }
 
 pub data Person is Json { id: Text, name: Text, role: Role }

@@ -51,3 +51,9 @@ pub fn Game.add_scene(self, title: Str, time: Int) -> Text {
 pub fn Game.play(self, scene: Str) {
   expect @master.put("{@path}/current-scene", body_with("scene", scene)).status() == 204
 }
+
+// Returns the fact's id.
+pub fn Game.add_fact(self, title: Str) -> Text {
+  body = json.object().put("title", title).put("text", "All about: {title}").finish()
+  @master.post("{@path}/facts", body).text_at("id")
+}

@@ -3,6 +3,7 @@ import uuid { Uuid }
 
 pub type CampaignId = distinct Uuid
 pub type CharacterId = distinct Uuid
+pub type FactId = distinct Uuid
 pub type SceneId = distinct Uuid
 
 // Ids are wholly random. One from `tx.new_id()` would tell a player when a fact was written, and

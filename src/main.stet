@@ -16,6 +16,7 @@ import server/saved_state
 import ./routes/accounts
 import ./routes/campaigns
 import ./routes/characters
+import ./routes/facts
 import ./routes/scenes
 import ./state { database }
 
@@ -24,6 +25,7 @@ fn add_routes(edit router: http.Router<Text>) {
   campaigns.add_routes(edit router)
   characters.add_routes(edit router)
   scenes.add_routes(edit router)
+  facts.add_routes(edit router)
   router.health("/healthz", () => true)
 }
 

@@ -31,6 +31,7 @@ fn set_up_customer(name: Str) -> Customer {
   spare = log_in(name)
   _ = game.add_character("{name}'s hero", player)
   game.play(game.add_scene("{name}'s scene", 10))
+  _ = game.add_fact("{name}'s secret")
   Customer {
     people: [game.master, player.client],
     leavers: [

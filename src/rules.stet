@@ -4,7 +4,7 @@ part of state
 
 fn guard_authority(before: State, after: State, edit tx: Tx) {
   // A new table won't compile until it's listed here.
-  State { campaigns, seats, characters, scenes } = after
+  State { campaigns, seats, characters, scenes, facts } = after
   user = copy tx.user_id
 
   own_campaigns = campaigns.all_old_rows(before.campaigns, row => row.game_master == user)
@@ -32,6 +32,9 @@ fn guard_authority(before: State, after: State, edit tx: Tx) {
   })
 
   tx.guard_rule("only the game master adds a scene, which then never changes", own_scenes)
+
+  own_facts = facts.all_changes(before.facts, ((id, _), _, _) => runs(before, after, user, id))
+  tx.guard_rule("only the game master writes facts", own_facts)
 }
 
 // This looks at both states, since the change may be the one that starts or deletes the campaign.
@@ -41,7 +44,7 @@ fn runs(before: State, after: State, user: Str, id: CampaignId) -> Bool {
 
 // A request may break these, and then gets 409 with the message.
 fn guard_quotas(before: State, after: State, edit tx: Tx) {
-  State { campaigns, seats, characters, scenes } = after
+  State { campaigns, seats, characters, scenes, facts } = after
   tx.guard_rule(
     "the quota of campaigns",
     campaigns.count_by(it => it.game_master, tx.user_id) <= 50,
@@ -61,5 +64,10 @@ fn guard_quotas(before: State, after: State, edit tx: Tx) {
     "the quota of scenes",
     scenes.all_changes(before.scenes, ((id, _), _, _) => scenes.count_under(id) <= 5_000),
     message: "A campaign can have at most 5,000 scenes.",
+  )
+  tx.guard_rule(
+    "the quota of facts",
+    facts.all_changes(before.facts, ((id, _), _, _) => facts.count_under(id) <= 2_000),
+    message: "A campaign can have at most 2,000 facts.",
   )
 }

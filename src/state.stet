@@ -1,6 +1,6 @@
 // The stored data. The tables are private, so routes reach them only through this module's parts,
 // which check who is asking.
-part access, campaigns, characters, rules, scenes
+part access, campaigns, characters, facts, rules, scenes
 
 import error
 import json { Json }
@@ -9,7 +9,7 @@ import unicode
 import server/http { SignedIn }
 import server/saved_state { Tx }
 import server/store
-import ./ids { CampaignId, CharacterId, SceneId }
+import ./ids { CampaignId, CharacterId, FactId, SceneId }
 import ./ledger { StoryTime }
 import ./paging { Paging }
 
@@ -25,6 +25,7 @@ pub type State {
   seats: ByCampaign<Text, Seat, SeatIndexes> = store.Table(),
   characters: ByCampaign<CharacterId, Character, CharacterIndexes> = store.Table(),
   scenes: ByCampaign<SceneId, Scene, SceneIndexes> = store.Table(),
+  facts: ByCampaign<FactId, Fact, FactIndexes> = store.Table(),
 }
 
 pub State is store.Tables

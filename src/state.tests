@@ -79,3 +79,9 @@ test "a campaign has 5,000 scenes" {
   extra = Scene { title: "Extra", time: 0 }
   expect has_room_for(4_999, (state, id) => state.scenes.put((ravenmoor, SceneId(id)), extra))
 }
+
+test "only the game master writes facts, and a campaign has 2,000" {
+  fact = Fact { title: "Extra", text: "" }
+  expect not is_allowed("ann", state => state.facts.put((ravenmoor, FactId(uuid.nil)), fact))
+  expect has_room_for(2_000, (state, id) => state.facts.put((ravenmoor, FactId(id)), fact))
+}
