@@ -48,3 +48,53 @@ fn game_master_only() -> error.Error {
 fn Viewer.check_may_unseat(self, player_id: Str) {
   if @role() != :game_master and player_id != @user_id { fail game_master_only() }
 }
+
+// The right to see and speak as one character, in one scene.
+pub check Viewpoint {
+  user_id: Text,
+  campaign_id: CampaignId,
+  character: CharacterId,
+  scene: SceneId,
+  time: StoryTime,
+}
+
+// A player has their own characters, in the current scene. The game master has anyone, in any
+// scene. The scene is the current one unless another is asked for.
+pub fn State.viewpoint(
+  self,
+  caller: SignedIn<Text>,
+  campaign_id: CampaignId,
+  character: CharacterId,
+  asked_scene: SceneId?,
+) -> Viewpoint {
+  claim if succeeds {
+    @seats.row((result.campaign_id, caller.id))?.has_left == false
+      and @scenes.row((result.campaign_id, result.scene))?.time == result.time
+  }
+
+  claim if succeeds and @campaigns.row(result.campaign_id)?.game_master != caller.id {
+    @characters.row((result.campaign_id, result.character))?.player == caller.id
+      and @campaigns.row(result.campaign_id)?.current_scene == result.scene
+  }
+
+  viewer = @viewer(caller, campaign_id)
+  is_player = viewer.role() == :player
+  player = error.found(@characters.get((campaign_id, character))).player
+  if is_player and player != caller.id {
+    fail error.forbidden("That isn't your character.", code: "not_your_character")
+  }
+
+  current = viewer.campaign.current_scene
+  scene = (asked_scene else current) else fail error.conflict(
+    "The story hasn't begun: no scene is current.",
+    code: "no_current_scene",
+  )
+
+  // This comes before the scene is looked up, so that a player can't probe for planned scenes.
+  if is_player and current != scene {
+    fail error.conflict("That isn't the current scene.", code: "not_current_scene")
+  }
+
+  time = error.found(@scenes.get((campaign_id, scene))).time
+  Viewpoint { user_id: caller.id, campaign_id, character, scene, time }
+}

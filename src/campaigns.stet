@@ -18,7 +18,7 @@ CampaignIndexes is store.Indexes<CampaignId, Campaign> {
 
 // The game master has a seat too. A seat is kept when its player leaves, so that coming and going
 // doesn't get around a quota.
-data Seat { name: Text, has_left: Bool = false }
+data Seat { name: Text, has_left: Bool = false, tellings_entered: Size = 0 }
 
 data SeatIndexes { user: store.Index<Text> }
 
@@ -40,12 +40,13 @@ pub fn State.campaigns_of(self, caller: SignedIn<Text>, wanted: Paging) -> store
 
 pub fn State.delete_campaign(edit self, master: GameMaster) {
   // A new table won't compile until it's listed here.
-  State { campaigns: _, seats: _, characters: _, scenes: _, facts: _ } = self
+  State { campaigns: _, seats: _, characters: _, scenes: _, facts: _, ledgers: _ } = self
   @campaigns.remove(master.campaign_id)
   _ = @seats.remove_range(:under(master.campaign_id))
   _ = @characters.remove_range(:under(master.campaign_id))
   _ = @scenes.remove_range(:under(master.campaign_id))
   _ = @facts.remove_range(:under(master.campaign_id))
+  _ = @ledgers.remove_range(:under(master.campaign_id))
 }
 
 pub data Person is Json { id: Text, name: Text, role: Role }
@@ -80,6 +81,12 @@ fn State.take_seat(edit self, tx: Tx, id: CampaignId) {
   if not had_seat { @seats.insert((id, tx.user_id), Seat { name: account.name }) }
 }
 
+fn State.edit_seat(edit self, id: CampaignId, user_id: Str, change: fn(edit Seat)) {
+  if not @seats.update((id, user_id), change) {
+    panic("the caller's check has just found the seat")
+  }
+}
+
 pub fn State.unseat_player(edit self, viewer: Viewer, player_id: Str) {
   viewer.check_may_unseat(player_id)
   if not @is_seated(viewer.campaign_id, player_id) { fail error.not_found() }
@@ -87,7 +94,7 @@ pub fn State.unseat_player(edit self, viewer: Viewer, player_id: Str) {
     fail error.conflict("A campaign can't lose its game master.", code: "is_game_master")
   }
 
-  _ = @seats.update((viewer.campaign_id, player_id), seat => { seat.has_left = true })
+  @edit_seat(viewer.campaign_id, player_id, seat => { seat.has_left = true })
   @release_characters(viewer.campaign_id, player_id)
 
   // Otherwise a dismissed player could come straight back with the code that they were given.

@@ -13,6 +13,7 @@ FactIndexes is store.Indexes<(CampaignId, FactId), Fact> {
 
 pub fn State.add_fact(edit self, master: GameMaster, id: FactId, take fact: Fact) {
   @facts.insert((master.campaign_id, id), fact)
+  @ledgers.insert((master.campaign_id, id), Ledger())
 }
 
 pub fn State.list_facts(self, master: GameMaster, wanted: Paging) -> store.Page<(FactId, Fact)> {

@@ -57,3 +57,60 @@ pub fn Game.add_fact(self, title: Str) -> Text {
   body = json.object().put("title", title).put("text", "All about: {title}").finish()
   @master.post("{@path}/facts", body).text_at("id")
 }
+
+pub const unused_id: Text = "00000000-0000-4000-8000-000000000000"
+
+// A player's character.
+pub data Hero { id: Text, player: Player }
+
+pub fn Game.add_hero(self, name: Str) -> Hero {
+  player = @add_player(name)
+  Hero { id: @add_character("{name}'s hero", player), player }
+}
+
+// Three heroes, a secret that none of them knows, and scenes at 6, 12 and 18. It's now dawn.
+pub data Party {
+  game: Game,
+  ada: Hero,
+  bram: Hero,
+  cleo: Hero,
+  secret: Text,
+  dawn: Text,
+  noon: Text,
+  dusk: Text,
+}
+
+pub fn Party.new(name: Str) -> Party {
+  game = Game(name)
+  dawn = game.add_scene("{name}'s dawn", 6)
+  game.play(dawn)
+  Party {
+    game,
+    ada: game.add_hero("{name}-ada"),
+    bram: game.add_hero("{name}-bram"),
+    cleo: game.add_hero("{name}-cleo"),
+    secret: game.add_fact("{name}'s secret"),
+    dawn,
+    noon: game.add_scene("{name}'s noon", 12),
+    dusk: game.add_scene("{name}'s dusk", 18),
+  }
+}
+
+pub fn Game.reveal_to(self, scene: Str, fact: Str, listener: Hero) {
+  body = json.object().put("fact", fact).put("to", [listener.id]).finish()
+  expect @master.post("{@path}/scenes/{scene}/reveals", body).status() == 204
+}
+
+pub fn Game.handouts_path(self, hero: Hero) -> Text { "{@path}/characters/{hero.id}/handouts" }
+
+pub fn Game.handouts(self, hero: Hero) -> Reply { hero.player.client.get(@handouts_path(hero)) }
+
+// The story time at which the hero learned the fact, as their player is shown it now.
+pub fn Game.known_since(self, hero: Hero, fact: Str) -> Int? {
+  reply = @handouts(hero)
+  for i in 0..reply.int_at("items.size") {
+    if reply.text_at("items.{i}.fact") == fact { return reply.int_at("items.{i}.learned_in.time") }
+  }
+
+  none
+}

@@ -1,4 +1,5 @@
 // Who learned one fact, from whom and when. This is the whole rule of knowledge, as plain values.
+import server/store
 import ./ids { CharacterId, SceneId }
 
 // A time on the story's own clock, in whatever unit the game master likes. It has at most 15
@@ -21,6 +22,9 @@ pub type Ledger { pub readonly standing: List<Entry>, pub readonly canceled: Lis
   claim every method {
     if is_founded(old @standing) { is_founded(@standing) }
   }
+
+pub Ledger is store.Row
+pub Ledger is Equal
 
 pub fn Ledger.new() -> Ledger {
   claim result.standing.is_empty() and is_founded(result.standing)
@@ -60,6 +64,17 @@ pub fn Ledger.first_heard(self, character: CharacterId, time: StoryTime) -> Tell
   heard =
     @standing.filter(entry => entry.telling.listener == character and entry.telling.time <= time)
   heard.min_by(entry => (entry.telling.time, entry.number))?.telling
+}
+
+// The time from which each listener knows the fact.
+pub fn Ledger.earliest_times(self) -> Map<CharacterId, StoryTime> {
+  var times = Map<CharacterId, StoryTime>()
+  for entry in @standing {
+    edit earliest = times.get_or_insert(entry.telling.listener, entry.telling.time)
+    earliest = min(earliest, entry.telling.time)
+  }
+
+  times
 }
 
 // Returns false, and records nothing, if the teller doesn't know the fact at that story time.

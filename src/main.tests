@@ -4,7 +4,7 @@ import server/access_test { Customer }
 import server/request_search
 import server/scenarios { Reply, TestClient, anonymous }
 import server/two_worlds
-import ./helpers { Game, log_in, sign_up }
+import ./helpers { log_in, Party, sign_up }
 
 pub fn with_server(scenario: fn()) { scenarios.run(main, scenario) }
 
@@ -26,12 +26,9 @@ test "whatever fails, an acknowledged campaign is kept and a retry doesn't save 
 }
 
 fn set_up_customer(name: Str) -> Customer {
-  game = Game(name)
-  (player, dismissed) = (game.add_player("{name}-player"), game.add_player("{name}-dismissed"))
-  spare = log_in(name)
-  _ = game.add_character("{name}'s hero", player)
-  game.play(game.add_scene("{name}'s scene", 10))
-  _ = game.add_fact("{name}'s secret")
+  Party { game, ada, cleo, secret, dawn, .. } = Party(name)
+  for hero in [ada, cleo] { game.reveal_to(dawn, secret, hero) }
+  (player, dismissed, spare) = (ada.player, cleo.player, log_in(name))
   Customer {
     people: [game.master, player.client],
     leavers: [

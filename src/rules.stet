@@ -4,7 +4,7 @@ part of state
 
 fn guard_authority(before: State, after: State, edit tx: Tx) {
   // A new table won't compile until it's listed here.
-  State { campaigns, seats, characters, scenes, facts } = after
+  State { campaigns, seats, characters, scenes, facts, ledgers } = after
   user = copy tx.user_id
 
   own_campaigns = campaigns.all_old_rows(before.campaigns, row => row.game_master == user)
@@ -35,6 +35,10 @@ fn guard_authority(before: State, after: State, edit tx: Tx) {
 
   own_facts = facts.all_changes(before.facts, ((id, _), _, _) => runs(before, after, user, id))
   tx.guard_rule("only the game master writes facts", own_facts)
+
+  own_ledgers =
+    ledgers.all_changes(before.ledgers, ((id, _), _, _) => runs(before, after, user, id))
+  tx.guard_rule("only the game master reveals facts", own_ledgers)
 }
 
 // This looks at both states, since the change may be the one that starts or deletes the campaign.
@@ -44,7 +48,7 @@ fn runs(before: State, after: State, user: Str, id: CampaignId) -> Bool {
 
 // A request may break these, and then gets 409 with the message.
 fn guard_quotas(before: State, after: State, edit tx: Tx) {
-  State { campaigns, seats, characters, scenes, facts } = after
+  State { campaigns, seats, characters, scenes, facts, ledgers: _ } = after
   tx.guard_rule(
     "the quota of campaigns",
     campaigns.count_by(it => it.game_master, tx.user_id) <= 50,
@@ -69,5 +73,16 @@ fn guard_quotas(before: State, after: State, edit tx: Tx) {
     "the quota of facts",
     facts.all_changes(before.facts, ((id, _), _, _) => facts.count_under(id) <= 2_000),
     message: "A campaign can have at most 2,000 facts.",
+  )
+
+  // Each person has their own allowance. With one for the whole campaign, a player could count the
+  // hidden tellings by using it up.
+  tx.guard_rule(
+    "the quota of tellings",
+    seats.all_changes(before.seats, ((id, holder), _, new_row) => {
+      seat = new_row else return true
+      seat.tellings_entered <= if runs(before, after, holder, id) { 25_000 } else { 3_000 }
+    }),
+    message: "In one campaign, a player can enter 3,000 tellings, and the game master 25,000.",
   )
 }

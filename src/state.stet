@@ -1,6 +1,6 @@
 // The stored data. The tables are private, so routes reach them only through this module's parts,
 // which check who is asking.
-part access, campaigns, characters, facts, rules, scenes
+part access, campaigns, characters, facts, handouts, rules, scenes, tellings
 
 import error
 import json { Json }
@@ -10,7 +10,7 @@ import server/http { SignedIn }
 import server/saved_state { Tx }
 import server/store
 import ./ids { CampaignId, CharacterId, FactId, SceneId }
-import ./ledger { StoryTime }
+import ./ledger { Ledger, StoryTime, Telling }
 import ./paging { Paging }
 
 pub type Name = Text
@@ -26,6 +26,7 @@ pub type State {
   characters: ByCampaign<CharacterId, Character, CharacterIndexes> = store.Table(),
   scenes: ByCampaign<SceneId, Scene, SceneIndexes> = store.Table(),
   facts: ByCampaign<FactId, Fact, FactIndexes> = store.Table(),
+  ledgers: ByCampaign<FactId, Ledger, LedgerIndexes> = store.Table(),
 }
 
 pub State is store.Tables

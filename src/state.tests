@@ -85,3 +85,19 @@ test "only the game master writes facts, and a campaign has 2,000" {
   expect not is_allowed("ann", state => state.facts.put((ravenmoor, FactId(uuid.nil)), fact))
   expect has_room_for(2_000, (state, id) => state.facts.put((ravenmoor, FactId(id)), fact))
 }
+
+test "only the game master reveals facts" {
+  key = (ravenmoor, FactId(uuid.nil))
+  expect is_allowed("gail", state => state.ledgers.put(key, Ledger()))
+  expect not is_allowed("ann", state => state.ledgers.put(key, Ledger()))
+}
+
+test "a player can enter 3,000 tellings, and the game master 25,000" {
+  for (name, allowance) in [("ann", 3_000), ("gail", 25_000)] {
+    for count in [allowance, allowance + 1] {
+      seat = Seat { name, tellings_entered: count }
+      expect is_allowed(name, state => state.seats.put((ravenmoor, name), seat))
+        == (count == allowance)
+    }
+  }
+}

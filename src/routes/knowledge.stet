@@ -1,0 +1,43 @@
+// Learning facts, and seeing what a character knows.
+import json { Json }
+import server/http { Request, Response, SignedIn }
+import server/verbs { Verbs }
+import /src/ids { CampaignId, CharacterId, FactId, SceneId }
+import /src/paging { Listing, Paging }
+import /src/state { database, Handout, Listeners }
+
+pub fn add_routes(edit router: http.Router<Text>) {
+  router.read("GET /campaigns/:campaign/characters/:character/handouts", list_handouts)
+  router.write("POST /campaigns/:campaign/scenes/:scene/reveals", reveal_fact)
+}
+
+data AsOf is http.Query { scene: SceneId? }
+
+fn list_handouts(
+  caller: SignedIn<Text>,
+  request: Request,
+  campaign: CampaignId,
+  character: CharacterId,
+  as_of: AsOf,
+  wanted: Paging,
+) -> Listing<Handout> {
+  database.read(request, state => {
+    page = state.handouts(state.viewpoint(caller, campaign, character, as_of.scene), wanted)
+    Listing { items: page.items, next: page.next }
+  })
+}
+
+data NewReveal is Json { fact: FactId, to: Listeners }
+
+fn reveal_fact(
+  caller: SignedIn<Text>,
+  request: Request,
+  campaign: CampaignId,
+  scene: SceneId,
+  new: NewReveal,
+) -> Response {
+  database.write(request, caller, (state, _) => {
+    state.reveal_fact(state.game_master(caller, campaign), scene, new.fact, new.to)
+    http.empty(204)
+  })
+}

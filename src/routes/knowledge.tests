@@ -1,0 +1,103 @@
+import json
+import server/scenarios
+import /src/helpers { body_with, Game, Party, unused_id }
+import /src/main { with_server }
+
+with scenarios
+
+test "a reveal reaches the chosen characters, and nobody else" {
+  with_server(() => {
+    Party { game, ada, bram, secret, dawn, .. } = Party("gail")
+    game.reveal_to(dawn, secret, ada)
+
+    handouts = game.handouts(ada)
+    expect handouts.text_at("items.0.text") == "All about: gail's secret"
+    expect handouts.text_at("items.0.learned_in.id") == dawn
+    expect handouts.json_at("items.0.told_by") == "null"
+    expect game.known_since(bram, secret) is none
+    expect bram.player.client.get(game.handouts_path(ada)).status() == 403
+  })
+}
+
+test "a flashback hides what's learned later, and what's learned in it lasts" {
+  with_server(() => {
+    Party { game, ada, secret, dawn, noon, dusk, .. } = Party("gail")
+    game.reveal_to(noon, secret, ada)
+    game.play(dusk)
+    expect game.known_since(ada, secret) == 12
+
+    childhood = game.add_scene("Childhood", -5_000)
+    game.play(childhood)
+    expect game.known_since(ada, secret) is none
+    game.reveal_to(childhood, secret, ada)
+    game.play(dawn)
+    expect game.known_since(ada, secret) == -5_000
+  })
+}
+
+test "only the game master can look at another scene" {
+  with_server(() => {
+    Party { game, ada, secret, dusk, .. } = Party("gail")
+    game.reveal_to(dusk, secret, ada)
+    path = game.handouts_path(ada)
+    expect game.master.get(path).int_at("items.size") == 0
+    expect game.master.get("{path}?scene={dusk}").int_at("items.size") == 1
+
+    peek = ada.player.client.get("{path}?scene={dusk}")
+    expect peek.status() == 409
+    expect peek.body == ada.player.client.get("{path}?scene={unused_id}").body
+  })
+}
+
+test "there are no handouts before a scene is current" {
+  with_server(() => {
+    game = Game("gail")
+    path = "{game.path}/characters/{game.add_character("Ada")}/handouts"
+    expect game.master.get(path).text_at("error") == "no_current_scene"
+  })
+}
+
+test "handouts come in story order, and the last page doesn't hint at later ones" {
+  with_server(() => {
+    Party { game, ada, dawn, noon, dusk, .. } = Party("gail")
+    for (scene, title) in [(dusk, "Third"), (noon, "Second"), (dawn, "First")] {
+      game.reveal_to(scene, game.add_fact(title), ada)
+    }
+
+    game.play(noon)
+    first = ada.player.client.get("{game.handouts_path(ada)}?limit=1")
+    last = ada.player.client.get("{game.handouts_path(ada)}?limit=1&from={first.text_at("next")}")
+    expect first.text_at("items.0.title") == "First"
+    expect last.text_at("items.0.title") == "Second" and last.json_at("next") == "null"
+  })
+}
+
+test "a character's knowledge goes to its new player" {
+  with_server(() => {
+    Party { game, ada, bram, secret, dawn, .. } = Party("gail")
+    game.reveal_to(dawn, secret, ada)
+    _ = game.master.put(
+      "{game.path}/characters/{ada.id}/player",
+      body_with("player", bram.player.id),
+    )
+    expect game.handouts(ada).status() == 403
+    expect bram.player.client.get(game.handouts_path(ada)).contains(secret)
+  })
+}
+
+test "a reveal that's refused tells nobody" {
+  with_server(() => {
+    Party { game, ada, secret, dawn, .. } = Party("gail")
+    for (client, scene, fact, other, status) in [
+      (ada.player.client, dawn, secret, ada.id, 403),
+      (game.master, unused_id, secret, ada.id, 404),
+      (game.master, dawn, Game("hal").add_fact("Elsewhere"), ada.id, 404),
+      (game.master, dawn, secret, unused_id, 400),
+    ] {
+      body = json.object().put("fact", fact).put("to", [ada.id, other]).finish()
+      expect client.post("{game.path}/scenes/{scene}/reveals", body).status() == status
+    }
+
+    expect game.handouts(ada).int_at("items.size") == 0
+  })
+}
