@@ -101,6 +101,22 @@ pub fn Game.reveal_to(self, scene: Str, fact: Str, listener: Hero) {
   expect @master.post("{@path}/scenes/{scene}/reveals", body).status() == 204
 }
 
+pub fn Game.share(self, scene: Str, fact: Str, teller: Hero, listener: Hero) -> Reply {
+  @share_as(teller.player.client, scene, fact, teller, listener)
+}
+
+pub fn Game.share_as(
+  self,
+  client: TestClient,
+  scene: Str,
+  fact: Str,
+  teller: Hero,
+  listener: Hero,
+) -> Reply {
+  body = json.object().put("fact", fact).put("from", teller.id).put("to", [listener.id]).finish()
+  client.post("{@path}/scenes/{scene}/shares", body)
+}
+
 pub fn Game.handouts_path(self, hero: Hero) -> Text { "{@path}/characters/{hero.id}/handouts" }
 
 pub fn Game.handouts(self, hero: Hero) -> Reply { hero.player.client.get(@handouts_path(hero)) }

@@ -28,6 +28,7 @@ test "whatever fails, an acknowledged campaign is kept and a retry doesn't save 
 fn set_up_customer(name: Str) -> Customer {
   Party { game, ada, cleo, secret, dawn, .. } = Party(name)
   for hero in [ada, cleo] { game.reveal_to(dawn, secret, hero) }
+  expect game.share(dawn, secret, ada, cleo).status() == 204
   (player, dismissed, spare) = (ada.player, cleo.player, log_in(name))
   Customer {
     people: [game.master, player.client],

@@ -36,9 +36,27 @@ fn guard_authority(before: State, after: State, edit tx: Tx) {
   own_facts = facts.all_changes(before.facts, ((id, _), _, _) => runs(before, after, user, id))
   tx.guard_rule("only the game master writes facts", own_facts)
 
-  own_ledgers =
-    ledgers.all_changes(before.ledgers, ((id, _), _, _) => runs(before, after, user, id))
-  tx.guard_rule("only the game master reveals facts", own_ledgers)
+  own_ledgers = ledgers.all_changes(before.ledgers, ((id, _), old_row, new_row) => {
+    runs(before, after, user, id)
+      or (old_row is some(was)
+        and new_row is some(now)
+        and before.only_adds_own_shares(user, id, was, now))
+  })
+
+  tx.guard_rule(
+    "a player only adds their own characters' shares, in the current scene",
+    own_ledgers,
+  )
+}
+
+fn State.only_adds_own_shares(self, user: Str, id: CampaignId, was: Ledger, now: Ledger) -> Bool {
+  now.canceled == was.canceled
+    and now.standing.first_items(was.standing.size) == was.standing
+    and now.standing[was.standing.size..].all(entry => {
+      entry.telling.teller is some(teller)
+        and @characters.get((id, teller))?.player == user
+        and @campaigns.get(id)?.current_scene == entry.telling.scene
+    })
 }
 
 // This looks at both states, since the change may be the one that starts or deletes the campaign.

@@ -5,16 +5,25 @@ import uuid
 const ravenmoor = CampaignId(uuid.nil)
 const ada = (ravenmoor, CharacterId(uuid.nil))
 const feast = (ravenmoor, SceneId(uuid.nil))
+const secret = (ravenmoor, FactId(uuid.nil))
+const butler = CharacterId(uuid.max_value)
 
 fn tx_for(user_id: Str) -> Tx { saved_state.fake_tx(user_id, Moment.epoch()) }
 
 // Returns whether the rules let `user_id` make this edit to a campaign that Gail runs for Ann.
 fn is_allowed(user_id: Str, make_edit: fn(edit State)) -> Bool {
   var before = State {}
-  before.campaigns.put(ravenmoor, Campaign { name: "Ravenmoor", game_master: "gail" })
+  before.campaigns.put(ravenmoor, Campaign {
+    name: "Ravenmoor",
+    game_master: "gail",
+    current_scene: feast.1,
+  })
+
   for name in ["gail", "ann"] { before.add_seat(name) }
   before.characters.put(ada, Character { name: "Ada", player: "ann" })
   before.scenes.put(feast, Scene { title: "The feast", time: 10 })
+  before.ledgers.put(secret, Ledger())
+  for listener in [ada.1, butler] { before.tell(feast.1, none, listener) }
   var after = copy before, tx = tx_for(user_id)
   make_edit(edit after)
   saved_state.run_rules(before, after, edit tx)
@@ -86,10 +95,18 @@ test "only the game master writes facts, and a campaign has 2,000" {
   expect has_room_for(2_000, (state, id) => state.facts.put((ravenmoor, FactId(id)), fact))
 }
 
-test "only the game master reveals facts" {
-  key = (ravenmoor, FactId(uuid.nil))
-  expect is_allowed("gail", state => state.ledgers.put(key, Ledger()))
-  expect not is_allowed("ann", state => state.ledgers.put(key, Ledger()))
+fn State.tell(edit self, scene: SceneId, teller: CharacterId?, listener: CharacterId) {
+  telling = Telling { scene, time: 10, teller, listener }
+  expect @ledgers.update(secret, row => { expect row.record(telling) })
+}
+
+test "a player only adds their own characters' shares, in the current scene" {
+  expect is_allowed("gail", state => state.tell(feast.1, none, butler))
+  expect is_allowed("ann", state => state.tell(feast.1, ada.1, butler))
+  expect not is_allowed("ann", state => state.tell(feast.1, none, butler))
+  expect not is_allowed("ann", state => state.tell(feast.1, butler, ada.1))
+  expect not is_allowed("ann", state => state.tell(SceneId(uuid.max_value), ada.1, butler))
+  expect not is_allowed("ann", state => state.ledgers.put(secret, Ledger()))
 }
 
 test "a player can enter 3,000 tellings, and the game master 25,000" {

@@ -26,6 +26,18 @@ pub fn State.reveal_fact(
   @record(master.campaign_id, master.user_id, fact, tellings)
 }
 
+pub fn State.share_fact(edit self, teller: Viewpoint, fact: FactId, listeners: Listeners) {
+  if listeners.has(teller.character) {
+    fail error.bad_request("A character can't tell themselves.", code: "tells_self")
+  }
+
+  tellings = @check_listeners(teller.campaign_id, listeners).map(listener => {
+    Telling { scene: teller.scene, time: teller.time, teller: teller.character, listener }
+  })
+
+  @record(teller.campaign_id, teller.user_id, fact, tellings)
+}
+
 // Returns them without repeats.
 fn State.check_listeners(self, campaign_id: CampaignId, listeners: Listeners) -> List<CharacterId> {
   if not listeners.all(id => @characters.has((campaign_id, id))) {

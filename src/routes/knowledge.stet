@@ -9,6 +9,7 @@ import /src/state { database, Handout, Listeners }
 pub fn add_routes(edit router: http.Router<Text>) {
   router.read("GET /campaigns/:campaign/characters/:character/handouts", list_handouts)
   router.write("POST /campaigns/:campaign/scenes/:scene/reveals", reveal_fact)
+  router.write("POST /campaigns/:campaign/scenes/:scene/shares", share_fact)
 }
 
 data AsOf is http.Query { scene: SceneId? }
@@ -38,6 +39,23 @@ fn reveal_fact(
 ) -> Response {
   database.write(request, caller, (state, _) => {
     state.reveal_fact(state.game_master(caller, campaign), scene, new.fact, new.to)
+    http.empty(204)
+  })
+}
+
+data NewShare is Json { fact: FactId, from: CharacterId, to: Listeners }
+
+// A player names the scene, so that a share can't land in one that the story has just moved to. The
+// reply is empty, and so doesn't say whether a listener already knew.
+fn share_fact(
+  caller: SignedIn<Text>,
+  request: Request,
+  campaign: CampaignId,
+  scene: SceneId,
+  new: NewShare,
+) -> Response {
+  database.write(request, caller, (state, _) => {
+    state.share_fact(state.viewpoint(caller, campaign, new.from, scene), new.fact, new.to)
     http.empty(204)
   })
 }

@@ -101,3 +101,42 @@ test "a reveal that's refused tells nobody" {
     expect game.handouts(ada).int_at("items.size") == 0
   })
 }
+
+test "a fact can be shared from the story time that it was learned, and no sooner" {
+  with_server(() => {
+    Party { game, ada, bram, secret, dawn, noon, .. } = Party("gail")
+    game.reveal_to(noon, secret, ada)
+    too_soon = game.share(dawn, secret, ada, bram)
+    expect too_soon.status() == 404 and too_soon.body == game.share(dawn, unused_id, ada, bram).body
+
+    game.play(noon)
+    expect game.share(noon, secret, ada, bram).status() == 204
+    expect game.handouts(bram).text_at("items.0.told_by") == ada.id
+  })
+}
+
+test "a player shares only as their own character, in the current scene, with someone else" {
+  with_server(() => {
+    Party { game, ada, bram, secret, dawn, noon, dusk, .. } = Party("gail")
+    game.reveal_to(dawn, secret, ada)
+    game.play(noon)
+    expect game.share_as(bram.player.client, noon, secret, ada, bram).status() == 403
+    for scene in [dawn, dusk, unused_id] {
+      expect game.share(scene, secret, ada, bram).status() == 409
+    }
+
+    expect game.share(noon, secret, ada, ada).status() == 400
+    expect game.known_since(bram, secret) is none
+  })
+}
+
+test "the game master can enter a share in any scene where its teller knows the fact" {
+  with_server(() => {
+    Party { game, ada, bram, secret, dawn, noon, dusk, .. } = Party("gail")
+    game.reveal_to(noon, secret, ada)
+    expect game.share_as(game.master, dawn, secret, ada, bram).status() == 404
+    expect game.share_as(game.master, dusk, secret, ada, bram).status() == 204
+    game.play(dusk)
+    expect game.known_since(bram, secret) == 18
+  })
+}
