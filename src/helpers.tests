@@ -117,6 +117,8 @@ pub fn Game.share_as(
   client.post("{@path}/scenes/{scene}/shares", body)
 }
 
+pub fn Game.rewind(self, scene: Str) -> Reply { @master.post("{@path}/scenes/{scene}/rewind", "") }
+
 pub fn Game.handouts_path(self, hero: Hero) -> Text { "{@path}/characters/{hero.id}/handouts" }
 
 pub fn Game.handouts(self, hero: Hero) -> Reply { hero.player.client.get(@handouts_path(hero)) }

@@ -17,6 +17,7 @@ import ./routes/accounts
 import ./routes/campaigns
 import ./routes/characters
 import ./routes/facts
+import ./routes/history
 import ./routes/knowledge
 import ./routes/scenes
 import ./state { database }
@@ -28,6 +29,7 @@ fn add_routes(edit router: http.Router<Text>) {
   scenes.add_routes(edit router)
   facts.add_routes(edit router)
   knowledge.add_routes(edit router)
+  history.add_routes(edit router)
   router.health("/healthz", () => true)
 }
 

@@ -1,6 +1,6 @@
 // The stored data. The tables are private, so routes reach them only through this module's parts,
 // which check who is asking.
-part access, campaigns, characters, facts, handouts, rules, scenes, tellings
+part access, campaigns, characters, facts, handouts, history, rules, scenes, tellings
 
 import error
 import json { Json }
@@ -10,7 +10,7 @@ import server/http { SignedIn }
 import server/saved_state { Tx }
 import server/store
 import ./ids { CampaignId, CharacterId, FactId, SceneId }
-import ./ledger { Ledger, StoryTime, Telling }
+import ./ledger { Entry, Ledger, Rewind, StoryTime, Telling }
 import ./paging { Paging }
 
 pub type Name = Text
