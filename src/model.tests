@@ -1,0 +1,114 @@
+// Plays random stories on the real server and on a slow model that's written from the spec's words.
+import server/scenarios { kill, start }
+import ./helpers { Party }
+import ./main { with_server }
+
+type Who = ada | bram | cleo
+type Secret = duke | well
+
+// Two scenes share a time, so that ties are tried.
+table When | time: Int {
+  dawn     | 6
+  noon     | 12
+  lunch    | 12
+  dusk     | 18
+}
+
+data Told { secret: Secret, when: When, from: Who?, to: Who, is_canceled: Bool = false }
+
+type Model { log: List<Told> = [] }
+
+// Searches backward for a chain that ends in a reveal, and that passes through nobody twice.
+fn Model.knows(self, who: Who, secret: Secret, time: Int, asked: [Who] = []) -> Bool {
+  not asked.has(who) and @log.any(told => {
+    if told.is_canceled or told.secret != secret or told.to != who or told.when.time > time {
+      return false
+    }
+
+    teller = told.from else return true
+    @knows(teller, secret, told.when.time, asked + [who])
+  })
+}
+
+fn Model.known_since(self, who: Who, secret: Secret, now: When) -> Int? {
+  When.all
+    .map(when => when.time)
+    .filter(time => time <= now.time and @knows(who, secret, time))
+    .min()
+}
+
+fn Model.rewind(edit self, when: When) {
+  for edit told in @log {
+    if told.from is none and told.when == when { told.is_canceled = true }
+  }
+
+  for i in 0..@log.size {
+    if @log[i].from is some(teller) and not @knows(teller, @log[i].secret, @log[i].when.time) {
+      @log[i].is_canceled = true
+    }
+  }
+}
+
+// In `gossip`, the scene is played, and each pair tries a share.
+type Step = tell(When, Secret, Who) | gossip(When, Secret, [(Who, Who); 3]) | rewind(When) | crash
+
+test "the server agrees with the model" (steps: [Step; 20]) with scenarios {
+  set_time_limit(5m)
+  with_server(() => {
+    Party { game, ada, bram, cleo, secret: duke, dawn, noon, dusk } = Party("gail")
+    heroes = [ada, bram, cleo]
+    scenes = [dawn, noon, game.add_scene("Lunch", 12), dusk]
+    facts = [duke, game.add_fact("The well is poisoned")]
+    var model = Model {}, now = When.dawn
+
+    for step in steps {
+      match step {
+        :tell(when, secret, to) => {
+          game.reveal_to(scenes[Int(when)], facts[Int(secret)], heroes[Int(to)])
+          model.log.push(Told { secret, when, from: none, to })
+        }
+        :gossip(when, secret, pairs) => {
+          game.play(scenes[Int(when)])
+          now = when
+          for (from, to) in pairs {
+            status = if from == to {
+              400
+            } else if model.knows(from, secret, when.time) {
+              204
+            } else {
+              404
+            }
+
+            reply =
+              game.share(scenes[Int(when)], facts[Int(secret)], heroes[Int(from)], heroes[Int(to)])
+            expect reply.status() == status
+            if status == 204 { model.log.push(Told { secret, when, from, to }) }
+          }
+        }
+        :rewind(when) => {
+          expect game.rewind(scenes[Int(when)]).status() == 200
+          model.rewind(when)
+        }
+        :crash => {
+          kill()
+          start([])
+        }
+      }
+
+      for secret in Secret.all {
+        shown = heroes.map(hero => game.known_since(hero, facts[Int(secret)]))
+        expect shown == Who.all.map(who => model.known_since(who, secret, now))
+      }
+    }
+
+    for secret in Secret.all {
+      history = game.master.get("{game.path}/facts/{facts[Int(secret)]}/history?limit=200")
+      canceled = List.filled_by(
+        history.int_at("items.size"),
+        i => history.json_at("items.{i}.rewound") != "null",
+      )
+      expect canceled
+        == model.log.filter(told => told.secret == secret).map(told => told.is_canceled)
+    }
+  })
+}
