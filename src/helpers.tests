@@ -97,8 +97,12 @@ pub fn Party.new(name: Str) -> Party {
 }
 
 pub fn Game.reveal_to(self, scene: Str, fact: Str, listener: Hero) {
+  expect @try_reveal(scene, fact, listener).status() == 204
+}
+
+pub fn Game.try_reveal(self, scene: Str, fact: Str, listener: Hero) -> Reply {
   body = json.object().put("fact", fact).put("to", [listener.id]).finish()
-  expect @master.post("{@path}/scenes/{scene}/reveals", body).status() == 204
+  @master.post("{@path}/scenes/{scene}/reveals", body)
 }
 
 pub fn Game.share(self, scene: Str, fact: Str, teller: Hero, listener: Hero) -> Reply {

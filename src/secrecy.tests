@@ -1,0 +1,63 @@
+// Each of these plays a story in two worlds, which differ only in something that Bram's player
+// mustn't learn. That player then tries every route, and has to be sent the same bytes in both.
+import server/scenarios { Reply }
+import server/two_worlds
+import ./helpers { body_with, Party }
+import ./main { with_server }
+
+with scenarios
+
+// Ada knows the secret, and Bram knows two rumors, so that his handouts have a second page.
+fn expect_hidden_from_bram(secret_step: concurrent fn(Party, Str) -> Reply) {
+  two_worlds.run(with_server, worlds => {
+    party = Party("gail")
+    Party { game, ada, bram, cleo, secret, dawn, .. } = party
+    rumor = game.add_fact("A rumor")
+    for fact in [rumor, game.add_fact("Another rumor")] { game.reveal_to(dawn, fact, bram) }
+    game.reveal_to(dawn, secret, ada)
+
+    _ = worlds.secretly(
+      owner: game.master,
+      outsiders: [bram.player.client],
+      () => secret_step(party, rumor),
+    )
+
+    for fact in [secret, rumor] { _ = game.share(dawn, fact, bram, cleo) }
+    _ = bram.player.client.delete("{game.path}/players/{cleo.player.id}")
+    worlds.also_get([
+      "{game.handouts_path(bram)}?limit=1",
+      "{game.handouts_path(bram)}?limit=2",
+      "{game.handouts_path(bram)}?scene={party.dusk}",
+      "{game.path}/facts/{secret}/history",
+      "{game.path}/facts/{rumor}/history",
+    ])
+  })
+}
+
+test "a player can't tell that a fact was written" {
+  expect_hidden_from_bram((party, _) => {
+    party.game.master.post("{party.game.path}/facts", body_with("title", "The duke is a vampire"))
+  })
+}
+
+test "a player can't tell what their character will learn later" {
+  expect_hidden_from_bram((party, _) => party.game.try_reveal(party.dusk, party.secret, party.bram))
+}
+
+test "a player can't tell that others shared a fact" {
+  expect_hidden_from_bram(
+    (party, _) => party.game.share(party.dawn, party.secret, party.ada, party.cleo)
+  )
+}
+
+test "a player can't tell that their listener already knew" {
+  expect_hidden_from_bram((party, rumor) => party.game.try_reveal(party.dawn, rumor, party.cleo))
+}
+
+test "a rewound reveal leaves a player no trace" {
+  expect_hidden_from_bram((party, _) => {
+    flashback = party.game.add_scene("A flashback", 0)
+    party.game.reveal_to(flashback, party.secret, party.bram)
+    party.game.rewind(flashback)
+  })
+}
