@@ -1,6 +1,9 @@
-// Plays random stories on the real server and on a slow model that's written from the spec's words.
+// Plays random stories on the real code and on a slow model that's written from the spec's words.
+import uuid { Uuid }
 import server/scenarios { kill, start }
 import ./helpers { Party }
+import ./ids { CharacterId, SceneId }
+import ./ledger { Ledger, Rewind, Telling }
 import ./main { with_server }
 
 type Who = ada | bram | cleo
@@ -111,4 +114,37 @@ test "the server agrees with the model" (steps: [Step; 20]) with scenarios {
         == model.log.filter(told => told.secret == secret).map(told => told.is_canceled)
     }
   })
+}
+
+fn Who.id(self) -> CharacterId { CharacterId(Uuid { high: 0, low: u64(Int(self)) }) }
+fn When.id(self) -> SceneId { SceneId(Uuid { high: 1, low: u64(Int(self)) }) }
+
+// Two reveals, many tries at sharing, a third reveal, and then a rewind.
+data Session { reveals: [(When, Who); 3], shares: [(When, Who, Who); 8], rewound: When }
+
+// With no server, this can play far more stories than the test above.
+test "a ledger agrees with the model" (sessions: [Session; 3]) {
+  var real = Ledger(), model = Model {}
+  for session in sessions {
+    reveals = session.reveals.map(((when, to)) => Told { secret: :duke, when, from: none, to })
+    shares = session.shares.map(((when, from, to)) => Told { secret: :duke, when, from, to })
+    for told in reveals[..2] + shares + reveals[2..] {
+      Told { when, from, to, .. } = told
+      is_possible = from.map(teller => model.knows(teller, :duke, when.time)) else true
+      telling = Telling { scene: when.id(), time: when.time, teller: from?.id(), listener: to.id() }
+      expect real.record(telling) == is_possible
+      if is_possible { model.log.push(told) }
+    }
+
+    real.rewind(Rewind { scene: session.rewound.id(), at: Moment.epoch() })
+    model.rewind(session.rewound)
+    expect real.standing.size + real.canceled.size == model.log.size
+    for number, told in model.log {
+      expect real.standing.any(entry => entry.number == number) == not told.is_canceled
+    }
+
+    for who in Who.all {
+      expect real.earliest_times().get(who.id()) == model.known_since(who, :duke, :dusk)
+    }
+  }
 }
