@@ -41,18 +41,12 @@ pub fn State.history(
   fact: FactId,
   wanted: Paging,
 ) -> store.Page<HistoryLine> {
-  row = error.found(@ledgers.get((master.campaign_id, fact)))
-  first = if wanted.from.is_empty() {
-    0
-  } else {
-    error.check_field("from", wanted.from.to_int(), "isn't a cursor")
-  }
+  first = error.check_field("from", parse_cursor(wanted.from), "isn't a cursor")
 
-  var entries = List<(Entry, Rewind?)>()
-  for entry in row.standing { entries.push((entry, none)) }
-  for canceled in row.canceled { entries.push((canceled.entry, canceled.rewind)) }
-  entries.retain(((entry, _)) => entry.number >= first)
-  entries.sort_by_int(((entry, _)) => entry.number)
+  // The extra one says whether there's another page.
+  entries = error.found(
+    @ledgers.read((master.campaign_id, fact), row => numbered(row, first, wanted.limit + 1))
+  )
 
   items = entries.first_items(wanted.limit).map(((entry, rewound)) => HistoryLine {
     number: entry.number,
@@ -63,4 +57,24 @@ pub fn State.history(
   })
 
   store.Page { items, next: entries.get(wanted.limit).map(((entry, _)) => "{entry.number}") }
+}
+
+fn parse_cursor(cursor: Str) -> Size? {
+  if cursor.is_empty() { 0 } else { Size.of(try cursor.to_int()) }
+}
+
+// Returns up to `count` entries from number `first` on, each with the rewind that canceled it.
+fn numbered(row: Ledger, first: Size, count: Size) -> List<(Entry, Rewind?)> {
+  var entries = List<(Entry, Rewind?)>()
+  for entry in row.standing {
+    if 0 <= entry.number - first < count { entries.push((entry, none)) }
+  }
+
+  for canceled in row.canceled {
+    if 0 <= canceled.entry.number - first < count {
+      entries.push((canceled.entry, canceled.rewind))
+    }
+  }
+
+  entries.sorted_by(((entry, _)) => entry.number)
 }

@@ -68,6 +68,11 @@ pub fn Ledger.first_heard(self, character: CharacterId, time: StoryTime) -> Tell
 
 // The time from which each listener knows the fact.
 pub fn Ledger.earliest_times(self) -> Map<CharacterId, StoryTime> {
+  claim every character, time in result { has_heard(@standing, character, time) }
+  claim every entry in @standing {
+    result.get(entry.telling.listener) is some(time) and time <= entry.telling.time
+  }
+
   var times = Map<CharacterId, StoryTime>()
   for entry in @standing {
     edit earliest = times.get_or_insert(entry.telling.listener, entry.telling.time)
@@ -77,18 +82,33 @@ pub fn Ledger.earliest_times(self) -> Map<CharacterId, StoryTime> {
   times
 }
 
-// Returns false, and records nothing, if the teller doesn't know the fact at that story time.
-pub fn Ledger.record(edit self, telling: Telling) -> Bool {
-  claim result == has_source(old @standing, telling)
+// Returns false, and records none of them, if a teller doesn't know the fact at that story time.
+pub fn Ledger.record(edit self, tellings: [Telling]) -> Bool {
+  claim result == every telling in tellings { has_source(old @standing, telling) }
+  claim @canceled == old @canceled
   claim if result {
-    @standing.last()?.telling == telling and @standing[..@standing.size - 1] == old @standing
+    @standing.size == (old @standing).size + tellings.size
+      and @standing[..(old @standing).size] == old @standing
+      and every i, telling in tellings { @standing[(old @standing).size + i].telling == telling }
   } else {
-    identical(self, old self)
+    @standing == old @standing
   }
 
-  if telling.teller is some(teller) and @first_heard(teller, telling.time) is none { return false }
-  @standing.push(Entry { number: @standing.size + @canceled.size, telling })
+  times = @earliest_times()
+  if not tellings.all(telling => telling.is_possible(times)) { return false }
+
+  first_number = @standing.size + @canceled.size
+  @standing.append(List.filled_by(tellings.size, i => Entry {
+    number: first_number + i,
+    telling: tellings[i],
+  }))
+
   true
+}
+
+fn Telling.is_possible(self, known_since: Map<CharacterId, StoryTime>) -> Bool {
+  teller = @teller else return true
+  known_since.get(teller) is some(since) and since <= @time
 }
 
 pub fn Telling.is_reveal_in(self, scene: SceneId) -> Bool { @teller is none and @scene == scene }
@@ -110,7 +130,7 @@ pub fn Ledger.rewind(edit self, rewind: Rewind) {
 
   reveals = @standing.filter(entry => entry.telling.is_reveal_in(rewind.scene))
   others = @standing.filter(entry => not entry.telling.is_reveal_in(rewind.scene))
-  (founded, unfounded) = split_founded(others)
+  (founded, unfounded) = split_founded(sources_first(others))
   @standing = founded
   mark_canceled(edit @canceled, reveals, rewind)
   mark_canceled(edit @canceled, unfounded, rewind)
@@ -151,6 +171,45 @@ pub proof fn independent_chain_is_kept(
   }
 }
 
+// Puts the reveals first, and then the shares in the order that their tellers learned the fact.
+// This is only for speed: without it, a chain that was typed in backward takes a pass for each
+// link.
+fn sources_first(entries: [Entry]) -> List<Entry> {
+  claim every entry in entries { result.has(entry) }
+  claim every entry in result { entries.has(entry) }
+
+  ranks = learning_order(entries.map(entry => entry.telling))
+  var sorted = copy entries
+  sorted.sort_by_int(entry => match entry.telling.teller {
+    none => -1
+    some(teller) => ranks.get(teller) else ranks.size
+  })
+
+  sorted
+}
+
+// Numbers the characters in the order that the fact reaches them, by Dijkstra's algorithm.
+fn learning_order(tellings: [Telling]) -> Map<CharacterId, Int> {
+  by_teller = tellings.group_by(telling => telling.teller)
+  var ranks = Map<CharacterId, Int>(), pending = Heap<Telling>()
+  for telling in tellings {
+    if telling.teller is none { pending.push(telling, is_earlier) }
+  }
+
+  while pending.pop(is_earlier) is some(heard) {
+    if ranks.has(heard.listener) { continue }
+    ranks[heard.listener] = ranks.size
+    shares = by_teller.get(heard.listener) else continue
+    for share in shares {
+      if share.time >= heard.time { pending.push(share, is_earlier) }
+    }
+  }
+
+  ranks
+}
+
+fn is_earlier(a: Telling, b: Telling) -> Bool { a.time < b.time }
+
 // Returns the entries that lead back to a reveal, each after its source, and then those that don't.
 // This builds up from the reveals, since striking out shares instead would leave a circle standing.
 fn split_founded(take entries: List<Entry>) -> (List<Entry>, List<Entry>) {
@@ -161,7 +220,7 @@ fn split_founded(take entries: List<Entry>) -> (List<Entry>, List<Entry>) {
 
   var replay = Replay { kept: [], known_since: Map() }, waiting = entries
 
-  // A source may have been typed in after its share, so one pass isn't always enough.
+  // The answer is right in any order, but a source that follows its share costs another pass.
   loop {
     invariant every entry in replay.kept { (old entries).has(entry) }
     invariant every entry in waiting { (old entries).has(entry) }

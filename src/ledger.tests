@@ -9,11 +9,11 @@ const cleo = character(2)
 
 // In these helpers, each story time has one scene.
 fn Ledger.reveal_to(edit self, listener: CharacterId, time: StoryTime) {
-  expect @record(Telling { scene: scene(time), time, teller: none, listener })
+  expect @record([Telling { scene: scene(time), time, teller: none, listener }])
 }
 
 fn Ledger.share(edit self, teller: CharacterId, listener: CharacterId, time: StoryTime) -> Bool {
-  @record(Telling { scene: scene(time), time, teller, listener })
+  @record([Telling { scene: scene(time), time, teller, listener }])
 }
 
 fn Ledger.known_since(self, who: CharacterId) -> Int? { @first_heard(who, 1_000_000)?.time }

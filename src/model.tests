@@ -132,7 +132,7 @@ test "a ledger agrees with the model" (sessions: [Session; 3]) {
       Told { when, from, to, .. } = told
       is_possible = from.map(teller => model.knows(teller, :duke, when.time)) else true
       telling = Telling { scene: when.id(), time: when.time, teller: from?.id(), listener: to.id() }
-      expect real.record(telling) == is_possible
+      expect real.record([telling]) == is_possible
       if is_possible { model.log.push(told) }
     }
 

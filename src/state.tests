@@ -97,7 +97,7 @@ test "only the game master writes facts, and a campaign has 2,000" {
 
 fn State.tell(edit self, scene: SceneId, teller: CharacterId?, listener: CharacterId) {
   telling = Telling { scene, time: 10, teller, listener }
-  expect @ledgers.update(secret, row => { expect row.record(telling) })
+  expect @ledgers.update(secret, row => { expect row.record([telling]) })
 }
 
 test "a player only adds their own characters' shares, in the current scene" {

@@ -55,10 +55,7 @@ fn State.record(
   tellings: [Telling],
 ) {
   var row = @ledgers.get((campaign_id, fact)) else fail unknown_fact()
-  for telling in tellings {
-    if not row.record(telling) { fail unknown_fact() }
-  }
-
+  if not row.record(tellings) { fail unknown_fact() }
   @ledgers.put((campaign_id, fact), row)
   @edit_seat(campaign_id, user_id, seat => { seat.tellings_entered += tellings.size })
 }

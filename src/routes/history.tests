@@ -41,6 +41,9 @@ test "the history keeps what was rewound, beside the scene's replay" {
       and first.text_at("items.1.rewound.scene") == dawn
     last = game.master.get("{path}&from={first.text_at("next")}")
     expect last.json_at("items.0.rewound") == "null" and last.json_at("next") == "null"
+    for cursor in ["x", "-1", "9223372036854775807"] {
+      expect game.master.get("{path}&from={cursor}").status() == 400
+    }
   })
 }
 

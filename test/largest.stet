@@ -1,0 +1,199 @@
+// Fills campaigns to their quotas on the built server, and then rewinds, restarts and reads them.
+// It prints how long the heaviest requests take.
+import error
+import exec
+import json { Json }
+import settings
+import unix
+import web
+
+const players = 25
+const characters = 500
+const scenes = 5_000
+const facts = 2_000
+const player_allowance = 3_000
+const master_allowance = 25_000
+const all_tellings = master_allowance + players * player_allowance
+const reveals_per_fact = master_allowance / facts
+const shares_per_fact = players * player_allowance / facts
+
+data Joined is Json { id: Text, token: Text }
+data Made is Json { id: Text }
+data Invitation is Json { code: Text }
+data Told is Json { fact: Text, from: Text?, to: List<Text> }
+data Undone { tellings: Int }
+data Rewound is Json { canceled: List<Undone> }
+data Page is Json { items: List<json.RawJson>, next: Text? }
+
+data Person { id: Text, api: web.Client }
+data Game { master: Person, id: Text, cast: List<Text> = [] }
+
+// Starts the server, and waits until it says that it's ready.
+fn start() -> exec.Child {
+  program = settings.program("PROGRAM") else panic("PROGRAM isn't set")
+  options = exec.Start { output: :pipe, overrides: exec.any_environment() }
+  :started(server) = exec.start(program, options) else panic("the server didn't start")
+  if Exec.stream(server, :output)?.next() is none { panic("the server didn't start") }
+  server
+}
+
+fn sign_up(name: Str) -> Person {
+  url = settings.url("URL") else panic("URL isn't set")
+  var api = web.Client { site: web.site(url) }
+  login = json.object().put("name", name).put("password", "a long password").finish()
+  joined = api.post_json<Joined>("/join", login)
+  api.auth = web.bearer_from_secret(copy joined.token, url)
+  Person { id: joined.id, api }
+}
+
+fn Game.new(master: Person, party: [Person]) -> Game {
+  id = master.api.post_json<Made>("/campaigns", `{"name":"Ravenmoor"}`).id
+  invitation = master.api.post_json<Invitation>("/campaigns/{id}/invitation", `{}`)
+  for player in party {
+    _ = player.api.post("/campaigns/{id}/players", :json(json.encode(invitation)))
+  }
+
+  var game = Game { master, id }
+  for _ in 0..characters { game.cast.push(game.add("characters", `{"name":"Extra"}`)) }
+  game
+}
+
+fn Game.add(self, kind: Str, body: Text) -> Text {
+  @master.api.post_json<Made>("/campaigns/{@id}/{kind}", body).id
+}
+
+fn Game.play_new_scene(self) -> Text {
+  scene = @add("scenes", `{"title":"The ball","time":1}`)
+  body = json.object().put("scene", scene).finish()
+  _ = @master.api.request("/campaigns/{@id}/current-scene", web.Request {
+    method: "PUT",
+    body: :json(body),
+  })
+
+  scene
+}
+
+fn Game.assign(self, character: Str, player: Person) {
+  body = json.object().put("player", player.id).finish()
+  request = web.Request { method: "PUT", body: :json(body) }
+  _ = @master.api.request("/campaigns/{@id}/characters/{character}/player", request)
+}
+
+fn Game.tell(self, by: Person, scene: Str, told: Told) {
+  kind = if told.from is none { "reveals" } else { "shares" }
+  _ = by.api.post("/campaigns/{@id}/scenes/{scene}/{kind}", :json(json.encode(told)))
+}
+
+// Returns how many tellings were canceled.
+fn Game.rewind(self, scene: Str) -> Int {
+  rewound = @master.api.post_json<Rewound>("/campaigns/{@id}/scenes/{scene}/rewind", `{}`)
+  rewound.canceled.sum(undone => undone.tellings)
+}
+
+fn count_items(page_from: fn(Str) -> Page fails error.Error) -> Int {
+  var count = 0, cursor = ""
+  loop {
+    page = page_from(cursor)
+    count += page.items.size
+    cursor = page.next else return count
+  }
+}
+
+fn Game.count(self, kind: Str) -> Int {
+  count_items(from => @master.api.get_json<Page>("/campaigns/{@id}/{kind}?limit=200&from={from}"))
+}
+
+fn Game.count_under(self, kind: Str, id: Str, list: Str) -> Int {
+  count_items(
+    from => @master.api.get_json<Page>("/campaigns/{@id}/{kind}/{id}/{list}?limit=200&from={from}")
+  )
+}
+
+fn measure(what: Str, expected: Int, work: fn() -> Int fails error.Error) {
+  began = Clock.monotonic()
+  found = work()
+  Console.print("{what}: {found} in {Clock.monotonic() - began}")
+  if found != expected { panic("expected {expected}, but found {found}") }
+}
+
+// Every telling is of one fact. Its chain is typed in backward, which is the slowest order to
+// trace.
+fn one_deep_fact(game: Game, party: [Person]) {
+  fact = game.add("facts", `{"title":"The duke is a vampire"}`)
+  (first, second) = (game.play_new_scene(), game.play_new_scene())
+  game.tell(game.master, first, Told { fact, from: none, to: game.cast })
+  for i in reverse 1..characters {
+    game.tell(game.master, second, Told { fact, from: game.cast[i - 1], to: [game.cast[i]] })
+  }
+
+  gossip = game.cast[characters - 1]
+  told = Told { fact, from: gossip, to: copy game.cast[..250] }
+  for _ in 0..(master_allowance - 2 * characters) / 250 { game.tell(game.master, second, told) }
+  for player in party {
+    game.assign(gossip, player)
+    for _ in 0..player_allowance / 250 { game.tell(player, second, told) }
+  }
+
+  game.tell(game.master, second, Told { fact, from: none, to: [game.cast[0]] })
+  measure("rewinding one of two sources", characters, () => game.rewind(first))
+  measure("rewinding the other", all_tellings - characters, () => game.rewind(second))
+  measure("reading the history", all_tellings, () => game.count_under("facts", fact, "history"))
+}
+
+// The tellings are spread over all of the facts, each of which is as long as it can be. Returns
+// the scene that they were told in.
+fn many_long_facts(game: Game, party: [Person]) -> Text {
+  for _ in 1..scenes { _ = game.add("scenes", `{"title":"Later","time":2}`) }
+  scene = game.play_new_scene()
+  body = json.object().put("title", "🦇".repeat(200)).put("text", "🦇".repeat(10_000)).finish()
+  sage = game.cast[0]
+  var left = List<Text>()
+  for _ in 0..facts { left.push(game.add("facts", body)) }
+
+  for player in party {
+    game.assign(sage, player)
+    for fact in left.split_off(left.size - facts / players) {
+      game.tell(game.master, scene, Told {
+        fact,
+        from: none,
+        to: copy game.cast[..reveals_per_fact],
+      })
+
+      game.tell(player, scene, Told {
+        fact,
+        from: sage,
+        to: copy game.cast.last_items(shares_per_fact),
+      })
+    }
+  }
+
+  scene
+}
+
+fn main() {
+  var server = start(), party = List<Person>()
+  master = sign_up("gail")
+  for i in 0..players { party.push(sign_up("player{i}")) }
+  one_deep_fact(Game(master, party), party)
+
+  game = Game(master, party)
+  scene = many_long_facts(game, party)
+  _ = exec.stop(server, :kill, 0s)
+  server = start()
+  measure("listing characters", characters, () => game.count("characters"))
+  measure("listing scenes", scenes, () => game.count("scenes"))
+  measure("listing facts", facts, () => game.count("facts"))
+  measure("listing handouts", facts, () => game.count_under("characters", game.cast[0], "handouts"))
+  measure(
+    "rewinding every fact",
+    (reveals_per_fact + shares_per_fact) * facts,
+    () => game.rewind(scene),
+  )
+  _ = master.api.request("/campaigns/{game.id}", web.Request { method: "DELETE" })
+
+  // On Windows, :term is a kill.
+  stopped = exec.stop(server, :term, 10s)
+  if stopped is not :exited(0) and Process.system() is not :windows {
+    panic("the server didn't stop cleanly")
+  }
+}
