@@ -118,3 +118,13 @@ test "a player can enter 3,000 tellings, and the game master 25,000" {
     }
   }
 }
+
+test "deleting a campaign leaves none of its rows" {
+  expect is_allowed("gail", state => {
+    state.facts.put(secret, Fact { title: "The duke is a vampire", text: "" })
+    state.delete_campaign(GameMaster { user_id: "gail", campaign_id: ravenmoor })
+    State { campaigns, seats, characters, scenes, facts, ledgers } = state
+    expect campaigns.size() + seats.size() + characters.size() == 0
+    expect scenes.size() + facts.size() + ledgers.size() == 0
+  })
+}

@@ -1,4 +1,4 @@
-// Fills campaigns to their quotas on the built server, and then rewinds, restarts and reads them.
+// Fills campaigns to their quotas on the built server, and then rewinds, reads and deletes them.
 // It prints how long the heaviest requests take.
 import error
 import exec
@@ -189,7 +189,10 @@ fn main() {
     (reveals_per_fact + shares_per_fact) * facts,
     () => game.rewind(scene),
   )
-  _ = master.api.request("/campaigns/{game.id}", web.Request { method: "DELETE" })
+
+  full = Game(master, party)
+  _ = many_long_facts(full, party)
+  _ = master.api.request("/campaigns/{full.id}", web.Request { method: "DELETE" })
 
   // On Windows, :term is a kill.
   stopped = exec.stop(server, :term, 10s)

@@ -11,10 +11,14 @@ pub fn add_routes(edit router: http.Router<Text>) {
   router.write("POST /campaigns", create)
   router.read("GET /campaigns", list)
   router.read("GET /campaigns/:campaign", show)
-  router.write("DELETE /campaigns/:campaign", delete)
   router.write("POST /campaigns/:campaign/invitation", invite)
   router.write("POST /campaigns/:campaign/players", accept_invitation)
   router.write("DELETE /campaigns/:campaign/players/:player", remove_player)
+
+  // This removes all of a campaign's rows in one change.
+  router.with(http.Options { cpu: 5s }, group => {
+    group.write("DELETE /campaigns/:campaign", delete)
+  })
 }
 
 data CampaignView {

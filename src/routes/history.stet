@@ -8,8 +8,12 @@ import /src/paging { Listing, Paging }
 import /src/state { database, HistoryLine, Undone }
 
 pub fn add_routes(edit router: http.Router<Text>) {
-  router.write("POST /campaigns/:campaign/scenes/:scene/rewind", rewind)
   router.read("GET /campaigns/:campaign/facts/:fact/history", list)
+
+  // A rewind is one change, and may have to rewrite every ledger in a full campaign.
+  router.with(http.Options { cpu: 5s }, group => {
+    group.write("POST /campaigns/:campaign/scenes/:scene/rewind", rewind)
+  })
 }
 
 data RewindView is Json { canceled: List<Undone> }
