@@ -7,10 +7,26 @@ pub Undone is Json
 
 // The scene itself stays, and can be played again.
 pub fn State.rewind_scene(edit self, master: GameMaster, rewind: Rewind) -> List<Undone> {
+  claim succeeds == (old @scenes).has((master.campaign_id, rewind.scene))
+  claim if succeeds {
+    every fact: FactId { not @has_reveal_in((master.campaign_id, fact), rewind.scene) }
+  }
+
   if not @scenes.has((master.campaign_id, rewind.scene)) { fail error.not_found() }
 
   var undone = List<Undone>()
-  for key in @ledgers.keys_in(:under(master.campaign_id)) {
+  keys = @ledgers.keys_in(:under(master.campaign_id))
+  prove every fact: FactId {
+    if @ledgers.has((master.campaign_id, fact)) { keys.has((master.campaign_id, fact)) }
+  }
+
+  for done, key in keys {
+    invariant every fact: FactId {
+      if @ledgers.has((master.campaign_id, fact)) { keys.has((master.campaign_id, fact)) }
+    }
+
+    invariant every i in 0..done { not @has_reveal_in(keys[i], rewind.scene) }
+
     var row = @ledgers.get(key) else panic("the key has just been listed")
     if not row.standing.any(entry => entry.telling.is_reveal_in(rewind.scene)) { continue }
 
@@ -21,6 +37,12 @@ pub fn State.rewind_scene(edit self, master: GameMaster, rewind: Rewind) -> List
   }
 
   undone
+}
+
+spec fn State.has_reveal_in(self, key: (CampaignId, FactId), scene: SceneId) -> Bool {
+  @ledgers.row(key) is some(row) and any entry in row.standing {
+    entry.telling.teller is none and entry.telling.scene == scene
+  }
 }
 
 // `from` is none for a reveal, and `rewound` is none while the telling stands.

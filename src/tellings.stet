@@ -27,6 +27,8 @@ pub fn State.reveal_fact(
 }
 
 pub fn State.share_fact(edit self, teller: Viewpoint, fact: FactId, listeners: Listeners) {
+  claim if succeeds { (old self).knows(teller, fact) }
+
   if listeners.has(teller.character) {
     fail error.bad_request("A character can't tell themselves.", code: "tells_self")
   }
