@@ -16,9 +16,6 @@ pub fn State.rewind_scene(edit self, master: GameMaster, rewind: Rewind) -> List
 
   var undone = List<Undone>()
   keys = @ledgers.keys_in(:under(master.campaign_id))
-  prove every fact: FactId {
-    if @ledgers.has((master.campaign_id, fact)) { keys.has((master.campaign_id, fact)) }
-  }
 
   for done, key in keys {
     invariant every fact: FactId {

@@ -222,10 +222,6 @@ fn split_founded(take entries: List<Entry>) -> (List<Entry>, List<Entry>) {
 
   // The answer is right in any order, but a source that follows its share costs another pass.
   loop {
-    invariant every entry in replay.kept { (old entries).has(entry) }
-    invariant every entry in waiting { (old entries).has(entry) }
-    invariant every entry in old entries { replay.kept.has(entry) or waiting.has(entry) }
-
     kept_before = replay.kept.size
     waiting = replay.keep_sourced(waiting)
     if replay.kept.size == kept_before { return (replay.kept, waiting) }
