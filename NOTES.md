@@ -20,3 +20,22 @@
 6. Only the game master runs the story, no other player speaks for my character, and nobody outside
    the campaign sees any of it.
 7. What the server said it saved is still there after a crash, and a rewind is never half done.
+
+## Other rules
+- Scenes with the same story time are simultaneous: what's learned in one is known in all of them.
+- A reveal counts as soon as the current scene is at or after its time, whether or not its own scene
+  was ever current.
+- Until a scene is made current, asking for handouts gets 409 `no_current_scene`.
+- If a character first heard a fact twice at one story time, the handout names the one typed first.
+- Telling someone who already knows succeeds, and counts as another source. A character can't tell
+  themselves.
+- Sharing a fact that the teller doesn't know gets the same 404 as one that doesn't exist.
+- Players aren't told of a rewind. What was canceled just disappears for them.
+- Players see every character's name, so a name mustn't hold a secret. Of the scenes, they see only
+  the current one and those that their handouts name.
+- Knowledge belongs to the character, and goes with it to a new player. A player who leaves gives up
+  their characters, and their shares stand.
+- An invitation works for any number of people, until it's replaced or a player is dismissed.
+- Scenes and facts can't be edited, and they and characters are deleted only with their campaign.
+- Names and titles have 1 to 200 characters, and needn't be unique.
+- Players who have left, and tellings that were canceled, still count toward the quotas.

@@ -1,9 +1,18 @@
 // A server that tracks which characters in a role-playing campaign know which secrets.
 //
-// routes/ has the handlers, and state.stet has the stored data.
+// ledger.stet has the rules of knowing, sharing and rewinding. state.stet and its parts have the
+// stored data, and routes/ has the handlers.
 //
 // What must never happen, and what stops it:
-// - Someone changes another's campaign. `State.rules` refuses that, whichever route tries.
+// - A player sees a fact too soon. They only get facts from `State.handouts`, whose claims rule it
+//   out.
+// - A share has no source, or a rewind takes too much or too little. Ledger's claims rule those
+//   out.
+// - A hidden fact leaves a trace. Ids are random, quotas aren't shared, and secrecy.tests compares
+//   what a player is sent with and without a secret.
+// - Someone oversteps their role. State's methods take a check from access.stet, and rules.stet
+//   tests every change.
+// - A rewind is half done. It's one change to the store.
 
 import cores
 import settings
