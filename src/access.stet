@@ -7,8 +7,7 @@ pub check Viewer { user_id: Text, campaign_id: CampaignId, pub readonly campaign
 
 // An outsider gets 404, as if there were no such campaign.
 pub fn State.viewer(self, caller: SignedIn<Text>, campaign_id: CampaignId) -> Viewer {
-  claim succeeds
-    == (@campaigns.has(campaign_id) and @seats.row((campaign_id, caller.id))?.has_left == false)
+  claim succeeds == (@campaigns.has(campaign_id) and @has_seat(campaign_id, caller.id))
   claim if succeeds {
     result.user_id == caller.id
       and result.campaign_id == campaign_id
@@ -17,6 +16,10 @@ pub fn State.viewer(self, caller: SignedIn<Text>, campaign_id: CampaignId) -> Vi
 
   if not @is_seated(campaign_id, caller.id) { fail error.not_found() }
   Viewer { user_id: caller.id, campaign_id, campaign: error.found(@campaigns.get(campaign_id)) }
+}
+
+spec fn State.has_seat(self, campaign_id: CampaignId, user_id: Str) -> Bool {
+  @seats.row((campaign_id, user_id))?.has_left == false
 }
 
 fn State.is_seated(self, campaign_id: CampaignId, user_id: Str) -> Bool {
@@ -34,7 +37,11 @@ fn Campaign.role_of(self, user_id: Str) -> Role {
 pub check GameMaster { user_id: Text, campaign_id: CampaignId }
 
 pub fn State.game_master(self, caller: SignedIn<Text>, campaign_id: CampaignId) -> GameMaster {
-  claim if succeeds { @campaigns.row(result.campaign_id)?.game_master == caller.id }
+  claim succeeds
+    == (@campaigns.row(campaign_id)?.game_master == caller.id and @has_seat(campaign_id, caller.id))
+  claim if succeeds {
+    result.user_id == caller.id and result.campaign_id == campaign_id
+  }
 
   if @viewer(caller, campaign_id).role() != :game_master { fail game_master_only() }
   GameMaster { user_id: caller.id, campaign_id }
@@ -67,14 +74,15 @@ pub fn State.viewpoint(
   character: CharacterId,
   asked_scene: SceneId?,
 ) -> Viewpoint {
+  claim succeeds
+    == (@scene_meant(campaign_id, asked_scene) is some(meant)
+      and @may_act_as(caller.id, campaign_id, character, meant))
   claim if succeeds {
-    @seats.row((result.campaign_id, caller.id))?.has_left == false
-      and @scenes.row((result.campaign_id, result.scene))?.time == result.time
-  }
-
-  claim if succeeds and @campaigns.row(result.campaign_id)?.game_master != caller.id {
-    @characters.row((result.campaign_id, result.character))?.player == caller.id
-      and @campaigns.row(result.campaign_id)?.current_scene == result.scene
+    result.user_id == caller.id
+      and result.campaign_id == campaign_id
+      and result.character == character
+      and @scene_meant(campaign_id, asked_scene) == result.scene
+      and @scenes.row((campaign_id, result.scene))?.time == result.time
   }
 
   viewer = @viewer(caller, campaign_id)
@@ -97,4 +105,23 @@ pub fn State.viewpoint(
 
   time = error.found(@scenes.get((campaign_id, scene))).time
   Viewpoint { user_id: caller.id, campaign_id, character, scene, time }
+}
+
+spec fn State.scene_meant(self, campaign_id: CampaignId, asked_scene: SceneId?) -> SceneId? {
+  asked_scene else @campaigns.row(campaign_id)?.current_scene
+}
+
+spec fn State.may_act_as(
+  self,
+  user_id: Str,
+  campaign_id: CampaignId,
+  character: CharacterId,
+  scene: SceneId,
+) -> Bool {
+  @has_seat(campaign_id, user_id)
+    and @scenes.has((campaign_id, scene))
+    and @campaigns.row(campaign_id) is some(campaign)
+    and @characters.row((campaign_id, character)) is some(row)
+    and (campaign.game_master == user_id
+      or (row.player == user_id and campaign.current_scene == scene))
 }
