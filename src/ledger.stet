@@ -23,11 +23,18 @@ pub type Ledger { pub readonly standing: List<Entry>, pub readonly canceled: Lis
     if is_founded(old @standing) { is_founded(@standing) }
   }
 
+  claim every method {
+    if (old self).is_numbered() { @is_numbered() }
+  }
+
+  claim every method { (old @canceled).is_prefix_of(@canceled) }
+
 pub Ledger is store.Row
 pub Ledger is Equal
 
 pub fn Ledger.new() -> Ledger {
-  claim result.standing.is_empty() and is_founded(result.standing)
+  claim result.standing.is_empty() and result.canceled.is_empty()
+  claim is_founded(result.standing) and result.is_numbered()
 
   Ledger { standing: [], canceled: [] }
 }
@@ -49,6 +56,19 @@ spec fn has_source(entries: [Entry], telling: Telling) -> Bool {
 // who tell each other at the same story time can't be each other's only source.
 pub spec fn is_founded(entries: [Entry]) -> Bool {
   every i in 0..entries.size { has_source(entries[..i], entries[i].telling) }
+}
+
+// A standing entry shares its number with no other entry, so it can't also be a canceled one.
+pub spec fn Ledger.is_numbered(self) -> Bool {
+  next_number = @standing.size + @canceled.size
+  (every entry in @standing { entry.number < next_number })
+    and (every gone in @canceled { gone.entry.number < next_number })
+    and (every entry in @standing {
+      every gone in @canceled { gone.entry.number != entry.number }
+    })
+    and every entry in @standing {
+      every other in @standing { other == entry or other.number != entry.number }
+    }
 }
 
 // Returns how the character first learned the fact, or none if they don't know it at that time.
@@ -89,7 +109,10 @@ pub fn Ledger.record(edit self, tellings: [Telling]) -> Bool {
   claim if result {
     @standing.size == (old @standing).size + tellings.size
       and @standing[..(old @standing).size] == old @standing
-      and every i, telling in tellings { @standing[(old @standing).size + i].telling == telling }
+      and every i, telling in tellings {
+        entry = @standing[(old @standing).size + i]
+        entry.telling == telling and entry.number == (old @standing).size + @canceled.size + i
+      }
   } else {
     @standing == old @standing
   }
@@ -126,10 +149,16 @@ pub fn Ledger.rewind(edit self, rewind: Rewind) {
     @standing.has(entry) or @canceled.has(Canceled { entry, rewind })
   }
 
-  claim every earlier in old @canceled { @canceled.has(earlier) }
+  claim (old @canceled).is_prefix_of(@canceled)
+  claim every gone in @canceled[(old @canceled).size..] {
+    gone.rewind == rewind and (old @standing).has(gone.entry) and not @standing.has(gone.entry)
+  }
+
+  claim @standing.size + @canceled.size == (old @standing).size + (old @canceled).size
 
   reveals = @standing.filter(entry => entry.telling.is_reveal_in(rewind.scene))
   others = @standing.filter(entry => not entry.telling.is_reveal_in(rewind.scene))
+  prove reveals.size + others.size == @standing.size
   (founded, unfounded) = split_founded(sources_first(others))
   @standing = founded
   mark_canceled(edit @canceled, reveals, rewind)
@@ -137,6 +166,7 @@ pub fn Ledger.rewind(edit self, rewind: Rewind) {
 }
 
 fn mark_canceled(edit canceled: List<Canceled>, entries: [Entry], rewind: Rewind) {
+  claim canceled == old canceled + entries.map(entry => Canceled { entry, rewind })
   claim every earlier in old canceled { canceled.has(earlier) }
   claim every entry in entries { canceled.has(Canceled { entry, rewind }) }
 
@@ -177,6 +207,7 @@ pub proof fn independent_chain_is_kept(
 fn sources_first(entries: [Entry]) -> List<Entry> {
   claim every entry in entries { result.has(entry) }
   claim every entry in result { entries.has(entry) }
+  claim result.size == entries.size
 
   ranks = learning_order(entries.map(entry => entry.telling))
   var sorted = copy entries
@@ -217,6 +248,8 @@ fn split_founded(take entries: List<Entry>) -> (List<Entry>, List<Entry>) {
   claim every entry in result.0 { (old entries).has(entry) }
   claim every entry in result.1 { not has_source(result.0, entry.telling) }
   claim every entry in old entries { result.0.has(entry) or result.1.has(entry) }
+  claim every entry in result.1 { (old entries).has(entry) }
+  claim result.0.size + result.1.size == (old entries).size
 
   var replay = Replay { kept: [], known_since: Map() }, waiting = entries
 
@@ -259,6 +292,7 @@ fn Replay.keep_sourced(edit self, entries: [Entry]) -> List<Entry> {
   claim every entry in @kept { (old @kept).has(entry) or entries.has(entry) }
   claim every entry in result { entries.has(entry) }
   claim every entry in entries { @kept.has(entry) or result.has(entry) }
+  claim @kept.size + result.size == (old @kept).size + entries.size
   claim if @kept.size == (old @kept).size {
     every entry in result { not has_source(@kept, entry.telling) }
   }
