@@ -19,6 +19,23 @@ test "a reveal reaches the chosen characters, and nobody else" {
   })
 }
 
+test "a listener who's named twice is told once, at the scene's own time" {
+  with_server(() => {
+    Party { game, ada, bram, cleo, secret, noon, dusk, .. } = Party("gail")
+    to = [ada.id, bram.id, ada.id]
+    body = json.object().put("fact", secret).put("to", to).finish()
+    expect game.master.post("{game.path}/scenes/{noon}/reveals", body).status() == 204
+    game.play(dusk)
+    expect [ada, bram, cleo].map(hero => game.known_since(hero, secret)) == [12, 12, none]
+
+    share = json.object().put("fact", secret).put("from", bram.id)
+    shared = share.put("to", [cleo.id, ada.id, cleo.id]).finish()
+    expect bram.player.client.post("{game.path}/scenes/{dusk}/shares", shared).status() == 204
+    expect [ada, bram, cleo].map(hero => game.known_since(hero, secret)) == [12, 12, 18]
+    expect game.master.get("{game.path}/facts/{secret}/history").int_at("items.size") == 4
+  })
+}
+
 test "a flashback hides what's learned later, and what's learned in it lasts" {
   with_server(() => {
     Party { game, ada, secret, dawn, noon, dusk, .. } = Party("gail")
