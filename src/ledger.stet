@@ -140,21 +140,10 @@ pub fn Telling.is_reveal_in(self, scene: SceneId) -> Bool { @teller is none and 
 pub fn Ledger.rewind(edit self, rewind: Rewind) {
   claim is_founded(@standing)
   claim every entry in @standing {
-    (old @standing).has(entry)
-      and (entry.telling.teller is not none or entry.telling.scene != rewind.scene)
+    entry.telling.teller is not none or entry.telling.scene != rewind.scene
   }
 
-  claim loses_only_dependents(old @standing, @standing, rewind.scene)
-  claim every entry in old @standing {
-    @standing.has(entry) or @canceled.has(Canceled { entry, rewind })
-  }
-
-  claim (old @canceled).is_prefix_of(@canceled)
-  claim every gone in @canceled[(old @canceled).size..] {
-    gone.rewind == rewind and (old @standing).has(gone.entry) and not @standing.has(gone.entry)
-  }
-
-  claim @standing.size + @canceled.size == (old @standing).size + (old @canceled).size
+  claim @is_rewound_from(old self, rewind)
 
   reveals = @standing.filter(entry => entry.telling.is_reveal_in(rewind.scene))
   others = @standing.filter(entry => not entry.telling.is_reveal_in(rewind.scene))
@@ -163,6 +152,20 @@ pub fn Ledger.rewind(edit self, rewind: Rewind) {
   @standing = founded
   mark_canceled(edit @canceled, reveals, rewind)
   mark_canceled(edit @canceled, unfounded, rewind)
+}
+
+// The rewind took only what it had to, added nothing, and recorded just what it took.
+pub spec fn Ledger.is_rewound_from(self, was: Ledger, rewind: Rewind) -> Bool {
+  loses_only_dependents(was.standing, @standing, rewind.scene)
+    and (every entry in @standing { was.standing.has(entry) })
+    and was.canceled.is_prefix_of(@canceled)
+    and (every entry in was.standing {
+      @standing.has(entry) or @canceled.has(Canceled { entry, rewind })
+    })
+    and (every gone in @canceled[was.canceled.size..] {
+      gone.rewind == rewind and was.standing.has(gone.entry) and not @standing.has(gone.entry)
+    })
+    and @standing.size + @canceled.size == was.standing.size + was.canceled.size
 }
 
 fn mark_canceled(edit canceled: List<Canceled>, entries: [Entry], rewind: Rewind) {
