@@ -71,14 +71,27 @@ pub spec fn Ledger.is_numbered(self) -> Bool {
     }
 }
 
+// Of all the times that the character has heard the fact, this is the earliest in the story. Of
+// several at that time, it's the one that was typed first, wherever it is in the list.
+pub spec fn is_first_hearing(entries: [Entry], first: Entry) -> Bool {
+  entries.has(first) and every other in entries {
+    if other.telling.listener == first.telling.listener {
+      first.telling.time < other.telling.time
+        or (first.telling.time == other.telling.time and first.number <= other.number)
+    }
+  }
+}
+
 // Returns how the character first learned the fact, or none if they don't know it at that time.
 pub fn Ledger.first_heard(self, character: CharacterId, time: StoryTime) -> Telling? {
   claim (result is not none) == has_heard(@standing, character, time)
   claim if result is some(first) {
     first.listener == character
       and first.time <= time
-      and @standing.any(entry => entry.telling == first)
       and not has_heard(@standing, character, first.time - 1)
+      and any entry in @standing {
+        entry.telling == first and is_first_hearing(@standing, entry)
+      }
   }
 
   heard =
@@ -88,7 +101,10 @@ pub fn Ledger.first_heard(self, character: CharacterId, time: StoryTime) -> Tell
 
 // The time from which each listener knows the fact.
 pub fn Ledger.earliest_times(self) -> Map<CharacterId, StoryTime> {
-  claim every character, time in result { has_heard(@standing, character, time) }
+  claim every character, time in result {
+    has_heard(@standing, character, time) and not has_heard(@standing, character, time - 1)
+  }
+
   claim every entry in @standing {
     result.get(entry.telling.listener) is some(time) and time <= entry.telling.time
   }

@@ -7,7 +7,25 @@ data LedgerIndexes { known_since: store.Index<(CampaignId, CharacterId, Int)> }
 
 LedgerIndexes is store.Indexes<(CampaignId, FactId), Ledger> {
   fn add_keys(edit self, key: (CampaignId, FactId), row: Ledger) {
-    for character, time in row.earliest_times() { @known_since.add((key.0, character, time)) }
+    // Each listener gets one key, at the time from which they know the fact.
+    claim every added: (CampaignId, CharacterId, Int) {
+      @known_since.has(added)
+        == ((old @known_since).has(added)
+          or (added.0 == key.0
+            and ledger.has_heard(row.standing, added.1, added.2)
+            and not ledger.has_heard(row.standing, added.1, added.2 - 1)))
+    }
+
+    times = row.earliest_times()
+    for character, time in times {
+      invariant every added: (CampaignId, CharacterId, Int) {
+        @known_since.has(added)
+          == ((old @known_since).has(added)
+            or (added.0 == key.0 and not _rest.has(added.1) and times.get(added.1) == added.2))
+      }
+
+      @known_since.add((key.0, character, time))
+    }
   }
 }
 
