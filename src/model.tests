@@ -1,7 +1,8 @@
 // Plays random stories on the real code and on a slow model that's written from the spec's words.
+import json { Json }
 import uuid { Uuid }
 import server/scenarios { kill, start }
-import ./helpers { Party }
+import ./helpers { Game, Hero, Party }
 import ./ids { CharacterId, SceneId }
 import ./ledger { Ledger, Rewind, Telling }
 import ./main { with_server }
@@ -40,6 +41,14 @@ fn Model.known_since(self, who: Who, secret: Secret, now: When) -> Int? {
     .min()
 }
 
+// The earliest telling that stands, and of several at that time, the one that was typed first.
+fn Model.source(self, who: Who, secret: Secret, now: When) -> Told? {
+  since = try @known_since(who, secret, now)
+  @log.first_where(told => {
+    not told.is_canceled and told.secret == secret and told.to == who and told.when.time == since
+  })
+}
+
 fn Model.rewind(edit self, when: When) {
   for edit told in @log {
     if told.from is none and told.when == when { told.is_canceled = true }
@@ -49,6 +58,21 @@ fn Model.rewind(edit self, when: When) {
     if @log[i].from is some(teller) and not @knows(teller, @log[i].secret, @log[i].when.time) {
       @log[i].is_canceled = true
     }
+  }
+}
+
+data SceneShown { id: Text, time: Int }
+data HandoutShown { fact: Text, learned_in: SceneShown, told_by: Text? }
+data HandoutPage is Json { items: List<HandoutShown>, next: Text? }
+
+// Reads them one to a page, so that every cursor is followed.
+fn all_handouts(game: Game, hero: Hero) -> List<HandoutShown> {
+  var handouts = List<HandoutShown>(), cursor = ""
+  loop {
+    reply = hero.player.client.get("{game.handouts_path(hero)}?limit=1&from={cursor}")
+    page = json.decode<HandoutPage>(reply.body) catch _ { panic("that isn't a page of handouts") }
+    handouts.append(page.items)
+    cursor = page.next else return handouts
   }
 }
 
@@ -98,9 +122,17 @@ test "the server agrees with the model" (steps: [Step; 20]) with scenarios {
         }
       }
 
-      for secret in Secret.all {
-        shown = heroes.map(hero => game.known_since(hero, facts[Int(secret)]))
-        expect shown == Who.all.map(who => model.known_since(who, secret, now))
+      for who in Who.all {
+        sources = Secret.all.filter_map(secret => model.source(who, secret, now))
+        expected = sources.map(told => HandoutShown {
+          fact: facts[Int(told.secret)],
+          learned_in: SceneShown { id: scenes[Int(told.when)], time: told.when.time },
+          told_by: told.from.map(teller => copy heroes[Int(teller)].id),
+        })
+
+        shown = all_handouts(game, heroes[Int(who)])
+        expect shown.size == expected.size and expected.all(handout => shown.has(handout))
+        expect shown.map(handout => handout.learned_in.time).is_sorted()
       }
     }
 
@@ -119,6 +151,10 @@ test "the server agrees with the model" (steps: [Step; 20]) with scenarios {
 fn Who.id(self) -> CharacterId { CharacterId(Uuid { high: 0, low: u64(Int(self)) }) }
 fn When.id(self) -> SceneId { SceneId(Uuid { high: 1, low: u64(Int(self)) }) }
 
+fn Told.telling(self) -> Telling {
+  Telling { scene: @when.id(), time: @when.time, teller: @from?.id(), listener: @to.id() }
+}
+
 // Two reveals, many tries at sharing, a third reveal, and then a rewind.
 data Session { reveals: [(When, Who); 3], shares: [(When, Who, Who); 8], rewound: When }
 
@@ -129,10 +165,9 @@ test "a ledger agrees with the model" (sessions: [Session; 3]) {
     reveals = session.reveals.map(((when, to)) => Told { secret: :duke, when, from: none, to })
     shares = session.shares.map(((when, from, to)) => Told { secret: :duke, when, from, to })
     for told in reveals[..2] + shares + reveals[2..] {
-      Told { when, from, to, .. } = told
+      Told { when, from, .. } = told
       is_possible = from.map(teller => model.knows(teller, :duke, when.time)) else true
-      telling = Telling { scene: when.id(), time: when.time, teller: from?.id(), listener: to.id() }
-      expect real.record([telling]) == is_possible
+      expect real.record([told.telling()]) == is_possible
       if is_possible { model.log.push(told) }
     }
 
@@ -145,6 +180,9 @@ test "a ledger agrees with the model" (sessions: [Session; 3]) {
 
     for who in Who.all {
       expect real.earliest_times().get(who.id()) == model.known_since(who, :duke, :dusk)
+      for now in When.all {
+        expect real.first_heard(who.id(), now.time) == model.source(who, :duke, now)?.telling()
+      }
     }
   }
 }

@@ -22,6 +22,29 @@ test "a rewind undoes a chain, and leaves what was learned independently" {
   })
 }
 
+test "of two sources at one story time, the one typed first is named until it's canceled" {
+  with_server(() => {
+    Party { game, ada, bram, cleo, secret, dawn, noon, dusk } = Party("gail")
+    lunch = game.add_scene("Lunch", 12)
+    game.reveal_to(dawn, secret, ada)
+    game.play(noon)
+    expect game.share(noon, secret, ada, bram).status() == 204
+    game.reveal_to(lunch, secret, bram)
+
+    // This rewind leaves both sources, but moves the reveal ahead of the share in the ledger.
+    game.reveal_to(dusk, secret, cleo)
+    expect game.rewind(dusk).int_at("canceled.0.tellings") == 1
+    shared = game.handouts(bram)
+    expect shared.text_at("items.0.learned_in.id") == noon
+    expect shared.text_at("items.0.told_by") == ada.id
+
+    expect game.rewind(dawn).int_at("canceled.0.tellings") == 2
+    revealed = game.handouts(bram)
+    expect revealed.text_at("items.0.learned_in.id") == lunch
+    expect revealed.json_at("items.0.told_by") == "null"
+  })
+}
+
 test "the history keeps what was rewound, beside the scene's replay" {
   with_server(() => {
     Party { game, ada, bram, secret, dawn, noon, .. } = Party("gail")
