@@ -39,6 +39,9 @@ pub fn Ledger.new() -> Ledger {
   Ledger { standing: [], canceled: [] }
 }
 
+// How many tellings have ever been entered, which is also the next one's number.
+pub fn Ledger.size(self) -> Int { @standing.size + @canceled.size }
+
 // What it means to know the fact at some time.
 pub spec fn has_heard(entries: [Entry], character: CharacterId, time: Int) -> Bool {
   any entry in entries {

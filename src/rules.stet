@@ -64,6 +64,28 @@ fn runs(before: State, after: State, user: Str, id: CampaignId) -> Bool {
   (before.campaigns.get(id) else after.campaigns.get(id)) is some(row) and row.game_master == user
 }
 
+// A ledger lasts as long as its campaign, never shrinks, and keeps its canceled entries as they
+// are.
+fn keeps_record(before: State, after: State) -> Bool {
+  after.ledgers.all_changes(before.ledgers, ((id, _), old_row, new_row) => {
+    was = old_row else return true
+    now = new_row else return not after.campaigns.has(id)
+    now.canceled.first_items(was.canceled.size) == was.canceled and now.size() >= was.size()
+  })
+}
+
+// This looks up only the new tellings' scenes, since a ledger may have 100,000 older ones.
+fn tells_on_time(before: State, after: State) -> Bool {
+  after.ledgers.all_changes(before.ledgers, ((id, _), old_row, new_row) => {
+    now = new_row else return true
+    first_new = old_row?.size() else 0
+    now.standing.all(entry => {
+      entry.number < first_new
+        or after.scenes.get((id, entry.telling.scene))?.time == entry.telling.time
+    })
+  })
+}
+
 // A request may break these, and then gets 409 with the message.
 fn guard_quotas(before: State, after: State, edit tx: Tx) {
   State { campaigns, seats, characters, scenes, facts, ledgers: _ } = after

@@ -39,5 +39,12 @@ pub State is saved_state.Stored {
   fn rules(before: State, after: State, edit tx: Tx) {
     guard_authority(before, after, edit tx)
     guard_quotas(before, after, edit tx)
+
+    // These bind the game master too.
+    kept_record = tx.keeps_rule("what's canceled stays canceled", keeps_record(before, after))
+    proved require kept_record
+
+    is_on_time = tells_on_time(before, after)
+    tx.guard_rule("a telling's time is its scene's", is_on_time)
   }
 }

@@ -10,8 +10,13 @@ const butler = CharacterId(uuid.max_value)
 
 fn tx_for(user_id: Str) -> Tx { saved_state.fake_tx(user_id, Moment.epoch()) }
 
-// Returns whether the rules let `user_id` make this edit to a campaign that Gail runs for Ann.
 fn is_allowed(user_id: Str, make_edit: fn(edit State)) -> Bool {
+  broken_rule(user_id, make_edit) is none
+}
+
+// Returns the first rule that `user_id` breaks by this edit to a campaign that Gail runs for Ann.
+// The feast has been rewound once, and played again.
+fn broken_rule(user_id: Str, make_edit: fn(edit State)) -> Text? {
   var before = State {}
   before.campaigns.put(ravenmoor, Campaign {
     name: "Ravenmoor",
@@ -23,11 +28,13 @@ fn is_allowed(user_id: Str, make_edit: fn(edit State)) -> Bool {
   before.characters.put(ada, Character { name: "Ada", player: "ann" })
   before.scenes.put(feast, Scene { title: "The feast", time: 10 })
   before.ledgers.put(secret, Ledger())
+  before.tell(feast.1, none, butler)
+  before.rewind_feast()
   for listener in [ada.1, butler] { before.tell(feast.1, none, listener) }
   var after = copy before, tx = tx_for(user_id)
   make_edit(edit after)
   saved_state.run_rules(before, after, edit tx)
-  tx.broken_rule is none
+  tx.broken_rule.map(name => "{name}")
 }
 
 test "only its game master changes a campaign" {
@@ -95,18 +102,57 @@ test "only the game master writes facts, and a campaign has 2,000" {
   expect has_room_for(2_000, (state, id) => state.facts.put((ravenmoor, FactId(id)), fact))
 }
 
-fn State.tell(edit self, scene: SceneId, teller: CharacterId?, listener: CharacterId) {
-  telling = Telling { scene, time: 10, teller, listener }
+fn State.tell(
+  edit self,
+  scene: SceneId,
+  teller: CharacterId?,
+  listener: CharacterId,
+  time: StoryTime = 10,
+) {
+  telling = Telling { scene, time, teller, listener }
   expect @ledgers.update(secret, row => { expect row.record([telling]) })
+}
+
+fn State.rewind_feast(edit self, at: Moment = Moment.epoch()) {
+  expect @ledgers.update(secret, row => row.rewind(Rewind { scene: feast.1, at }))
 }
 
 test "a player only adds their own characters' shares, in the current scene" {
   expect is_allowed("gail", state => state.tell(feast.1, none, butler))
   expect is_allowed("ann", state => state.tell(feast.1, ada.1, butler))
-  expect not is_allowed("ann", state => state.tell(feast.1, none, butler))
-  expect not is_allowed("ann", state => state.tell(feast.1, butler, ada.1))
-  expect not is_allowed("ann", state => state.tell(SceneId(uuid.max_value), ada.1, butler))
-  expect not is_allowed("ann", state => state.ledgers.put(secret, Ledger()))
+
+  rule = "a player only adds their own characters' shares, in the current scene"
+  expect broken_rule("ann", state => state.tell(feast.1, none, butler)) == rule
+  expect broken_rule("ann", state => state.tell(feast.1, butler, ada.1)) == rule
+  expect broken_rule("ann", state => state.tell(SceneId(uuid.max_value), ada.1, butler)) == rule
+  expect broken_rule("ann", state => state.ledgers.put(secret, Ledger())) == rule
+  expect broken_rule("ann", state => state.rewind_feast()) == rule
+}
+
+// Replaces the ledger with one of a reveal that was rewound at that moment, if any, and then some
+// more reveals.
+fn State.retype_ledger(edit self, rewound_at: Moment?, more: Int) {
+  @ledgers.put(secret, Ledger())
+  @tell(feast.1, none, butler)
+  if rewound_at is some(at) { @rewind_feast(at) }
+  for _ in 0..more { @tell(feast.1, none, butler) }
+}
+
+test "even the game master can't take back a rewind, or drop a telling" {
+  expect is_allowed("gail", state => state.rewind_feast())
+
+  (rule, epoch) = ("what's canceled stays canceled", Moment.epoch())
+  expect broken_rule("gail", state => state.retype_ledger(none, 2)) == rule
+  expect broken_rule("gail", state => state.retype_ledger(epoch + 1s, 2)) == rule
+  expect broken_rule("gail", state => state.retype_ledger(epoch, 1)) == rule
+  expect broken_rule("gail", state => state.ledgers.remove(secret)) == rule
+}
+
+test "a telling's time is its scene's, whoever enters it" {
+  rule = "a telling's time is its scene's"
+  expect broken_rule("gail", state => state.tell(feast.1, none, butler, each(9, 11))) == rule
+  expect broken_rule("gail", state => state.tell(SceneId(uuid.max_value), none, butler)) == rule
+  expect broken_rule("ann", state => state.tell(feast.1, ada.1, butler, 11)) == rule
 }
 
 test "a player can enter 3,000 tellings, and the game master 25,000" {
