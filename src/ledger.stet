@@ -50,7 +50,7 @@ pub spec fn has_heard(entries: [Entry], character: CharacterId, time: Int) -> Bo
 }
 
 // A reveal needs nothing, and a share needs a teller who knew by then.
-spec fn has_source(entries: [Entry], telling: Telling) -> Bool {
+pub spec fn has_source(entries: [Entry], telling: Telling) -> Bool {
   teller = telling.teller else return true
   has_heard(entries, teller, telling.time)
 }

@@ -1,6 +1,6 @@
 // The stored data. The tables are private, so routes reach them only through this module's parts,
 // which check who is asking.
-part access, campaigns, characters, facts, handouts, history, rules, scenes, tellings
+part access, campaigns, characters, facts, handouts, history, invariants, rules, scenes, tellings
 
 import error
 import json { Json }
@@ -46,5 +46,13 @@ pub State is saved_state.Stored {
 
     is_on_time = tells_on_time(before, after)
     tx.guard_rule("a telling's time is its scene's", is_on_time)
+
+    // Only the tests that break a rule on purpose skip these.
+    if not tx.skips_proof {
+      proved require if before.is_valid() { is_on_time }
+      proved require if before.is_valid() { after.is_valid() }
+      proved require if before.is_valid() { after.revives_nothing(before) }
+      proved require after.loses_only_to_rewinds(before)
+    }
   }
 }
