@@ -61,3 +61,30 @@ test "a rewound reveal leaves a player no trace" {
     party.game.rewind(flashback)
   })
 }
+
+test "a player can't tell that a chain among other characters was rewound" {
+  expect_hidden_from_bram((party, rumor) => {
+    Party { game, ada, cleo, secret, dawn, .. } = party
+    flashback = game.add_scene("A flashback", 0)
+    for fact in [secret, rumor] {
+      game.reveal_to(flashback, fact, cleo)
+      expect game.share(dawn, fact, cleo, ada).status() == 204
+      expect game.share(dawn, fact, ada, cleo).status() == 204
+    }
+
+    game.rewind(flashback)
+  })
+}
+
+// The rewound source is earlier than Bram's own, at the same time, or later.
+test "a player can't tell that a second source of what they know was rewound" {
+  time = each(0, 6, 12)
+  expect_hidden_from_bram((party, rumor) => {
+    Party { game, ada, bram, .. } = party
+    aside = game.add_scene("An aside", time)
+    game.reveal_to(aside, rumor, ada)
+    expect game.share_as(game.master, aside, rumor, ada, bram).status() == 204
+    game.reveal_to(aside, rumor, bram)
+    game.rewind(aside)
+  })
+}
