@@ -3,27 +3,27 @@ import json { Json }
 import uuid { Uuid }
 import server/scenarios { kill, start }
 import ./helpers { Game, Hero, Party }
-import ./ids { CharacterId, SceneId }
+import ./ids { CharacterId, FactId, SceneId }
 import ./ledger { Ledger, Rewind, Telling }
 import ./main { with_server }
 
-type Who = ada | bram | cleo
-type Secret = duke | well
+pub type Who = ada | bram | cleo
+pub type Secret = duke | well
 
 // Two scenes share a time, so that ties are tried.
-table When | time: Int {
-  dawn     | 6
-  noon     | 12
-  lunch    | 12
-  dusk     | 18
+pub table When | time: Int {
+  dawn         | 6
+  noon         | 12
+  lunch        | 12
+  dusk         | 18
 }
 
-data Told { secret: Secret, when: When, from: Who?, to: Who, is_canceled: Bool = false }
+pub data Told { secret: Secret, when: When, from: Who?, to: Who, is_canceled: Bool = false }
 
-type Model { log: List<Told> = [] }
+pub data Model { log: List<Told> = [] }
 
 // Searches backward for a chain that ends in a reveal, and that passes through nobody twice.
-fn Model.knows(self, who: Who, secret: Secret, time: Int, asked: [Who] = []) -> Bool {
+pub fn Model.knows(self, who: Who, secret: Secret, time: Int, asked: [Who] = []) -> Bool {
   not asked.has(who) and @log.any(told => {
     if told.is_canceled or told.secret != secret or told.to != who or told.when.time > time {
       return false
@@ -42,14 +42,14 @@ fn Model.known_since(self, who: Who, secret: Secret, now: When) -> Int? {
 }
 
 // The earliest telling that stands, and of several at that time, the one that was typed first.
-fn Model.source(self, who: Who, secret: Secret, now: When) -> Told? {
+pub fn Model.source(self, who: Who, secret: Secret, now: When) -> Told? {
   since = try @known_since(who, secret, now)
   @log.first_where(told => {
     not told.is_canceled and told.secret == secret and told.to == who and told.when.time == since
   })
 }
 
-fn Model.rewind(edit self, when: When) {
+pub fn Model.rewind(edit self, when: When) {
   for edit told in @log {
     if told.from is none and told.when == when { told.is_canceled = true }
   }
@@ -148,8 +148,9 @@ test "the server agrees with the model" (steps: [Step; 20]) with scenarios {
   })
 }
 
-fn Who.id(self) -> CharacterId { CharacterId(Uuid { high: 0, low: u64(Int(self)) }) }
-fn When.id(self) -> SceneId { SceneId(Uuid { high: 1, low: u64(Int(self)) }) }
+pub fn Who.id(self) -> CharacterId { CharacterId(Uuid { high: 0, low: u64(Int(self)) }) }
+pub fn When.id(self) -> SceneId { SceneId(Uuid { high: 1, low: u64(Int(self)) }) }
+pub fn Secret.id(self) -> FactId { FactId(Uuid { high: 2, low: u64(Int(self)) }) }
 
 fn Told.telling(self) -> Telling {
   Telling { scene: @when.id(), time: @when.time, teller: @from?.id(), listener: @to.id() }
