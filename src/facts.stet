@@ -12,6 +12,11 @@ FactIndexes is store.Indexes<(CampaignId, FactId), Fact> {
 }
 
 pub fn State.add_fact(edit self, master: GameMaster, id: FactId, take fact: Fact) {
+  // Its words go nowhere that a player could see them, and nobody knows it yet.
+  claim identical(self, State { ..old self, facts: @facts, ledgers: @ledgers })
+  claim @facts.row((master.campaign_id, id)) == old fact
+  claim @ledgers.row((master.campaign_id, id)) is some(row) and row.standing.is_empty()
+
   @facts.insert((master.campaign_id, id), fact)
   @ledgers.insert((master.campaign_id, id), Ledger())
 }

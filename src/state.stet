@@ -1,6 +1,16 @@
 // The stored data. The tables are private, so routes reach them only through this module's parts,
 // which check who is asking.
-part access, campaigns, characters, facts, handouts, history, invariants, rules, scenes, tellings
+part access
+part campaigns
+part characters
+part facts
+part handouts
+part history
+part invariants
+part privacy
+part rules
+part scenes
+part tellings
 
 import error
 import json { Json }
