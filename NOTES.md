@@ -9,6 +9,9 @@
   other source is at or before the share's story time, even if that source was typed in later.
 - **May a player share in a scene other than the current one?** Here they may not, since they could
   then rewrite the past. The game master makes a flashback current, or enters the share for them.
+- **Should a handout prefer a reveal to a share at the same story time?** Here it names the one typed
+  first. So if two characters told each other, and a rewind leaves only a reveal that was typed
+  after that, both keep the fact, but each one's handout names the other as its source.
 
 ## Rules that must always hold
 1. My character sees a fact only from the story time they learned it, whenever that was typed in.

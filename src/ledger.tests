@@ -79,6 +79,16 @@ test "characters who told each other don't keep a rewound fact alive" {
   expect ledger.standing.is_empty()
 }
 
+// NOTES.md asks the owner about this.
+test "a rewind can leave two characters who name each other as their source" {
+  var ledger = Ledger()
+  ledger.reveal_to(ada, 10)
+  expect ledger.share(ada, bram, 20) and ledger.share(bram, ada, 20)
+  ledger.reveal_to(ada, 20)
+  ledger.rewind_at(10)
+  expect ledger.first_heard(ada, 20)?.teller == bram and ledger.first_heard(bram, 20)?.teller == ada
+}
+
 test "a share in the rewound scene stands if its fact came from elsewhere" {
   var ledger = Ledger()
   ledger.reveal_to(ada, 10)

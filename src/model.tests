@@ -49,6 +49,10 @@ pub fn Model.source(self, who: Who, secret: Secret, now: When) -> Told? {
   })
 }
 
+fn Model.canceled_count(self, secret: Secret) -> Int {
+  @log.count(told => told.secret == secret and told.is_canceled)
+}
+
 pub fn Model.rewind(edit self, when: When) {
   for edit told in @log {
     if told.from is none and told.when == when { told.is_canceled = true }
@@ -113,8 +117,19 @@ test "the server agrees with the model" (steps: [Step; 20]) with scenarios {
           }
         }
         :rewind(when) => {
-          expect game.rewind(scenes[Int(when)]).status() == 200
+          reply = game.rewind(scenes[Int(when)])
+          expect reply.status() == 200
+          before = copy model
           model.rewind(when)
+          counts = List.filled_by(reply.int_at("canceled.size"), i => {
+            (reply.text_at("canceled.{i}.fact"), reply.int_at("canceled.{i}.tellings"))
+          })
+
+          lost = Secret.all.map(secret => {
+            (copy facts[Int(secret)], model.canceled_count(secret) - before.canceled_count(secret))
+          })
+
+          expect counts.sorted() == lost.filter(((_, count)) => count > 0).sorted()
         }
         :crash => {
           kill()
@@ -138,12 +153,16 @@ test "the server agrees with the model" (steps: [Step; 20]) with scenarios {
 
     for secret in Secret.all {
       history = game.master.get("{game.path}/facts/{facts[Int(secret)]}/history?limit=200")
-      canceled = List.filled_by(
-        history.int_at("items.size"),
-        i => history.json_at("items.{i}.rewound") != "null",
-      )
-      expect canceled
-        == model.log.filter(told => told.secret == secret).map(told => told.is_canceled)
+      log = model.log.filter(told => told.secret == secret)
+      expect history.int_at("items.size") == log.size
+      for i, told in log {
+        from = told.from.map(teller => json.quote(heroes[Int(teller)].id)) else "null"
+        expect history.int_at("items.{i}.number") == i
+        expect history.text_at("items.{i}.scene.id") == scenes[Int(told.when)]
+        expect history.json_at("items.{i}.from") == from
+        expect history.text_at("items.{i}.to") == heroes[Int(told.to)].id
+        expect (history.json_at("items.{i}.rewound") != "null") == told.is_canceled
+      }
     }
   })
 }
