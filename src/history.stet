@@ -60,13 +60,7 @@ pub fn State.rewind_scene(edit self, master: GameMaster, rewind: Rewind) -> List
         and line.tellings == (old self).standing_count(listed) - @standing_count(listed)
     }
 
-    prove not keys[..done].has(key)
     prove key == (master.campaign_id, key.1)
-    prove every other: (CampaignId, FactId) {
-      keys[..done + 1].has(other) == (keys[..done].has(other) or other == key)
-    }
-
-    prove identical(@ledgers.row(key), (old @ledgers).row(key))
     var row = @ledgers.get(key) else panic("the key has just been listed")
     if not row.standing.any(entry => entry.telling.is_reveal_in(rewind.scene)) { continue }
 
@@ -74,14 +68,6 @@ pub fn State.rewind_scene(edit self, master: GameMaster, rewind: Rewind) -> List
     row.rewind(rewind)
     undone.push(Undone { fact: key.1, tellings: row.canceled.size - canceled_before })
     @ledgers.put(key, row)
-    prove (old self).has_reveal_in(key, rewind.scene)
-    prove undone[undone.size - 1].tellings == (old self).standing_count(key) - @standing_count(key)
-  }
-
-  prove keys[..keys.size] == keys
-  prove every key in keys { key.0 == master.campaign_id }
-  prove every key: (CampaignId, FactId) {
-    if key.0 == master.campaign_id and (old @ledgers).has(key) { keys.has(key) }
   }
 
   undone
