@@ -76,22 +76,49 @@ can enter 25,000 and each player 3,000. Going over a quota gets 409.
 
 ## How sure it is
 
-**Proved,** for calls that return, and trusting the library's store and sign-in:
-- A fact is among a character's handouts only if they heard it at or before the scene's story time.
-- A share is accepted only if its teller knew the fact by then, and a fact's ledger never holds a
-  standing share that doesn't lead back to a standing reveal.
-- A rewind leaves none of the scene's reveals standing, for any fact of the campaign.
-- Rewinding a fact's ledger keeps every chain that's independent of those reveals, adds nothing, and
-  records all that it cancels.
-- The access checks let in only the campaign's people, pass only its GM as the GM, and give a player
-  only their own characters in the current scene.
+The proofs are about calls that return, and trust the library's store and sign-in.
 
-**Checked on every write:** the quotas, that only the GM changes the campaign, its scenes and its
-facts, and that a player adds only their own characters' shares.
+**Proved of every route,** including any that's added later:
+- Every standing share leads back to a standing reveal, and every standing telling has its scene's
+  story time.
+- While its campaign lasts, a canceled telling stays on record and never stands again.
+- While its campaign lasts, a telling stops standing only by being marked as rewound, and only if it
+  was a reveal in the rewound scene or its teller no longer knew the fact by then.
+
+The first two are proved from an empty store on. Rows that an earlier release saved aren't rechecked.
+
+**Proved of the functions that the routes call:**
+- The access checks let in just the campaign's people, pass just its GM as the GM, and give a player
+  just their own characters in the current scene. Each is for the campaign, character and scene that
+  were asked for.
+- Quotas aside, a reveal is accepted just when its scene, fact and listeners are in the campaign, and
+  a share just when its teller knew the fact by then and its listeners are other characters there.
+  Each chosen listener gets one telling, in that scene and at its time. Nothing else changes but the
+  caller's count toward their quota, and a refusal changes nothing.
+- A rewind leaves none of the scene's reveals standing, keeps every chain that's independent of them,
+  adds nothing, and records and counts what it cancels. It leaves other campaigns, other tables and
+  facts with no reveal in that scene as they were.
+- A handout is of a fact that the character heard at or before the scene's story time. It has that
+  fact's words, and the scene and teller of their earliest hearing, or in a tie the one typed first.
+- The index that handouts are listed from has each listener at the time that they learned the fact,
+  and every fact that's known makes a handout. That the pages then hold them all is only tested.
+- No fact or ledger makes any difference to an access check, the current scene, or the lists of
+  campaigns, people and characters. To a share's answer, all that matters of them is whether the
+  teller knows that fact. This covers refusals, but not timing, and just the functions that
+  src/privacy.stet names.
+
+**Checked on every write,** and not proved: the quotas, that only the GM changes the campaign, its
+scenes and its facts, and that a player adds only their own characters' shares. It's also checked,
+as well as proved, that no ledger shrinks or loses a canceled telling, and that a new telling has
+its scene's time.
 
 **Only tested:**
-- That hidden facts leave no other trace, in a status, a cursor or an error. Stories are played with
-  and without a secret, and a player's responses are compared. Their timing isn't.
-- That the handouts and the history leave nothing out, and that routes pass the right values to the
-  proved code and save its result. Random stories are compared with a model of the spec.
-- Invitations, keeping campaigns apart, crashes, races, and campaigns that are filled to their quotas.
+- That hidden facts leave no trace in the pages of handouts, their cursors, or anything else that a
+  player is sent. Drawn stories are compared with the barest ones that give a player the same
+  handouts, and nine fixed ones are played through every route with and without a secret. Timing
+  isn't compared.
+- That the handouts leave nothing out and come in story order, that the history is right, and that
+  routes pass the right values to the proved code and send its result. Random stories are compared
+  with a model of the spec.
+- Invitations, the rest of keeping campaigns apart, crashes, races, and campaigns that are filled to
+  their quotas.

@@ -6,10 +6,13 @@
 // What must never happen, and what stops it:
 // - A player sees a fact too soon. They only get facts from `State.handouts`, whose claims rule it
 //   out.
-// - A share has no source, or a rewind takes too much or too little. Ledger's claims rule those
-//   out.
-// - A hidden fact leaves a trace. Ids are random, quotas aren't shared, and secrecy.tests compares
-//   what a player is sent with and without a secret.
+// - A share has no source, or a rewind takes too much or too little. The claims of Ledger and of
+//   `State.rewind_scene` rule those out.
+// - Something canceled comes back, or a telling has another time than its scene. Every route has to
+//   prove what's in invariants.stet, and rules.stet tests every change.
+// - A hidden fact leaves a trace. Ids are random and quotas aren't shared. privacy.stet rules it
+//   out for the functions that it names, so add any new one that answers a player. secrecy.tests
+//   and handouts.tests compare what a player is sent with and without a secret.
 // - Someone oversteps their role. State's methods take a check from access.stet, and rules.stet
 //   tests every change.
 // - A rewind is half done. It's one change to the store.
