@@ -2,6 +2,7 @@
 // It prints how long the heaviest requests take.
 import error
 import exec
+import io
 import json { Json }
 import settings
 import unix
@@ -116,6 +117,21 @@ fn measure(what: Str, expected: Int, work: fn() -> Int fails error.Error) {
   if found != expected { panic("expected {expected}, but found {found}") }
 }
 
+// Tells one fact to as many as the server takes, and then to one at a time. The rows come to a few
+// megabytes, so the data folder has no cause to be large.
+fn one_busy_fact(game: Game) {
+  fact = game.add("facts", `{"title":"The well is poisoned"}`)
+  scene = game.play_new_scene()
+  for (times, count) in [(49, characters - 1), (characters - 1, 1)] {
+    told = Told { fact, from: none, to: copy game.cast[..count] }
+    for _ in 0..times {
+      game.tell(game.master, scene, told) catch error.Error { status: 409, .. } { break }
+      megabytes = io.list("data").sum(file => file.stat.size) / 1_000_000
+      if megabytes > 100 { panic("the data folder has grown to {megabytes} MB") }
+    }
+  }
+}
+
 // Every telling is of one fact. Its chain is typed in backward, which is the slowest order to
 // trace.
 fn one_deep_fact(game: Game, party: [Person]) {
@@ -174,6 +190,7 @@ fn main() {
   var server = start(), party = List<Person>()
   master = sign_up("gail")
   for i in 0..players { party.push(sign_up("player{i}")) }
+  one_busy_fact(Game(master, []))
   one_deep_fact(Game(master, party), party)
 
   game = Game(master, party)
