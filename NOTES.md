@@ -42,3 +42,4 @@
 - Scenes and facts can't be edited, and they and characters are deleted only with their campaign.
 - Names and titles have 1 to 200 characters, and needn't be unique.
 - Players who have left, and tellings that were canceled, still count toward the quotas.
+- Tellings that were entered before there was a quota for each fact don't count toward that one.

@@ -72,7 +72,8 @@ A story `time` is an integer of up to 15 digits, in any unit, and may be negativ
 
 A GM can run 50 campaigns. Each holds 25 players, 500 characters, 5,000 scenes and 2,000 facts of
 10,000 characters. A *telling* is a reveal or a share to one listener, and in each campaign the GM
-can enter 25,000 and each player 3,000. Going over a quota gets 409.
+can enter 25,000 and each player 3,000. Of those, 2,000 and 250 can be of any one fact. Going over a
+quota gets 409.
 
 ## How sure it is
 
@@ -94,7 +95,7 @@ The first two are proved from an empty store on. Rows that an earlier release sa
 - Quotas aside, a reveal is accepted just when its scene, fact and listeners are in the campaign, and
   a share just when its teller knew the fact by then and its listeners are other characters there.
   Each chosen listener gets one telling, in that scene and at its time. Nothing else changes but the
-  caller's count toward their quota, and a refusal changes nothing.
+  caller's counts toward their quotas, and a refusal changes nothing.
 - A rewind leaves none of the scene's reveals standing, keeps every chain that's independent of them,
   adds nothing, and records and counts what it cancels. It leaves other campaigns, other tables and
   facts with no reveal in that scene as they were.

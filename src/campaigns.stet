@@ -39,14 +39,27 @@ pub fn State.campaigns_of(self, caller: SignedIn<Text>, wanted: Paging) -> store
 }
 
 pub fn State.delete_campaign(edit self, master: GameMaster) {
+  claim not @campaigns.has(master.campaign_id)
+  claim @campaigns.differs_only_at(old @campaigns, master.campaign_id)
+  claim every key: (CampaignId, FactId) {
+    if key.0 == master.campaign_id {
+      not @ledgers.has(key) and not @facts.has(key)
+    } else {
+      identical(@ledgers.row(key), (old @ledgers).row(key))
+        and identical(@facts.row(key), (old @facts).row(key))
+    }
+  }
+
   // A new table won't compile until it's listed here.
-  State { campaigns: _, seats: _, characters: _, scenes: _, facts: _, ledgers: _ } = self
+  State { campaigns: _, seats: _, characters: _, scenes: _, facts: _, ledgers: _, tallies: _ } =
+    self
   @campaigns.remove(master.campaign_id)
   _ = @seats.remove_range(:under(master.campaign_id))
   _ = @characters.remove_range(:under(master.campaign_id))
   _ = @scenes.remove_range(:under(master.campaign_id))
   _ = @facts.remove_range(:under(master.campaign_id))
   _ = @ledgers.remove_range(:under(master.campaign_id))
+  _ = @tallies.remove_range(:under(master.campaign_id))
 }
 
 pub data Person is Json { id: Text, name: Text, role: Role }

@@ -16,6 +16,8 @@
 // - Someone oversteps their role. State's methods take a check from access.stet, and rules.stet
 //   tests every change.
 // - A rewind is half done. It's one change to the store.
+// - One fact's ledger grows so large that rewriting it fills the disk. A quota in rules.stet stops
+//   that, and state.tests measures the largest ledger that it allows.
 
 import cores
 import settings

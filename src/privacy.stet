@@ -8,11 +8,12 @@ fn outcome<T, E>(ask: fn() -> T fails E) -> Outcome<T, E> {
   :replied(ask() catch refusal { return :refused(refusal) })
 }
 
-// The same campaigns, people, characters and scenes, with any facts and ledgers at all.
+// The same campaigns, people, characters and scenes, with any facts, ledgers and tallies at all.
 fn State.with_secrets_of(self, other: State) -> State {
   var twin = copy self
   twin.facts = copy other.facts
   twin.ledgers = copy other.ledgers
+  twin.tallies = copy other.tallies
   twin
 }
 
@@ -81,6 +82,8 @@ pub fn State.share_hides_facts(
 
   var ours = copy self, theirs = @with_secrets_of(other)
   spec knows_alike = ours.knows(teller, fact) == theirs.knows(teller, fact)
+  tally = (teller.campaign_id, fact, teller.user_id)
+  spec counted_alike = ours.tallies.row(tally) == theirs.tallies.row(tally)
 
   // allow(lost-edit): the share is only tried, to see its answer.
   our_answer = outcome(() => ours.share_fact(teller, fact, listeners))
@@ -88,10 +91,12 @@ pub fn State.share_hides_facts(
   // allow(lost-edit): so is this one.
   their_answer = outcome(() => theirs.share_fact(teller, fact, listeners))
 
-  // The teller's seat is what their quota goes by.
+  // The teller's own seat and tally are what their quotas go by.
   seat = (teller.campaign_id, teller.user_id)
   proof_only(
     not knows_alike
-      or (identical(our_answer, their_answer) and ours.seats.row(seat) == theirs.seats.row(seat))
+      or (identical(our_answer, their_answer)
+        and ours.seats.row(seat) == theirs.seats.row(seat)
+        and (not counted_alike or ours.tallies.row(tally) == theirs.tallies.row(tally)))
   )
 }

@@ -4,7 +4,7 @@ part of state
 
 fn guard_authority(before: State, after: State, edit tx: Tx) {
   // A new table won't compile until it's listed here.
-  State { campaigns, seats, characters, scenes, facts, ledgers } = after
+  State { campaigns, seats, characters, scenes, facts, ledgers, tallies } = after
   user = copy tx.user_id
 
   own_campaigns = campaigns.all_old_rows(before.campaigns, row => row.game_master == user)
@@ -47,6 +47,12 @@ fn guard_authority(before: State, after: State, edit tx: Tx) {
     "a player only adds their own characters' shares, in the current scene",
     own_ledgers,
   )
+
+  own_tallies = tallies.all_changes(before.tallies, ((id, _, holder), _, _) => {
+    runs(before, after, user, id) or holder == user
+  })
+
+  tx.guard_rule("only the game master changes another's tally", own_tallies)
 }
 
 fn State.only_adds_own_shares(self, user: Str, id: CampaignId, was: Ledger, now: Ledger) -> Bool {
@@ -74,7 +80,7 @@ fn keeps_record(before: State, after: State) -> Bool {
   })
 }
 
-// This looks up only the new tellings' scenes, since a ledger may have 100,000 older ones.
+// This looks up only the new tellings' scenes, since a ledger may have thousands of older ones.
 fn tells_on_time(before: State, after: State) -> Bool {
   after.ledgers.all_changes(before.ledgers, ((id, _), old_row, new_row) => {
     now = new_row else return true
@@ -88,7 +94,7 @@ fn tells_on_time(before: State, after: State) -> Bool {
 
 // A request may break these, and then gets 409 with the message.
 fn guard_quotas(before: State, after: State, edit tx: Tx) {
-  State { campaigns, seats, characters, scenes, facts, ledgers: _ } = after
+  State { campaigns, seats, characters, scenes, facts, ledgers: _, tallies } = after
   tx.guard_rule(
     "the quota of campaigns",
     campaigns.count_by(it => it.game_master, tx.user_id) <= 50,
@@ -124,5 +130,16 @@ fn guard_quotas(before: State, after: State, edit tx: Tx) {
       seat.tellings_entered <= if runs(before, after, holder, id) { 25_000 } else { 3_000 }
     }),
     message: "In one campaign, a player can enter 3,000 tellings, and the game master 25,000.",
+  )
+
+  // With the quota of seats, this keeps a ledger under 1 MB. Every telling rewrites its ledger, and
+  // larger rows make the store's journal grow by gigabytes.
+  tx.guard_rule(
+    "the quota of one fact's tellings",
+    tallies.all_changes(before.tallies, ((id, _, holder), _, new_row) => {
+      tally = new_row else return true
+      tally <= if runs(before, after, holder, id) { 2_000 } else { 250 }
+    }),
+    message: "Of one fact, a player can enter 250 tellings, and the game master 2,000.",
   )
 }

@@ -37,6 +37,9 @@ pub type State {
   scenes: ByCampaign<SceneId, Scene, SceneIndexes> = store.Table(),
   facts: ByCampaign<FactId, Fact, FactIndexes> = store.Table(),
   ledgers: ByCampaign<FactId, Ledger, LedgerIndexes> = store.Table(),
+
+  // How many tellings of each fact each person has entered.
+  tallies: store.Table<(CampaignId, FactId, Text), Size> = store.Table(),
 }
 
 pub State is store.Tables

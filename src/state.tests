@@ -166,13 +166,20 @@ test "a player can enter 3,000 tellings, and the game master 25,000" {
   }
 }
 
+test "only the game master changes another's tally" {
+  tally = (ravenmoor, secret.1, "ann")
+  expect is_allowed(each("gail", "ann"), state => state.tallies.put(tally, 1))
+  expect not is_allowed("bo", state => state.tallies.put(tally, 1))
+}
+
 test "deleting a campaign leaves none of its rows" {
   expect is_allowed("gail", state => {
     state.facts.put(secret, Fact { title: "The duke is a vampire", text: "" })
+    state.tallies.put((ravenmoor, secret.1, "ann"), 1)
     state.delete_campaign(GameMaster { user_id: "gail", campaign_id: ravenmoor })
-    State { campaigns, seats, characters, scenes, facts, ledgers } = state
+    State { campaigns, seats, characters, scenes, facts, ledgers, tallies } = state
     expect campaigns.size() + seats.size() + characters.size() == 0
-    expect scenes.size() + facts.size() + ledgers.size() == 0
+    expect scenes.size() + facts.size() + ledgers.size() + tallies.size() == 0
   })
 }
 

@@ -107,7 +107,8 @@ spec fn State.tells_just(
     and added.all_distinct(entry => entry.telling.listener)
 }
 
-// Nothing has changed but one fact's ledger, and the user's seat, which is charged for what's new.
+// Nothing has changed but one fact's ledger, and the user's seat and tally, which are each charged
+// for what's new.
 spec fn State.changes_only(
   self,
   before: State,
@@ -119,12 +120,16 @@ spec fn State.changes_only(
   now = @ledgers.row((campaign_id, fact)) else return false
   old_seat = before.seats.row((campaign_id, user_id)) else return false
   seat = @seats.row((campaign_id, user_id)) else return false
+  tally = (campaign_id, fact, copy user_id)
+  added = now.standing.size - was.standing.size
 
-  identical(self, State { ..before, ledgers: @ledgers, seats: @seats })
+  identical(self, State { ..before, ledgers: @ledgers, seats: @seats, tallies: @tallies })
     and @ledgers.differs_only_at(before.ledgers, (campaign_id, fact))
     and @seats.differs_only_at(before.seats, (campaign_id, user_id))
     and seat == Seat { ..old_seat, tellings_entered: seat.tellings_entered }
-    and seat.tellings_entered - old_seat.tellings_entered == now.standing.size - was.standing.size
+    and seat.tellings_entered - old_seat.tellings_entered == added
+    and @tallies.differs_only_at(before.tallies, tally)
+    and (@tallies.row(tally) else 0) - (before.tallies.row(tally) else 0) == added
 }
 
 // Returns them without repeats.
@@ -154,6 +159,8 @@ fn State.record(
   if not row.record(tellings) { fail unknown_fact() }
   @ledgers.put((campaign_id, fact), row)
   @edit_seat(campaign_id, user_id, seat => { seat.tellings_entered += tellings.size })
+  tally = (campaign_id, fact, copy user_id)
+  @tallies.put(tally, (@tallies.get(tally) else 0) + tellings.size)
 }
 
 // A fact that the teller doesn't know has to get the same answer as one that doesn't exist.

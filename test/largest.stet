@@ -14,7 +14,9 @@ const scenes = 5_000
 const facts = 2_000
 const player_allowance = 3_000
 const master_allowance = 25_000
-const all_tellings = master_allowance + players * player_allowance
+const player_per_fact = 250
+const master_per_fact = 2_000
+const full_ledger = master_per_fact + players * player_per_fact
 const reveals_per_fact = master_allowance / facts
 const shares_per_fact = players * player_allowance / facts
 
@@ -124,36 +126,53 @@ fn one_busy_fact(game: Game) {
   scene = game.play_new_scene()
   for (times, count) in [(49, characters - 1), (characters - 1, 1)] {
     told = Told { fact, from: none, to: copy game.cast[..count] }
+    request = web.Request { method: "POST", body: :json(json.encode(told)) }
     for _ in 0..times {
-      game.tell(game.master, scene, told) catch error.Error { status: 409, .. } { break }
+      sent = game.master.api.send("/campaigns/{game.id}/scenes/{scene}/reveals", request)
+      :response(reply) = sent else panic("a reveal got no reply")
+      if reply.status == 409 { break }
+      if reply.status != 204 { panic("a reveal got {reply.status}") }
       megabytes = io.list("data").sum(file => file.stat.size) / 1_000_000
       if megabytes > 100 { panic("the data folder has grown to {megabytes} MB") }
     }
   }
 }
 
-// Every telling is of one fact. Its chain is typed in backward, which is the slowest order to
-// trace.
-fn one_deep_fact(game: Game, party: [Person]) {
+// Everyone tells a new fact as often as they may. Its chain is typed in backward, which is the
+// slowest order to trace.
+fn add_deep_fact(game: Game, party: [Person], first: Str, second: Str) -> Text {
   fact = game.add("facts", `{"title":"The duke is a vampire"}`)
-  (first, second) = (game.play_new_scene(), game.play_new_scene())
   game.tell(game.master, first, Told { fact, from: none, to: game.cast })
   for i in reverse 1..characters {
     game.tell(game.master, second, Told { fact, from: game.cast[i - 1], to: [game.cast[i]] })
   }
 
   gossip = game.cast[characters - 1]
-  told = Told { fact, from: gossip, to: copy game.cast[..250] }
-  for _ in 0..(master_allowance - 2 * characters) / 250 { game.tell(game.master, second, told) }
+  told = Told { fact, from: gossip, to: copy game.cast[..player_per_fact] }
+  for _ in 0..(master_per_fact - 2 * characters) / player_per_fact {
+    game.tell(game.master, second, told)
+  }
+
   for player in party {
     game.assign(gossip, player)
-    for _ in 0..player_allowance / 250 { game.tell(player, second, told) }
+    game.tell(player, second, told)
   }
 
   game.tell(game.master, second, Told { fact, from: none, to: [game.cast[0]] })
-  measure("rewinding one of two sources", characters, () => game.rewind(first))
-  measure("rewinding the other", all_tellings - characters, () => game.rewind(second))
-  measure("reading the history", all_tellings, () => game.count_under("facts", fact, "history"))
+  fact
+}
+
+// The tellings are packed into as few facts as can hold them.
+fn few_deep_facts(game: Game, party: [Person]) {
+  (first, second) = (game.play_new_scene(), game.play_new_scene())
+  var deep = List<Text>()
+  for _ in 0..player_allowance / player_per_fact {
+    deep.push(add_deep_fact(game, party, first, second))
+  }
+
+  measure("rewinding one of two sources", deep.size * characters, () => game.rewind(first))
+  measure("rewinding the other", deep.size * (full_ledger - characters), () => game.rewind(second))
+  measure("reading the history", full_ledger, () => game.count_under("facts", deep[0], "history"))
 }
 
 // The tellings are spread over all of the facts, each of which is as long as it can be. Returns
@@ -191,7 +210,7 @@ fn main() {
   master = sign_up("gail")
   for i in 0..players { party.push(sign_up("player{i}")) }
   one_busy_fact(Game(master, []))
-  one_deep_fact(Game(master, party), party)
+  few_deep_facts(Game(master, party), party)
 
   game = Game(master, party)
   scene = many_long_facts(game, party)

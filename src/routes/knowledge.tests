@@ -157,3 +157,33 @@ test "the game master can enter a share in any scene where its teller knows the 
     expect game.known_since(bram, secret) == 18
   })
 }
+
+test "each person has their own quota for each fact, which a rewind doesn't give back" {
+  with_server(() => {
+    Party { game, ada, bram, secret, dawn, .. } = Party("gail")
+    crowd = List.filled_by(48, i => game.add_character("Extra {i}"))
+    reveals = json.object().put("fact", secret).put("to", crowd + [ada.id, bram.id]).finish()
+    for _ in 0..40 {
+      expect game.master.post("{game.path}/scenes/{dawn}/reveals", reveals).status() == 204
+    }
+
+    expect game.try_reveal(dawn, secret, ada).status() == 409
+
+    // The game master's 2,000 take nothing from Ada's player, and hers take nothing from Bram's.
+    shares = json.object().put("fact", secret).put("from", ada.id).put("to", crowd[..25]).finish()
+    for _ in 0..10 {
+      expect ada.player.client.post("{game.path}/scenes/{dawn}/shares", shares).status() == 204
+    }
+
+    expect game.share(dawn, secret, ada, bram).status() == 409
+    expect game.share(dawn, secret, bram, ada).status() == 204
+
+    rumor = game.add_fact("A rumor")
+    game.reveal_to(dawn, rumor, ada)
+    expect game.share(dawn, rumor, ada, bram).status() == 204
+
+    expect game.rewind(dawn).status() == 200
+    expect game.try_reveal(dawn, secret, ada).status() == 409
+    expect game.share(dawn, secret, ada, bram).body == game.share(dawn, unused_id, ada, bram).body
+  })
+}
