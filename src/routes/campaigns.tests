@@ -58,3 +58,22 @@ test "only the game master deletes a campaign" {
     expect ann.get("/campaigns").int_at("items.size") == 0
   })
 }
+
+test "people, characters and facts are listed in one alphabet, whatever their case and accents" {
+  with_server(() => {
+    game = Game("gail")
+    for name in ["Zed", "Éowyn", "de Vere", "Bram"] {
+      _ = (game.add_player(name), game.add_character(name), game.add_fact(name))
+    }
+
+    for (path, list, field, expected) in [
+      ("", "people", "name", "Bram, de Vere, Éowyn, gail, Zed"),
+      ("/characters", "items", "name", "Bram, de Vere, Éowyn, Zed"),
+      ("/facts", "items", "title", "Bram, de Vere, Éowyn, Zed"),
+    ] {
+      reply = game.master.get("{game.path}{path}")
+      names = List.filled_by(reply.int_at("{list}.size"), i => reply.text_at("{list}.{i}.{field}"))
+      expect names.join(", ") == expected
+    }
+  })
+}
