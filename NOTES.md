@@ -40,6 +40,7 @@
   their characters, and their shares stand.
 - An invitation works for any number of people, until it's replaced or a player is dismissed.
 - Scenes and facts can't be edited, and they and characters are deleted only with their campaign.
-- Names and titles have 1 to 200 characters, and needn't be unique.
+- Names and titles have 1 to 200 characters, and needn't be unique. Lists sort them without regard
+  to case, with an accented letter just after its plain one.
 - Players who have left, and tellings that were canceled, still count toward the quotas.
 - Tellings that were entered before there was a quota for each fact don't count toward that one.

@@ -71,7 +71,7 @@ pub fn State.people(self, viewer: Viewer) -> List<Person> {
     people.push(Person { id, name: seat.name, role: viewer.campaign.role_of(id) })
   }
 
-  people.sorted_by(person => person.name[..])
+  people.sorted_by(person => alphabetical(person.name))
 }
 
 fn State.edit_campaign(edit self, id: CampaignId, change: fn(edit Campaign)) {

@@ -8,7 +8,7 @@ data CharacterIndexes { name: store.Index<(CampaignId, Text)> }
 
 CharacterIndexes is store.Indexes<(CampaignId, CharacterId), Character> {
   fn add_keys(edit self, key: (CampaignId, CharacterId), character: Character) {
-    @name.add((key.0, character.name))
+    @name.add((key.0, alphabetical(character.name)))
   }
 }
 

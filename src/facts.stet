@@ -8,7 +8,9 @@ pub data Fact { title: Name, text: FactText }
 data FactIndexes { title: store.Index<(CampaignId, Text)> }
 
 FactIndexes is store.Indexes<(CampaignId, FactId), Fact> {
-  fn add_keys(edit self, key: (CampaignId, FactId), fact: Fact) { @title.add((key.0, fact.title)) }
+  fn add_keys(edit self, key: (CampaignId, FactId), fact: Fact) {
+    @title.add((key.0, alphabetical(fact.title)))
+  }
 }
 
 pub fn State.add_fact(edit self, master: GameMaster, id: FactId, take fact: Fact) {

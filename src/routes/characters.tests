@@ -17,6 +17,17 @@ test "characters are listed by name, a page at a time" {
   })
 }
 
+// This note is one character of 4 bytes, and 12 bytes in the key that a cursor holds.
+test "the longest names can be paged through" {
+  with_server(() => {
+    game = Game("gail")
+    added = List.filled_by(2, _ => game.add_character("\u{1D160}".repeat(200))).sorted()
+    first = game.master.get("{game.path}/characters?limit=1")
+    last = game.master.get("{game.path}/characters?limit=1&from={first.text_at("next")}")
+    expect [first, last].map(page => page.text_at("items.0.id")) == added
+  })
+}
+
 test "only the game master adds or assigns a character, and only to a player of the campaign" {
   with_server(() => {
     game = Game("gail")
