@@ -91,14 +91,15 @@ The first two are proved from an empty store on. Rows that an earlier release sa
 **Proved of the functions that the routes call:**
 - The access checks let in just the campaign's people, pass just its GM as the GM, and give a player
   just their own characters in the current scene. Each is for the campaign, character and scene that
-  were asked for.
-- Quotas aside, a reveal is accepted just when its scene, fact and listeners are in the campaign, and
-  a share just when its teller knew the fact by then and its listeners are other characters there.
-  Each chosen listener gets one telling, in that scene and at its time. Nothing else changes but the
-  caller's counts toward their quotas, and a refusal changes nothing.
-- A rewind leaves none of the scene's reveals standing, keeps every chain that's independent of them,
-  adds nothing, and records and counts what it cancels. It leaves other campaigns, other tables and
-  facts with no reveal in that scene as they were.
+  were asked for. They go by who's on record as being in the campaign, and joining, leaving and
+  being dismissed are only tested.
+- Quotas aside, a reveal is accepted just when its scene, fact and listeners are in the campaign,
+  and a share just when its teller knew the fact by then and its listeners are other characters
+  there. Each chosen listener gets one telling, in that scene and at its time. Nothing else changes
+  but the caller's counts toward their quotas, and a refusal changes nothing.
+- A rewind leaves none of the scene's reveals standing, keeps every chain that's independent of
+  them, adds nothing, and records and counts what it cancels. It leaves other campaigns, other
+  tables and facts with no reveal in that scene as they were.
 - A handout is of a fact that the character heard at or before the scene's story time. It has that
   fact's words, and the scene and teller of their earliest hearing, or in a tie the one typed first.
 - The index that handouts are listed from has each listener at the time that they learned the fact,
@@ -106,7 +107,9 @@ The first two are proved from an empty store on. Rows that an earlier release sa
 - No fact or ledger makes any difference to an access check, the current scene, or the lists of
   campaigns, people and characters. To a share's answer, all that matters of them is whether the
   teller knows that fact. This covers refusals, but not timing, and just the functions that
-  src/privacy.stet names.
+  src/privacy.stet names. It doesn't cover how many tellings others have entered: that those counts
+  stay hidden is only tested.
+- Deleting a campaign removes its facts and their tellings, and no other campaign's.
 
 **Checked on every write,** and not proved: the quotas, that only the GM changes the campaign, its
 scenes and its facts, and that a player adds only their own characters' shares. It's also checked,
@@ -121,5 +124,5 @@ its scene's time.
 - That the handouts leave nothing out and come in story order, that the history is right, and that
   routes pass the right values to the proved code and send its result. Random stories are compared
   with a model of the spec.
-- Invitations, the rest of keeping campaigns apart, crashes, races, and campaigns that are filled to
-  their quotas.
+- Invitations, the rest of keeping campaigns apart, crashes, races, campaigns that are filled to
+  their quotas, and that the quotas keep one fact's tellings from filling the disk.
