@@ -1,17 +1,31 @@
 # Notes
 
 ## Open questions about the spec
-- **Does a rewind cancel a share that was made in that scene, of a fact learned elsewhere?** The spec
-  cancels "its reveals and every share that depended on them", so here such a share stands.
-- **Can a rewound scene be played again?** Here it can. It keeps its place on the clock and takes new
-  reveals. Those don't bring canceled shares back.
+- **Does a rewind cancel a share that was made in that scene, of a fact learned elsewhere?** The
+  spec cancels "its reveals and every share that depended on them", so here such a share stands.
+- **Can a rewound scene be played again?** Here it can. It keeps its place on the clock and takes
+  new reveals. Those don't bring canceled shares back.
 - **Does a share stand if its teller had two sources, and one is rewound?** Here it stands if the
   other source is at or before the share's story time, even if that source was typed in later.
 - **May a player share in a scene other than the current one?** Here they may not, since they could
   then rewrite the past. The game master makes a flashback current, or enters the share for them.
-- **Should a handout prefer a reveal to a share at the same story time?** Here it names the one typed
-  first. So if two characters told each other, and a rewind leaves only a reveal that was typed
-  after that, both keep the fact, but each one's handout names the other as its source.
+- **Should a handout prefer a reveal to a share at the same story time?** Here it names the one
+  typed first. So if two characters told each other, and a rewind leaves only a reveal that was
+  typed after that, both keep the fact, but each one's handout names the other as its source.
+  Preferring reveals would mend that case, but not one where the source that's left is a third
+  character's share. Naming the true source always would tell a player how their teller came to
+  know.
+- **Should sign-up be open to anyone?** Here it is, and one account may store 4 GB of facts in
+  memory. Once memory is three quarters full, every campaign gets 507 for a new scene or fact. The
+  alternatives are accounts by invitation, or a limit on each account's bytes.
+- **Should a player who has gone free their place?** Here they don't, so whoever holds an invitation
+  can use up all 25 for good, by joining and leaving with new accounts. Freeing places would lift
+  the bound on a ledger's size, unless the game master took over their counts.
+- **Are 250 tellings of one fact enough for a player, and 2,000 for the game master?** With more,
+  one fact's row could pass 1 MB, so raising them means storing its tellings in several rows.
+- **Does the time that a refusal takes count as a trace?** Here it doesn't. A player who has kept a
+  hidden fact's id can try to share it, and the 404 takes up to 0.2 ms longer if it's been told
+  often.
 
 ## Rules that must always hold
 1. My character sees a fact only from the story time they learned it, whenever that was typed in.
@@ -40,6 +54,8 @@
   their characters, and their shares stand.
 - An invitation works for any number of people, until it's replaced or a player is dismissed.
 - Scenes and facts can't be edited, and they and characters are deleted only with their campaign.
+- For a day after a campaign is deleted, its game master can still get an earlier reply again by
+  repeating the request with its `idempotency-key`, even one that has a fact's words.
 - Names and titles have 1 to 200 characters, and needn't be unique. Lists sort them without regard
   to case, with an accented letter just after its plain one.
 - Players who have left, and tellings that were canceled, still count toward the quotas.
