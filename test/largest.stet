@@ -32,9 +32,9 @@ data Person { id: Text, api: web.Client }
 data Game { master: Person, id: Text, cast: List<Text> = [] }
 
 // Starts the server, and waits until it says that it's ready.
-fn start() -> exec.Child {
+fn start(variables: List<exec.EnvVar> = []) -> exec.Child {
   program = settings.program("PROGRAM") else panic("PROGRAM isn't set")
-  options = exec.Start { output: :pipe, overrides: exec.any_environment() }
+  options = exec.Start { output: :pipe, settings: variables, overrides: exec.any_environment() }
   :started(server) = exec.start(program, options) else panic("the server didn't start")
   if Exec.stream(server, :output)?.next() is none { panic("the server didn't start") }
   server
@@ -117,6 +117,34 @@ fn measure(what: Str, expected: Int, work: fn() -> Int fails error.Error) {
   found = work()
   Console.print("{what}: {found} in {Clock.monotonic() - began}")
   if found != expected { panic("expected {expected}, but found {found}") }
+}
+
+// Writes facts with this text in a new campaign, until one is refused. Returns the status.
+fn write_until_refused(master: Person, text: Str) -> Int {
+  id = master.api.post_json<Made>("/campaigns", `{"name":"Ravenmoor"}`).id
+  body = json.object().put("title", "Bats").put("text", text).finish()
+  request = web.Request { method: "POST", body: :json(body) }
+  loop {
+    sent = master.api.send("/campaigns/{id}/facts", request)
+    :response(reply) = sent else panic("a fact got no reply")
+    if reply.status != 201 { return reply.status }
+  }
+}
+
+// On a small server, a stranger writes all that they can. Another game then has to go on.
+fn one_wordy_stranger() {
+  server = start([exec.EnvVar { name: "STET_MEMORY", value: "256M" }])
+  (game, stranger) = (Game(sign_up("hal"), []), sign_up("mal"))
+  for count in [10_000, 10_000, 10_000, 1] {
+    status = write_until_refused(stranger, "🦇".repeat(count))
+    if status != 409 {
+      panic("the stranger was stopped by a {status}, and not by a quota")
+    }
+  }
+
+  fact = game.add("facts", `{"title":"The well is poisoned"}`)
+  game.tell(game.master, game.play_new_scene(), Told { fact, from: none, to: game.cast })
+  _ = exec.stop(server, :kill, 0s)
 }
 
 // Tells one fact to as many as the server takes, and then to one at a time. The rows come to a few
@@ -206,6 +234,8 @@ fn many_long_facts(game: Game, party: [Person]) -> Text {
 }
 
 fn main() {
+  one_wordy_stranger()
+
   var server = start(), party = List<Person>()
   master = sign_up("gail")
   for i in 0..players { party.push(sign_up("player{i}")) }

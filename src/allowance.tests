@@ -1,0 +1,75 @@
+// A game master fills their allowance of words on the running server.
+import json
+import server/scenarios { Reply, TestClient, kill, start }
+import ./helpers { body_with, Game, Hero, Player }
+import ./main { with_server }
+
+with scenarios
+
+fn start_campaign(master: TestClient, name: Str) -> Game {
+  id = master.post("/campaigns", body_with("name", name)).text_at("id")
+  Game { master, path: "/campaigns/{id}" }
+}
+
+fn write_fact(game: Game, text: Str) -> Reply {
+  game.master.post("{game.path}/facts", json.object().put("title", "t").put("text", text).finish())
+}
+
+fn write_long_facts(game: Game, count: Int) {
+  for _ in 0..count { expect write_fact(game, "x".repeat(9_999)).status() == 201 }
+}
+
+fn count_facts(game: Game) -> Int {
+  var count = 0, cursor = ""
+  loop {
+    page = game.master.get("{game.path}/facts?limit=200&from={cursor}")
+    count += page.int_at("items.size")
+    if page.json_at("next") == "null" { return count }
+    cursor = page.text_at("next")
+  }
+}
+
+fn expect_over_allowance(reply: Reply) {
+  expect reply.status() == 409
+  expect reply.text_at("message").contains("allowance of 25,000,000 bytes")
+}
+
+fn expect_no_more_words(game: Game) {
+  expect_over_allowance(game.master.post("{game.path}/scenes", `{"title":"s","time":1}`))
+  expect_over_allowance(game.master.post("{game.path}/characters", `{"name":"c"}`))
+  expect_over_allowance(game.master.post("/campaigns", `{"name":"c"}`))
+}
+
+test "a game master has 25,000,000 bytes of words, and can play on when they're used up" {
+  set_time_limit(5m)
+  with_server(() => {
+    gail = helpers.sign_up("gail")
+    a = start_campaign(gail, "A")
+    hero = Hero { id: a.add_character("C"), player: Player { client: gail, id: "" } }
+    scene = a.add_scene("S", 1)
+    a.play(scene)
+    fact = write_fact(a, "x".repeat(9_999)).text_at("id")
+    write_long_facts(a, 1_999)
+    b = start_campaign(gail, "B")
+    write_long_facts(b, 499)
+
+    // That makes 24,990,004 bytes, and each é takes two.
+    expect_over_allowance(write_fact(b, "é".repeat(4_998)))
+    expect count_facts(b) == 499
+    expect write_fact(b, "x".repeat(9_995)).status() == 201
+
+    expect_no_more_words(a)
+    kill()
+    start([])
+    expect_no_more_words(a)
+
+    a.reveal_to(scene, fact, hero)
+    expect a.known_since(hero, fact) == 1
+    expect a.rewind(scene).status() == 200
+    ann = a.add_player("ann").client
+    expect write_fact(start_campaign(ann, "Ann's own"), "x".repeat(9_999)).status() == 201
+
+    expect gail.delete(b.path).status() == 204
+    expect gail.post("{a.path}/scenes", `{"title":"s","time":1}`).status() == 201
+  })
+}
