@@ -15,9 +15,8 @@
   Preferring reveals would mend that case, but not one where the source that's left is a third
   character's share. Naming the true source always would tell a player how their teller came to
   know.
-- **Should sign-up be open to anyone?** Here it is, and one account may store 4 GB of facts in
-  memory. Once memory is three quarters full, every campaign gets 507 for a new scene or fact. The
-  alternatives are accounts by invitation, or a limit on each account's bytes.
+- **Should sign-up be open to anyone?** Here it is, so several accounts can fill the memory. Once
+  it's three quarters full, every campaign gets 507 for a new scene or fact.
 - **Should a player who has gone free their place?** Here they don't, so whoever holds an invitation
   can use up all 25 for good, by joining and leaving with new accounts. Freeing places would lift
   the bound on a ledger's size, unless the game master took over their counts.
@@ -37,6 +36,8 @@
 6. Only the game master runs the story, no other player speaks for my character, and nobody outside
    the campaign sees any of it.
 7. What the server said it saved is still there after a crash, and a rewind is never half done.
+8. No request takes a game master's words past their allowance, or further past it, and one person's
+   words never count against another.
 
 ## Other rules
 - Scenes with the same story time are simultaneous: what's learned in one is known in all of them.
@@ -59,4 +60,6 @@
 - Names and titles have 1 to 200 characters, and needn't be unique. Lists sort them without regard
   to case, with an accented letter just after its plain one.
 - Players who have left, and tellings that were canceled, still count toward the quotas.
+- Words that were saved before there was an allowance count toward it. Someone who's already over
+  keeps everything, and can do all that adds no words.
 - Tellings that were entered before there was a quota for each fact don't count toward that one.

@@ -75,6 +75,10 @@ A GM can run 50 campaigns. Each holds 25 players, 500 characters, 5,000 scenes a
 can enter 25,000 and each player 3,000. Of those, 2,000 and 250 can be of any one fact. Going over a
 quota gets 409.
 
+A GM also has an allowance of 25,000,000 bytes of words, across all their campaigns. It counts the
+UTF-8 bytes of campaigns' and characters' names, scenes' titles, and facts' titles and texts. A
+request that would add words past it gets 409, and deleting a campaign gives its bytes back.
+
 ## How sure it is
 
 The proofs are about calls that return, and trust the library's store and sign-in.
@@ -111,10 +115,10 @@ The first two are proved from an empty store on. Rows that an earlier release sa
   stay hidden is only tested.
 - Deleting a campaign removes its facts and their tellings, and no other campaign's.
 
-**Checked on every write,** and not proved: the quotas, that only the GM changes the campaign, its
-scenes and its facts, and that a player adds only their own characters' shares. It's also checked,
-as well as proved, that no ledger shrinks or loses a canceled telling, and that a new telling has
-its scene's time.
+**Checked on every write,** and not proved: the quotas and the allowance of words, that only the GM
+changes the campaign, its scenes and its facts, and that a player adds only their own characters'
+shares. It's also checked, as well as proved, that no ledger shrinks or loses a canceled telling,
+and that a new telling has its scene's time.
 
 **Only tested:**
 - That hidden facts leave no trace in the pages of handouts, their cursors, or anything else that a
@@ -124,5 +128,7 @@ its scene's time.
 - That the handouts leave nothing out and come in story order, that the history is right, and that
   routes pass the right values to the proved code and send its result. Random stories are compared
   with a model of the spec.
+- That the allowance counts the right bytes, and only the GM's own. Drawn changes near the limit are
+  compared with a count of what was typed.
 - Invitations, the rest of keeping campaigns apart, crashes, races, campaigns that are filled to
   their quotas, and that the quotas keep one fact's tellings from filling the disk.

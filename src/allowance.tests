@@ -1,7 +1,8 @@
 // A game master fills their allowance of words on the running server.
 import json
+import tasks
 import server/scenarios { Reply, TestClient, kill, start }
-import ./helpers { body_with, Game, Hero, Player }
+import ./helpers { body_with, Game, Hero, Player, sign_up }
 import ./main { with_server }
 
 with scenarios
@@ -43,7 +44,7 @@ fn expect_no_more_words(game: Game) {
 test "a game master has 25,000,000 bytes of words, and can play on when they're used up" {
   set_time_limit(5m)
   with_server(() => {
-    gail = helpers.sign_up("gail")
+    gail = sign_up("gail")
     a = start_campaign(gail, "A")
     hero = Hero { id: a.add_character("C"), player: Player { client: gail, id: "" } }
     scene = a.add_scene("S", 1)
@@ -56,7 +57,10 @@ test "a game master has 25,000,000 bytes of words, and can play on when they're 
     // That makes 24,990,004 bytes, and each é takes two.
     expect_over_allowance(write_fact(b, "é".repeat(4_998)))
     expect count_facts(b) == 499
-    expect write_fact(b, "x".repeat(9_995)).status() == 201
+
+    // Any one of these takes all that's left, so only one can be saved.
+    statuses = tasks.map_index(3, _ => write_fact(b, "x".repeat(9_995)).status())
+    expect statuses.sorted() == [201, 409, 409]
 
     expect_no_more_words(a)
     kill()

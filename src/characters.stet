@@ -4,11 +4,12 @@ part of state
 // A character with no player is the game master's alone.
 pub data Character { name: Name, player: Text? }
 
-data CharacterIndexes { name: store.Index<(CampaignId, Text)> }
+data CharacterIndexes { name: store.Index<(CampaignId, Text)>, words: store.Index<CampaignId> }
 
 CharacterIndexes is store.Indexes<(CampaignId, CharacterId), Character> {
   fn add_keys(edit self, key: (CampaignId, CharacterId), character: Character) {
     @name.add((key.0, alphabetical(character.name)))
+    @words.add_amount(key.0, character.name.size)
   }
 }
 

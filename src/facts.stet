@@ -5,11 +5,12 @@ pub type FactText = Text where it.char_count() <= 10_000, "must be at most 10,00
 
 pub data Fact { title: Name, text: FactText }
 
-data FactIndexes { title: store.Index<(CampaignId, Text)> }
+data FactIndexes { title: store.Index<(CampaignId, Text)>, words: store.Index<CampaignId> }
 
 FactIndexes is store.Indexes<(CampaignId, FactId), Fact> {
   fn add_keys(edit self, key: (CampaignId, FactId), fact: Fact) {
     @title.add((key.0, alphabetical(fact.title)))
+    @words.add_amount(key.0, fact.title.size + fact.text.size)
   }
 }
 

@@ -18,6 +18,9 @@
 // - A rewind is half done. It's one change to the store.
 // - One fact's ledger grows so large that rewriting it fills the disk. A quota in rules.stet stops
 //   that, and state.tests measures the largest ledger that it allows.
+// - A game master's words pass their allowance, or count against someone else's. rules.stet tests
+//   every change, by totals that the indexes keep, and rules.tests compares those with what's
+//   typed.
 
 import cores
 import settings

@@ -92,9 +92,30 @@ fn tells_on_time(before: State, after: State) -> Bool {
   })
 }
 
+// The bytes of names, titles and texts in all the campaigns that someone runs. The indexes keep the
+// totals, and are built from the rows at each start.
+fn State.words_of(self, game_master: Str) -> Int {
+  // A new table won't compile until it's listed here.
+  State { campaigns, seats: _, characters, scenes, facts, ledgers: _, tallies: _ } = self
+  ids = campaigns.all_with_key(it => it.game_master, game_master).keys()
+  campaigns.sum_by(it => it.game_master, game_master)
+    + ids.sum(id => characters.sum_by(it => it.words, id))
+    + ids.sum(id => scenes.sum_by(it => it.words, id))
+    + ids.sum(id => facts.sum_by(it => it.words, id))
+}
+
 // A request may break these, and then gets 409 with the message.
 fn guard_quotas(before: State, after: State, edit tx: Tx) {
   State { campaigns, seats, characters, scenes, facts, ledgers: _, tallies } = after
+
+  // Only the caller's words can have changed, by `guard_authority`. Words that are older than the
+  // allowance may be over it, and then they just can't grow.
+  words = after.words_of(tx.user_id)
+  tx.guard_rule(
+    "the allowance of words",
+    words <= 25_000_000 or words <= before.words_of(tx.user_id),
+    message: "Across your campaigns, you have an allowance of 25,000,000 bytes of words.",
+  )
   tx.guard_rule(
     "the quota of campaigns",
     campaigns.count_by(it => it.game_master, tx.user_id) <= 50,

@@ -3,11 +3,12 @@ part of state
 
 pub data Scene { title: Name, time: StoryTime }
 
-data SceneIndexes { time: store.Index<(CampaignId, Int)> }
+data SceneIndexes { time: store.Index<(CampaignId, Int)>, words: store.Index<CampaignId> }
 
 SceneIndexes is store.Indexes<(CampaignId, SceneId), Scene> {
   fn add_keys(edit self, key: (CampaignId, SceneId), scene: Scene) {
     @time.add((key.0, scene.time))
+    @words.add_amount(key.0, scene.title.size)
   }
 }
 

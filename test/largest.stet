@@ -12,6 +12,7 @@ const players = 25
 const characters = 500
 const scenes = 5_000
 const facts = 2_000
+const word_allowance = 25_000_000
 const player_allowance = 3_000
 const master_allowance = 25_000
 const player_per_fact = 250
@@ -203,12 +204,13 @@ fn few_deep_facts(game: Game, party: [Person]) {
   measure("reading the history", full_ledger, () => game.count_under("facts", deep[0], "history"))
 }
 
-// The tellings are spread over all of the facts, each of which is as long as it can be. Returns
-// the scene that they were told in.
+// The tellings are spread over all of the facts, which take nearly all of the game master's words.
+// Returns the scene that they were told in.
 fn many_long_facts(game: Game, party: [Person]) -> Text {
   for _ in 1..scenes { _ = game.add("scenes", `{"title":"Later","time":2}`) }
   scene = game.play_new_scene()
-  body = json.object().put("title", "🦇".repeat(200)).put("text", "🦇".repeat(10_000)).finish()
+  text = "🦇".repeat((word_allowance - 40_000) / facts / 4 - 200)
+  body = json.object().put("title", "🦇".repeat(200)).put("text", text).finish()
   sage = game.cast[0]
   var left = List<Text>()
   for _ in 0..facts { left.push(game.add("facts", body)) }
@@ -256,9 +258,9 @@ fn main() {
     () => game.rewind(scene),
   )
 
-  full = Game(master, party)
+  full = Game(sign_up("ivy"), party)
   _ = many_long_facts(full, party)
-  _ = master.api.request("/campaigns/{full.id}", web.Request { method: "DELETE" })
+  _ = full.master.api.request("/campaigns/{full.id}", web.Request { method: "DELETE" })
 
   // On Windows, :term is a kill.
   stopped = exec.stop(server, :term, 10s)
