@@ -15,8 +15,6 @@
   Preferring reveals would mend that case, but not one where the source that's left is a third
   character's share. Naming the true source always would tell a player how their teller came to
   know.
-- **Should sign-up be open to anyone?** Here it is, so several accounts can fill the memory. Once
-  it's three quarters full, every campaign gets 507 for a new scene or fact.
 - **Should a player who has gone free their place?** Here they don't, so whoever holds an invitation
   can use up all 25 for good, by joining and leaving with new accounts. Freeing places would lift
   the bound on a ledger's size, unless the game master took over their counts.
@@ -38,6 +36,7 @@
 7. What the server said it saved is still there after a crash, and a rewind is never half done.
 8. No request takes a game master's words past their allowance, or further past it, and one person's
    words never count against another.
+9. While sign-up is closed, nobody gets an account without the code, and no reply or log has it.
 
 ## Other rules
 - Scenes with the same story time are simultaneous: what's learned in one is known in all of them.
@@ -57,6 +56,8 @@
 - Scenes and facts can't be edited, and they and characters are deleted only with their campaign.
 - For a day after a campaign is deleted, its game master can still get an earlier reply again by
   repeating the request with its `idempotency-key`, even one that has a fact's words.
+- While sign-up is closed, the code is checked first and has to match exactly. So without it, even a
+  malformed request to join gets 403 `signup_closed`.
 - Names and titles have 1 to 200 characters, and needn't be unique. Lists sort them without regard
   to case, with an accented letter just after its plain one.
 - Players who have left, and tellings that were canceled, still count toward the quotas.

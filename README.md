@@ -10,7 +10,11 @@ scene undoes everything that followed from its reveals.
     tmp/main
 
 It listens on `HOST` (127.0.0.1) and `PORT` (8080), and keeps its data in the folder `DATA` (data/).
-Anyone who can reach it can sign up.
+
+Anyone who can reach it can sign up, unless `SIGNUP_CODE` is set. Then `POST /join` needs that code
+in its body, as `code`, and otherwise gets 403 `signup_closed`. Logging in needs no code. The server
+doesn't start if the code has fewer than 16 characters, even if it's empty. Choose one that can't be
+guessed, since wrong tries aren't slowed down.
 
 ## A short session
 
@@ -91,6 +95,11 @@ The proofs are about calls that return, and trust the library's store and sign-i
   was a reveal in the rewound scene or its teller no longer knew the fact by then.
 
 The first two are proved from an empty store on. Rows that an earlier release saved aren't rechecked.
+
+**Proved of sign-up:** an account with a password is made only after its request has passed the
+check of the code, and a closed check passes only a `code` that has the right SHA-256 hash. That the
+check gets the server's setting, that the right code works, and that no reply or log has the code
+are only tested.
 
 **Proved of the functions that the routes call:**
 - The access checks let in just the campaign's people, pass just its GM as the GM, and give a player

@@ -21,6 +21,8 @@
 // - A game master's words pass their allowance, or count against someone else's. rules.stet tests
 //   every change, by totals that the indexes keep, and rules.tests compares those with what's
 //   typed.
+// - Someone gets an account without the code while sign-up is closed. The claims below, and that of
+//   `SignUp.check_code`, rule it out.
 
 import cores
 import settings
@@ -38,6 +40,15 @@ import ./routes/history
 import ./routes/knowledge
 import ./routes/scenes
 import ./state { database }
+
+// Whichever route asks for it, an account is made only for a request that has passed the check.
+claim before members.sign_up_by_name(request, _) {
+  accounts.SignUp.check_code(_, request) returned _
+}
+
+claim never uses members.sign_up except [members.sign_up_by_name]
+claim never uses members.sign_up_and_log_in except [members.sign_up_by_name]
+claim never uses members.add_account
 
 fn add_routes(edit router: http.Router<Text>) {
   accounts.add_routes(edit router)
@@ -58,12 +69,13 @@ fn main() {
   system.private_file_modes()  // so that this machine's other users can't read what it saves
   host = settings.host("HOST") else "127.0.0.1"
   port = settings.port("PORT") else 8080
+  sign_up = accounts.read_sign_up()
 
   http_config = http.Config { max_body: 65_536, logged_params: ["campaign"] }
 
   // Check the settings first, since opening the data may upgrade it, and that can't be undone.
   http_config.validate(host)
-  with saved_state.Store = database.open() {
+  with settings.Given = settings.give(sign_up), saved_state.Store = database.open() {
     cores.each(config.core_count(port), _ => {
       http.serve(
         host,
