@@ -17,6 +17,12 @@ pub fn body_with(field: Str, value: Str) -> Text { json.object().put(field, valu
 
 pub data Player { client: TestClient, id: Text }
 
+// They aren't in any campaign yet.
+pub fn new_player(name: Str) -> Player {
+  account = join(name)
+  Player { client: as_user(name).with_login(account), id: account.text_at("id") }
+}
+
 // A campaign on the running server, and its game master.
 pub data Game { master: TestClient, path: Text }
 
@@ -30,10 +36,9 @@ pub fn Game.new(master_name: Str) -> Game {
 pub fn Game.invitation(self) -> Text { @master.post("{@path}/invitation", "").body }
 
 pub fn Game.add_player(self, name: Str) -> Player {
-  account = join(name)
-  client = as_user(name).with_login(account)
-  expect client.post("{@path}/players", @invitation()).status() == 204
-  Player { client, id: account.text_at("id") }
+  player = new_player(name)
+  expect player.client.post("{@path}/players", @invitation()).status() == 204
+  player
 }
 
 // Returns the character's id.

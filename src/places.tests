@@ -1,0 +1,70 @@
+// Who holds one of a campaign's 25 places, as people come and go on the running server.
+import json
+import server/scenarios
+import ./helpers { Game, Hero, new_player, Player }
+import ./main { with_server }
+
+with scenarios
+
+fn join(game: Game, player: Player, invitation: Str) -> Int {
+  player.client.post("{game.path}/players", invitation).status()
+}
+
+fn leave(game: Game, player: Player) -> Int {
+  player.client.delete("{game.path}/players/{player.id}").status()
+}
+
+fn dismiss(game: Game, player: Player) -> Int {
+  game.master.delete("{game.path}/players/{player.id}").status()
+}
+
+fn assign(game: Game, character: Str, player: Player?) -> Int {
+  body = json.object().put("player", player?.id).finish()
+  game.master.put("{game.path}/characters/{character}/player", body).status()
+}
+
+// That many new accounts can join, and the next can't. Returns those who did.
+fn fill(game: Game, invitation: Str, count: Int, name: Str) -> List<Player> {
+  players = List.filled_by(count, i => new_player("{name}{i}"))
+  for player in players { expect join(game, player, invitation) == 204 }
+  expect join(game, new_player("{name}-too-many"), invitation) == 409
+  players
+}
+
+test "visitors who never had a character free their places" {
+  with_server(() => {
+    game = Game("gail")
+    _ = game.add_player("ann")
+    invitation = game.invitation()
+    for i in 0..40 {
+      visitor = new_player("visitor{i}")
+      expect join(game, visitor, invitation) == 204
+      expect leave(game, visitor) == 204
+    }
+
+    stayers = fill(game, invitation, 24, "stayer")
+    expect dismiss(game, stayers[0]) == 204
+    _ = fill(game, game.invitation(), 1, "latecomer")
+  })
+}
+
+test "someone who has had a character keeps their place, and their count of tellings" {
+  with_server(() => {
+    game = Game("gail")
+    (ada, bram) = (game.add_hero("ann"), game.add_hero("bob"))
+    (ann, bob) = (ada.player, bram.player)
+    (scene, fact) = (game.add_scene("The feast", 10), game.add_fact("The duke is a vampire"))
+    game.play(scene)
+    game.reveal_to(scene, fact, ada)
+    for _ in 0..250 { expect game.share(scene, fact, ada, bram).status() == 204 }
+    expect leave(game, ann) == 204
+    expect assign(game, bram.id, none) == 204
+    expect leave(game, bob) == 204
+
+    invitation = game.invitation()
+    _ = fill(game, invitation, 23, "other")
+    for player in [ann, bob] { expect join(game, player, invitation) == 204 }
+    expect assign(game, ada.id, ann) == 204
+    expect game.share(scene, fact, ada, bram).status() == 409
+  })
+}
