@@ -68,3 +68,59 @@ test "someone who has had a character keeps their place, and their count of tell
     expect game.share(scene, fact, ada, bram).status() == 409
   })
 }
+
+type Guest = Int where 0 <= it < 8
+
+// What the game master gives them. Ada knows a fact, which they share until they're refused.
+type Gift = nothing | new_character | ada | ada_taken_back
+type Ending = stays | leaves | is_dismissed
+
+test "a place is held just by those who are in, or have had a character" (
+  visits: [(Guest, Gift, Ending); 12],
+) {
+  set_time_limit(5m)
+  with_server(() => {
+    game = Game("gail")
+    guests = List.filled_by(8, i => new_player("guest{i}"))
+    (scene, fact) = (game.add_scene("The feast", 10), game.add_fact("The duke is a vampire"))
+    game.play(scene)
+    (ada, crowd) = (game.add_character("Ada"), List.filled_by(25, _ => game.add_character("Extra")))
+    game.reveal_to(scene, fact, Hero { id: ada, player: guests[0] })
+    path = "{game.path}/scenes/{scene}/shares"
+    shares = json.object().put("fact", fact).put("from", ada).put("to", crowd).finish()
+    var present = Set<Int>(), have_played = Set<Int>(), have_shared = Set<Int>()
+
+    for (guest, gift, ending) in visits {
+      player = guests[guest]
+      expect join(game, player, game.invitation()) == 204
+      if gift is not :nothing { _ = have_played.add(guest) }
+      match gift {
+        :nothing => {}
+        :new_character => _ = game.add_character("Bram", player)
+        :ada_taken_back =>
+          expect assign(game, ada, player) == 204 and assign(game, ada, none) == 204
+        :ada => {
+          expect assign(game, ada, player) == 204
+          left = if have_shared.add(guest) { 250 } else { 0 }
+          for _ in 0..left / crowd.size { expect player.client.post(path, shares).status() == 204 }
+          expect player.client.post(path, shares).status() == 409
+        }
+      }
+
+      match ending {
+        :stays => _ = present.add(guest)
+        :leaves => expect leave(game, player) == 204
+        :is_dismissed => expect dismiss(game, player) == 204
+      }
+
+      if ending is not :stays { _ = present.swap_remove(guest) }
+    }
+
+    // Newcomers take every place that's free, and then only those who hold one get in.
+    (holders, invitation) = (present.union(have_played), game.invitation())
+    _ = fill(game, invitation, 25 - holders.size, "newcomer")
+    for guest, player in guests {
+      expect join(game, player, invitation) == if holders.has(guest) { 204 } else { 409 }
+    }
+  })
+}
