@@ -15,9 +15,6 @@
   Preferring reveals would mend that case, but not one where the source that's left is a third
   character's share. Naming the true source always would tell a player how their teller came to
   know.
-- **Should a player who has gone free their place?** Here they don't, so whoever holds an invitation
-  can use up all 25 for good, by joining and leaving with new accounts. Freeing places would lift
-  the bound on a ledger's size, unless the game master took over their counts.
 - **Are 250 tellings of one fact enough for a player, and 2,000 for the game master?** With more,
   one fact's row could pass 1 MB, so raising them means storing its tellings in several rows.
 - **Does the time that a refusal takes count as a trace?** Here it doesn't. A player who has kept a
@@ -37,6 +34,7 @@
 8. No request takes a game master's words past their allowance, or further past it, and one person's
    words never count against another.
 9. While sign-up is closed, nobody gets an account without the code, and no reply or log has it.
+10. Leaving and coming back never renews anyone's quota of tellings.
 
 ## Other rules
 - Scenes with the same story time are simultaneous: what's learned in one is known in all of them.
@@ -60,7 +58,8 @@
   malformed request to join gets 403 `signup_closed`.
 - Names and titles have 1 to 200 characters, and needn't be unique. Lists sort them without regard
   to case, with an accented letter just after its plain one.
-- Players who have left, and tellings that were canceled, still count toward the quotas.
+- Tellings that were canceled still count toward the quotas.
+- Anyone who joined before places could be freed counts as having had a character, and keeps theirs.
 - Words that were saved before there was an allowance count toward it. Someone who's already over
   keeps everything, and can do all that adds no words.
 - Tellings that were entered before there was a quota for each fact don't count toward that one.

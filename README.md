@@ -79,6 +79,10 @@ A GM can run 50 campaigns. Each holds 25 players, 500 characters, 5,000 scenes a
 can enter 25,000 and each player 3,000. Of those, 2,000 and 250 can be of any one fact. Going over a
 quota gets 409.
 
+Someone who leaves or is dismissed frees their place, unless they've ever had a character in that
+campaign. Then they keep it, with their counts toward the quotas, and an invitation lets them back
+in even when the campaign is full.
+
 A GM also has an allowance of 25,000,000 bytes of words, across all their campaigns. It counts the
 UTF-8 bytes of campaigns' and characters' names, scenes' titles, and facts' titles and texts. A
 request that would add words past it gets 409, and deleting a campaign gives its bytes back.
@@ -139,5 +143,5 @@ and that a new telling has its scene's time.
   with a model of the spec.
 - That the allowance counts the right bytes, and only the GM's own. Drawn changes near the limit are
   compared with a count of what was typed.
-- Invitations, the rest of keeping campaigns apart, crashes, races, campaigns that are filled to
+- Invitations, freeing a place, the rest of keeping campaigns apart, crashes, races, campaigns that are filled to
   their quotas, and that the quotas keep one fact's tellings from filling the disk.

@@ -16,9 +16,17 @@ CampaignIndexes is store.Indexes<CampaignId, Campaign> {
   }
 }
 
-// The game master has a seat too. A seat is kept when its player leaves, so that coming and going
-// doesn't get around a quota.
-data Seat { name: Text, has_left: Bool = false, tellings_entered: Size = 0 }
+// The game master has a seat too. Only a player with a character can enter tellings, so once
+// they've had one their seat is kept when they leave, and coming and going doesn't get around a
+// quota.
+data Seat {
+  name: Text,
+  has_left: Bool = false,
+  tellings_entered: Size = 0,
+
+  // The default is for seats that were saved before this was recorded.
+  has_had_character: Bool = true,
+}
 
 data SeatIndexes { user: store.Index<Text> }
 
@@ -91,7 +99,9 @@ pub fn State.accept_invitation(edit self, tx: Tx, id: CampaignId, code: Str) {
 fn State.take_seat(edit self, tx: Tx, id: CampaignId) {
   account = tx.members.get(tx.user_id) else panic("a signed-in caller has an account")
   had_seat = @seats.update((id, tx.user_id), seat => { seat.has_left = false })
-  if not had_seat { @seats.insert((id, tx.user_id), Seat { name: account.name }) }
+  if not had_seat {
+    @seats.insert((id, tx.user_id), Seat { name: account.name, has_had_character: false })
+  }
 }
 
 fn State.edit_seat(edit self, id: CampaignId, user_id: Str, change: fn(edit Seat)) {
@@ -107,8 +117,12 @@ pub fn State.unseat_player(edit self, viewer: Viewer, player_id: Str) {
     fail error.conflict("A campaign can't lose its game master.", code: "is_game_master")
   }
 
-  @edit_seat(viewer.campaign_id, player_id, seat => { seat.has_left = true })
-  @release_characters(viewer.campaign_id, player_id)
+  if @seats.get((viewer.campaign_id, player_id))?.has_had_character == true {
+    @edit_seat(viewer.campaign_id, player_id, seat => { seat.has_left = true })
+    @release_characters(viewer.campaign_id, player_id)
+  } else {
+    @seats.remove((viewer.campaign_id, player_id))
+  }
 
   // Otherwise a dismissed player could come straight back with the code that they were given.
   if player_id != viewer.user_id {

@@ -19,22 +19,26 @@ pub fn State.add_character(
   id: CharacterId,
   take character: Character,
 ) {
-  @check_player(master, character.player)
+  @cast_player(master, character.player)
   @characters.insert((master.campaign_id, id), character)
 }
 
 // Knowledge belongs to the character, so it goes to the new player and the old one loses it.
 pub fn State.assign_character(edit self, master: GameMaster, id: CharacterId, player: Text?) {
-  @check_player(master, player)
+  @cast_player(master, player)
   is_found =
     @characters.update((master.campaign_id, id), character => { character.player = player })
   if not is_found { fail error.not_found() }
 }
 
-fn State.check_player(self, master: GameMaster, player: Text?) {
-  if player is some(id) and not @is_seated(master.campaign_id, id) {
+// Whoever is given a character has to be in the campaign, and from then on keeps their place.
+fn State.cast_player(edit self, master: GameMaster, player: Text?) {
+  id = player else return
+  if not @is_seated(master.campaign_id, id) {
     fail error.bad_request("That player isn't in this campaign.", code: "unknown_player")
   }
+
+  @edit_seat(master.campaign_id, id, seat => { seat.has_had_character = true })
 }
 
 fn State.release_characters(edit self, campaign_id: CampaignId, player_id: Str) {

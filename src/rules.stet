@@ -124,7 +124,7 @@ fn guard_quotas(before: State, after: State, edit tx: Tx) {
   tx.guard_rule(
     "the quota of seats",
     seats.all_changes(before.seats, ((id, _), _, _) => seats.count_under(id) <= 1 + 25),
-    message: "A campaign can have at most 25 players, counting those who have left.",
+    message: "A campaign can have at most 25 players, counting those who left after having a character.",
   )
   tx.guard_rule(
     "the quota of characters",
