@@ -97,8 +97,11 @@ The proofs are about calls that return, and trust the library's store and sign-i
 - While its campaign lasts, a canceled telling stays on record and never stands again.
 - While its campaign lasts, a telling stops standing only by being marked as rewound, and only if it
   was a reveal in the rewound scene or its teller no longer knew the fact by then.
+- While a campaign lasts, nobody's counts toward the quotas of tellings go down, and someone who has
+  had a character there keeps their place.
 
-The first two are proved from an empty store on. Rows that an earlier release saved aren't rechecked.
+All but the third are proved from an empty store on. Rows that an earlier release saved aren't
+rechecked.
 
 **Proved of sign-up:** an account with a password is made only after its request has passed the
 check of the code, and a closed check passes only a `code` that has the right SHA-256 hash. That the

@@ -58,6 +58,14 @@ pub fn State.delete_campaign(edit self, master: GameMaster) {
     }
   }
 
+  claim every key: (CampaignId, Text) {
+    key.0 == master.campaign_id or identical(@seats.row(key), (old @seats).row(key))
+  }
+
+  claim every key: (CampaignId, FactId, Text) {
+    key.0 == master.campaign_id or @tallies.row(key) == (old @tallies).row(key)
+  }
+
   // A new table won't compile until it's listed here.
   State { campaigns: _, seats: _, characters: _, scenes: _, facts: _, ledgers: _, tallies: _ } =
     self

@@ -14,7 +14,7 @@ spec fn State.is_valid(self) -> Bool {
   }
 }
 
-pub proof fn new_state_is_valid() { claim State {}.is_valid() }
+pub proof fn new_state_is_valid() { claim State {}.is_valid() and State {}.has_valid_seats() }
 
 // While its campaign lasts, a canceled telling is neither forgotten nor brought back.
 spec fn State.revives_nothing(self, before: State) -> Bool {
@@ -41,4 +41,36 @@ spec fn State.loses_only_to_rewinds(self, before: State) -> Bool {
       }
     }
   }
+}
+
+// Whoever plays a character is on record as having had one. A seat without that record is in use,
+// and has entered no tellings unless it's the game master's.
+spec fn State.has_valid_seats(self) -> Bool {
+  (every key: (CampaignId, CharacterId) {
+    if @characters.row(key) is some(row) and row.player is some(player) {
+      @seats.row((key.0, player))?.has_had_character == true
+    }
+  })
+    and every key: (CampaignId, Text) {
+      if @seats.row(key) is some(seat) and not seat.has_had_character {
+        not seat.has_left
+          and (seat.tellings_entered == 0 or @campaigns.row(key.0)?.game_master == key.1)
+      }
+    }
+}
+
+// While a campaign lasts, nobody's counts of tellings go down, and someone who has had a character
+// there keeps their place.
+spec fn State.renews_no_quota(self, before: State) -> Bool {
+  (every key: (CampaignId, Text) {
+    if @campaigns.has(key.0) and before.seats.row(key) is some(was) {
+      (@seats.row(key)?.tellings_entered else 0) >= was.tellings_entered
+        and if was.has_had_character { @seats.row(key)?.has_had_character == true }
+    }
+  })
+    and every key: (CampaignId, FactId, Text) {
+      if @campaigns.has(key.0) {
+        (@tallies.row(key) else 0) >= (before.tallies.row(key) else 0)
+      }
+    }
 }

@@ -21,6 +21,8 @@
 // - A game master's words pass their allowance, or count against someone else's. rules.stet tests
 //   every change, by totals that the indexes keep, and rules.tests compares those with what's
 //   typed.
+// - Leaving and coming back renews a quota, or costs someone who has had a character their place.
+//   Every route has to prove `State.renews_no_quota`.
 // - Someone gets an account without the code while sign-up is closed. The claims below, and that of
 //   `SignUp.check_code`, rule it out.
 

@@ -69,6 +69,8 @@ pub State is saved_state.Stored {
       proved require if before.is_valid() { after.is_valid() }
       proved require if before.is_valid() { after.revives_nothing(before) }
       proved require after.loses_only_to_rewinds(before)
+      proved require if before.has_valid_seats() { after.has_valid_seats() }
+      proved require if before.has_valid_seats() { after.renews_no_quota(before) }
     }
   }
 }
