@@ -110,10 +110,13 @@ fn guard_quotas(before: State, after: State, edit tx: Tx) {
 
   // Only the caller's words can have changed, by `guard_authority`. Words that are older than the
   // allowance may be over it, and then they just can't grow.
-  words = after.words_of(tx.user_id)
+  words_added = campaigns.total_change(before.campaigns, campaign => campaign.name.size)
+    + characters.total_change(before.characters, character => character.name.size)
+    + scenes.total_change(before.scenes, scene => scene.title.size)
+    + facts.total_change(before.facts, fact => fact.title.size + fact.text.size)
   tx.guard_rule(
     "the allowance of words",
-    words <= 25_000_000 or words <= before.words_of(tx.user_id),
+    words_added <= 0 or after.words_of(tx.user_id) <= 25_000_000,
     message: "Across your campaigns, you have an allowance of 25,000,000 bytes of words.",
   )
   tx.guard_rule(
