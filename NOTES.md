@@ -1,25 +1,7 @@
 # Notes
 
 ## Open questions about the spec
-- **Does a rewind cancel a share that was made in that scene, of a fact learned elsewhere?** The
-  spec cancels "its reveals and every share that depended on them", so here such a share stands.
-- **Can a rewound scene be played again?** Here it can. It keeps its place on the clock and takes
-  new reveals. Those don't bring canceled shares back.
-- **Does a share stand if its teller had two sources, and one is rewound?** Here it stands if the
-  other source is at or before the share's story time, even if that source was typed in later.
-- **May a player share in a scene other than the current one?** Here they may not, since they could
-  then rewrite the past. The game master makes a flashback current, or enters the share for them.
-- **Should a handout prefer a reveal to a share at the same story time?** Here it names the one
-  typed first. So if two characters told each other, and a rewind leaves only a reveal that was
-  typed after that, both keep the fact, but each one's handout names the other as its source.
-  Preferring reveals would mend that case, but not one where the source that's left is a third
-  character's share. Naming the true source always would tell a player how their teller came to
-  know.
-- **Are 250 tellings of one fact enough for a player, and 2,000 for the game master?** With more,
-  one fact's row could pass 1 MB, so raising them means storing its tellings in several rows.
-- **Does the time that a refusal takes count as a trace?** Here it doesn't. A player who has kept a
-  hidden fact's id can try to share it, and the 404 takes up to 0.2 ms longer if it's been told
-  often.
+None.
 
 ## Rules that must always hold
 1. My character sees a fact only from the story time they learned it, whenever that was typed in.
@@ -40,11 +22,20 @@
 - Scenes with the same story time are simultaneous: what's learned in one is known in all of them.
 - A reveal counts as soon as the current scene is at or after its time, whether or not its own scene
   was ever current.
+- A share that was made in a rewound scene stands if its fact came from elsewhere.
+- A rewound scene can be played again. It keeps its place on the clock and takes new reveals, and
+  canceled shares stay canceled.
+- A teller's second source keeps a share standing if it's at or before the share's story time,
+  whenever it was typed in.
+- Players share only in the current scene. For a flashback, the game master makes it current, or
+  enters the share for them.
 - Until a scene is made current, asking for handouts gets 409 `no_current_scene`.
-- If a character first heard a fact twice at one story time, the handout names the one typed first.
+- If a character first heard a fact twice at one story time, the handout names the one typed first,
+  even if that's a share and the other is a reveal.
 - Telling someone who already knows succeeds, and counts as another source. A character can't tell
   themselves.
 - Sharing a fact that the teller doesn't know gets the same 404 as one that doesn't exist.
+- The time that a refusal takes isn't a trace of a hidden fact.
 - Players aren't told of a rewind. What was canceled just disappears for them.
 - Players see every character's name, so a name mustn't hold a secret. Of the scenes, they see only
   the current one and those that their handouts name.
@@ -58,6 +49,8 @@
   malformed request to join gets 403 `signup_closed`.
 - Names and titles have 1 to 200 characters, and needn't be unique. Lists sort them without regard
   to case, with an accented letter just after its plain one.
+- Of any one fact, a player can enter 250 tellings and the game master 2,000. That keeps its row
+  under 1 MB.
 - Tellings that were canceled still count toward the quotas.
 - Anyone who joined before places could be freed counts as having had a character, and keeps theirs.
 - Words that were saved before there was an allowance count toward it. Someone who's already over

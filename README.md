@@ -74,6 +74,10 @@ A story `time` is an integer of up to 15 digits, in any unit, and may be negativ
 `{items, next}`, and takes `?limit=` (up to 200) and `?from=` (the last page's `next`). An error is
 `{error, message}`.
 
+A handout names the source that the character heard first, and in a tie the one typed first. So at
+one story time, two handouts can name each other: if two characters told each other a fact, and a
+rewind leaves only a source that was typed after that, each is shown as the other's teller.
+
 A GM can run 50 campaigns. Each holds 25 players, 500 characters, 5,000 scenes and 2,000 facts of
 10,000 characters. A *telling* is a reveal or a share to one listener, and in each campaign the GM
 can enter 25,000 and each player 3,000. Of those, 2,000 and 250 can be of any one fact. Going over a
