@@ -1,7 +1,11 @@
 # Notes
 
 ## Open questions about the spec
-None.
+- **Should the replies that are kept for retries be limited too?** Here they aren't, beyond the
+  library's 100,000 a day. By writing facts with an `idempotency-key`, deleting the campaign and
+  starting again, one account took a 256 MB server to 70% full, and its allowance then filled the
+  rest. Keeping fewer or shorter replies would bound that, but some retries would then get 409 or
+  429.
 
 ## Rules that must always hold
 1. My character sees a fact only from the story time they learned it, whenever that was typed in.

@@ -91,6 +91,26 @@ A GM also has an allowance of 25,000,000 bytes of words, across all their campai
 UTF-8 bytes of campaigns' and characters' names, scenes' titles, and facts' titles and texts. A
 request that would add words past it gets 409, and deleting a campaign gives its bytes back.
 
+## Memory
+
+All the data is in memory. Once three quarters of `STET_MEMORY` (or of the machine's memory) is in
+use, every campaign gets 507 for a write that adds data. One account can still take about:
+
+| What it stores | Memory, as measured |
+|-|-|
+| Its whole allowance, in long facts | 30 MB |
+| That many words over 50 campaigns, with every character, scene, fact and telling that a GM may enter | 220 MB |
+| The same, with 25 players in each who enter all of their tellings too | 750 MB |
+| Its tellings as a player, for each campaign of someone else's that it plays in | 0.4 MB |
+
+On top of that, the reply to a write that has an `idempotency-key` is kept for a day, even once its
+campaign is deleted, and doesn't count toward the allowance. An account can have 100,000 of those.
+Long ones, such as a fact's 40 KB, are kept until memory is half full, and those under 2 KB until
+it's 70% full.
+
+So one determined account can still fill a small server, such as one of 256 MB. **With open sign-up,
+several accounts can still fill any server.** If strangers can reach yours, set `SIGNUP_CODE`.
+
 ## How sure it is
 
 The proofs are about calls that return, and trust the library's store and sign-in.
