@@ -1,5 +1,6 @@
 // Who holds one of a campaign's 25 places, as people come and go on the running server.
 import json
+import tasks
 import server/scenarios
 import ./helpers { Game, Hero, new_player, Player }
 import ./main { with_server }
@@ -66,6 +67,29 @@ test "someone who has had a character keeps their place, and their count of tell
     for player in [ann, bob] { expect join(game, player, invitation) == 204 }
     expect assign(game, ada.id, ann) == 204
     expect game.share(scene, fact, ada, bram).status() == 409
+  })
+}
+
+test "a player who leaves as they're given a character frees their place only if they never got it" {
+  with_server(() => {
+    game = Game("gail")
+    (ann, ada) = (game.add_player("ann"), game.add_character("Ada"))
+    invitation = game.invitation()
+    _ = fill(game, invitation, 24, "regular")
+    rivals = [new_player("bob"), new_player("cy")]
+    statuses = simulate(only: [], () => tasks.map_index(4, i => match i {
+      0 => assign(game, ada, ann)
+      1 => leave(game, ann)
+      else => join(game, rivals[i - 2], invitation)
+    }))
+
+    // A rival may also have come before she left.
+    expect statuses is [204, 204, 409, 409]
+      | [400, 204, 204, 409]
+      | [400, 204, 409, 204]
+      | [400, 204, 409, 409]
+    is_free = statuses == [400, 204, 409, 409]
+    expect join(game, new_player("dee"), invitation) == if is_free { 204 } else { 409 }
   })
 }
 
