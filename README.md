@@ -127,10 +127,10 @@ The proofs are about calls that return, and trust the library's store and sign-i
 All but the third are proved from an empty store on. Rows that an earlier release saved aren't
 rechecked.
 
-**Proved of sign-up:** an account with a password is made only after its request has passed the
-check of the code, and a closed check passes only a `code` that has the right SHA-256 hash. That the
-check gets the server's setting, that the right code works, and that no reply or log has the code
-are only tested.
+**Proved of sign-up:** no route signs someone up by name and password until that request has passed
+the check of the code, and a closed check passes only a `code` that has the right SHA-256 hash. That
+the check gets the server's setting, that the right code works, and that no reply or log has the
+code are only tested.
 
 **Proved of the functions that the routes call:**
 - The access checks let in just the campaign's people, pass just its GM as the GM, and give a player
