@@ -1,11 +1,7 @@
 # Notes
 
 ## Open questions about the spec
-- **Should the replies that are kept for retries be limited too?** Here they aren't, beyond the
-  library's 100,000 a day. By writing facts with an `idempotency-key`, deleting the campaign and
-  starting again, one account took a 256 MB server to 70% full, and its allowance then filled the
-  rest. Keeping fewer or shorter replies would bound that, but some retries would then get 409 or
-  429.
+None.
 
 ## Rules that must always hold
 1. My character sees a fact only from the story time they learned it, whenever that was typed in.
@@ -16,11 +12,16 @@
 5. A rewind takes nothing else. If I also learned the fact another way, I keep it from that time on.
 6. Only the game master runs the story, no other player speaks for my character, and nobody outside
    the campaign sees any of it.
-7. What the server said it saved is still there after a crash, and a rewind is never half done.
+7. What the server said it saved is still there after a crash, and a rewind or a retraction is never
+   half done.
 8. No request takes a game master's words past their allowance, or further past it, and one person's
    words never count against another.
 9. While sign-up is closed, nobody gets an account without the code, and no reply or log has it.
 10. Leaving and coming back never renews anyone's quota of tellings.
+11. Taking back cancels the tellings that I chose and all that depended on them, however long the
+    chain, and nothing else, even across a crash.
+12. A preview changes nothing, and an action with its stamp does exactly what it showed, or nothing.
+13. A player can't tell a telling that was taken back from one that was rewound.
 
 ## Other rules
 - Scenes with the same story time are simultaneous: what's learned in one is known in all of them.
@@ -40,13 +41,27 @@
   themselves.
 - Sharing a fact that the teller doesn't know gets the same 404 as one that doesn't exist.
 - The time that a refusal takes isn't a trace of a hidden fact.
-- Players aren't told of a rewind. What was canceled just disappears for them.
+- Players aren't told of a rewind or a retraction. What was canceled just disappears for them.
+- A retraction and its preview check the caller, the list's form, the fact, that each number is in
+  its history, and that each still stands, in that order. A stamp is compared last.
+- The limit of 500 numbers is on the list as it's sent, repeats included. A negative number is an
+  `unknown_telling`, and one that doesn't fit in 64 bits makes the list malformed.
+- No quota or allowance stops a retraction. A server that's out of memory or disk can refuse one, as
+  it can a rewind.
+- A stamp stands for what would be canceled and whose times would change, and not for the request.
+  So it also fits other numbers, or a rewind, that would do just the same.
+- A null `stamp` is no stamp, and an empty one is stale. A rewind ignores the rest of its body, but
+  gets 400 if `stamp` isn't text, or if the body has that word and isn't JSON.
+- Each page of a preview is worked out afresh, so if two pages' stamps differ, play changed the
+  cost in between. A `from` that isn't a cursor gets 400, as in a history.
 - Players see every character's name, so a name mustn't hold a secret. Of the scenes, they see only
   the current one and those that their handouts name.
 - Knowledge belongs to the character, and goes with it to a new player. A player who leaves gives up
   their characters, and their shares stand.
 - An invitation works for any number of people, until it's replaced or a player is dismissed.
 - Scenes and facts can't be edited, and they and characters are deleted only with their campaign.
+- Replies that are kept for retries don't count toward the allowance, and have only the limits that
+  README.md gives.
 - For a day after a campaign is deleted, its game master can still get an earlier reply again by
   repeating the request with its `idempotency-key`, even one that has a fact's words.
 - While sign-up is closed, the code is checked first and has to match exactly. So without it, even a
