@@ -65,7 +65,7 @@ pub fn State.rewind_scene(edit self, master: GameMaster, rewind: Rewind) -> List
     if not row.standing.any(entry => entry.telling.is_reveal_in(rewind.scene)) { continue }
 
     canceled_before = row.canceled.size
-    row.rewind(rewind)
+    row.cancel(:reveals_in(rewind.scene), rewind.at)
     undone.push(Undone { fact: key.1, tellings: row.canceled.size - canceled_before })
     @ledgers.put(key, row)
   }
@@ -99,7 +99,7 @@ pub fn State.rewind_spares_independent_chain(
   prove if is_independent {
     every entry in chain { now.standing.has(entry) }
   } by {
-    ledger.independent_chain_is_kept(was.standing, now.standing, rewind.scene, chain)
+    ledger.independent_chain_is_kept(was.standing, now.standing, :reveals_in(rewind.scene), chain)
   }
 
   proof_only(not is_independent or every entry in chain { now.standing.has(entry) })
@@ -114,7 +114,7 @@ spec fn State.has_reveal_in(self, key: (CampaignId, FactId), scene: SceneId) -> 
 spec fn State.has_rewound(self, before: State, key: (CampaignId, FactId), rewind: Rewind) -> Bool {
   was = before.ledgers.row(key) else return false
   now = @ledgers.row(key) else return false
-  now.is_rewound_from(was, rewind)
+  now.is_canceled_from(was, :reveals_in(rewind.scene), rewind.at)
     and ledger.is_founded(now.standing)
     and (not was.is_numbered() or now.is_numbered())
     and not @has_reveal_in(key, rewind.scene)
@@ -149,12 +149,12 @@ pub fn State.history(
     @ledgers.read((master.campaign_id, fact), row => numbered(row, first, wanted.limit + 1))
   )
 
-  items = entries.first_items(wanted.limit).map(((entry, rewound)) => HistoryLine {
+  items = entries.first_items(wanted.limit).map(((entry, cause)) => HistoryLine {
     number: entry.number,
     scene: @stored_scene(master.campaign_id, entry.telling.scene),
     from: entry.telling.teller,
     to: entry.telling.listener,
-    rewound,
+    rewound: if cause is some(:rewound(rewind)) { rewind } else { none },
   })
 
   store.Page { items, next: entries.get(wanted.limit).map(((entry, _)) => "{entry.number}") }
@@ -164,17 +164,15 @@ fn parse_cursor(cursor: Str) -> Size? {
   if cursor.is_empty() { 0 } else { Size.of(try cursor.to_int()) }
 }
 
-// Returns up to `count` entries from number `first` on, each with the rewind that canceled it.
-fn numbered(row: Ledger, first: Size, count: Size) -> List<(Entry, Rewind?)> {
-  var entries = List<(Entry, Rewind?)>()
+// Returns up to `count` entries from number `first` on, each with what canceled it, if anything.
+fn numbered(row: Ledger, first: Size, count: Size) -> List<(Entry, Cause?)> {
+  var entries = List<(Entry, Cause?)>()
   for entry in row.standing {
     if 0 <= entry.number - first < count { entries.push((entry, none)) }
   }
 
   for canceled in row.canceled {
-    if 0 <= canceled.entry.number - first < count {
-      entries.push((canceled.entry, canceled.rewind))
-    }
+    if 0 <= canceled.entry.number - first < count { entries.push((canceled.entry, canceled.cause)) }
   }
 
   entries.sorted_by(((entry, _)) => entry.number)

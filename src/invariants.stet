@@ -35,7 +35,8 @@ spec fn State.loses_only_to_rewinds(self, before: State) -> Bool {
       @ledgers.row(key) is some(now) and every entry in was.standing {
         now.standing.has(entry) or any gone in now.canceled {
           gone.entry == entry
-            and (entry.telling.is_reveal_in(gone.rewind.scene)
+            and gone.cause is :rewound(rewind)
+            and (entry.telling.is_reveal_in(rewind.scene)
               or not ledger.has_source(now.standing, entry.telling))
         }
       }

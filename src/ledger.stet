@@ -15,7 +15,23 @@ pub data Entry { number: Size, telling: Telling }
 
 // The scene that was rewound, and when that was done on the real clock.
 pub data Rewind { scene: SceneId, at: Moment }
-pub data Canceled { entry: Entry, rewind: Rewind }
+
+// `chosen` is false for a share that only depended on the tellings that the game master took back.
+pub data Retraction { at: Moment, chosen: Bool }
+
+pub type Cause = rewound(Rewind) | retracted(Retraction)
+pub data Canceled { entry: Entry, cause: Cause }
+
+pub Canceled is store.Row {
+  version = 2
+  fn upgrade(take old: CanceledV1) -> Canceled {
+    Canceled { entry: old.entry, cause: :rewound(old.rewind) }
+  }
+}
+
+// As it was saved when only a rewind could cancel a telling.
+data CanceledV1 { entry: Entry, rewind: Rewind }
+pub CanceledV1 is store.Row
 
 // A telling is kept even if its listener already knew, since it may turn out to be their only one.
 pub type Ledger { pub readonly standing: List<Entry>, pub readonly canceled: List<Canceled> }
@@ -155,71 +171,102 @@ fn Telling.is_possible(self, known_since: Map<CharacterId, StoryTime>) -> Bool {
 
 pub fn Telling.is_reveal_in(self, scene: SceneId) -> Bool { @teller is none and @scene == scene }
 
-// Cancels the scene's reveals, and every share that's left with no way back to another reveal.
-pub fn Ledger.rewind(edit self, rewind: Rewind) {
-  claim is_founded(@standing)
-  claim every entry in @standing {
-    entry.telling.teller is not none or entry.telling.scene != rewind.scene
+// The tellings that the game master asks to cancel, by a rewind or by a retraction.
+pub type Choice = reveals_in(SceneId) | numbered(Set<Int>)
+
+pub spec fn is_chosen(entry: Entry, choice: Choice) -> Bool {
+  match choice {
+    :reveals_in(scene) => entry.telling.teller is none and entry.telling.scene == scene
+    :numbered(numbers) => numbers.has(entry.number)
   }
-
-  claim @is_rewound_from(old self, rewind)
-
-  reveals = @standing.filter(entry => entry.telling.is_reveal_in(rewind.scene))
-  others = @standing.filter(entry => not entry.telling.is_reveal_in(rewind.scene))
-  prove reveals.size + others.size == @standing.size
-  (founded, unfounded) = split_founded(sources_first(others))
-  @standing = founded
-  mark_canceled(edit @canceled, reveals, rewind)
-  mark_canceled(edit @canceled, unfounded, rewind)
 }
 
-// The rewind took only what it had to, added nothing, and recorded just what it took.
-pub spec fn Ledger.is_rewound_from(self, was: Ledger, rewind: Rewind) -> Bool {
-  loses_only_dependents(was.standing, @standing, rewind.scene)
+pub fn Choice.has(self, entry: Entry) -> Bool {
+  claim result == is_chosen(entry, self)
+
+  match self {
+    :reveals_in(scene) => entry.telling.is_reveal_in(scene)
+    :numbered(numbers) => numbers.has(entry.number)
+  }
+}
+
+fn Choice.cause(self, at: Moment, chosen: Bool) -> Cause {
+  match self {
+    :reveals_in(scene) => :rewound(Rewind { scene, at })
+    :numbered(_) => :retracted(Retraction { at, chosen })
+  }
+}
+
+// What the history has to say of an entry that was canceled by this choice.
+pub spec fn record_of(entry: Entry, choice: Choice, at: Moment) -> Canceled {
+  match choice {
+    :reveals_in(scene) => Canceled { entry, cause: :rewound(Rewind { scene, at }) }
+    :numbered(numbers) => {
+      Canceled { entry, cause: :retracted(Retraction { at, chosen: numbers.has(entry.number) }) }
+    }
+  }
+}
+
+// Cancels the chosen tellings, and every share that's left with no way back to another reveal.
+pub fn Ledger.cancel(edit self, choice: Choice, at: Moment) {
+  claim is_founded(@standing)
+  claim every entry in @standing { not is_chosen(entry, choice) }
+  claim @is_canceled_from(old self, choice, at)
+
+  chosen = @standing.filter(entry => choice.has(entry))
+  others = @standing.filter(entry => not choice.has(entry))
+  prove chosen.size + others.size == @standing.size
+  (founded, unfounded) = split_founded(sources_first(others))
+  @standing = founded
+  mark_canceled(edit @canceled, chosen, choice.cause(at, chosen: true))
+  mark_canceled(edit @canceled, unfounded, choice.cause(at, chosen: false))
+}
+
+// Canceling took only what it had to, added nothing, and recorded just what it took.
+pub spec fn Ledger.is_canceled_from(self, was: Ledger, choice: Choice, at: Moment) -> Bool {
+  loses_only_dependents(was.standing, @standing, choice)
     and (every entry in @standing { was.standing.has(entry) })
     and was.canceled.is_prefix_of(@canceled)
     and (every entry in was.standing {
-      @standing.has(entry) or @canceled.has(Canceled { entry, rewind })
+      @standing.has(entry) or @canceled.has(record_of(entry, choice, at))
     })
     and (every gone in @canceled[was.canceled.size..] {
-      gone.rewind == rewind and was.standing.has(gone.entry) and not @standing.has(gone.entry)
+      gone == record_of(gone.entry, choice, at)
+        and was.standing.has(gone.entry)
+        and not @standing.has(gone.entry)
     })
     and @standing.size + @canceled.size == was.standing.size + was.canceled.size
 }
 
-fn mark_canceled(edit canceled: List<Canceled>, entries: [Entry], rewind: Rewind) {
-  claim canceled == old canceled + entries.map(entry => Canceled { entry, rewind })
+fn mark_canceled(edit canceled: List<Canceled>, entries: [Entry], cause: Cause) {
+  claim canceled == old canceled + entries.map(entry => Canceled { entry, cause })
   claim every earlier in old canceled { canceled.has(earlier) }
-  claim every entry in entries { canceled.has(Canceled { entry, rewind }) }
+  claim every entry in entries { canceled.has(Canceled { entry, cause }) }
 
-  for entry in entries { canceled.push(Canceled { entry, rewind }) }
+  for entry in entries { canceled.push(Canceled { entry, cause }) }
 }
 
-// Each entry that's lost was one of the scene's reveals, or has a teller who no longer knew by
-// then.
-pub spec fn loses_only_dependents(before: [Entry], after: [Entry], scene: SceneId) -> Bool {
+// Each entry that's lost was chosen, or has a teller who no longer knew by then.
+pub spec fn loses_only_dependents(before: [Entry], after: [Entry], choice: Choice) -> Bool {
   every entry in before {
-    after.has(entry) or entry.telling.is_reveal_in(scene) or not has_source(after, entry.telling)
+    after.has(entry) or is_chosen(entry, choice) or not has_source(after, entry.telling)
   }
 }
 
-// A chain of tellings that owes nothing to the rewound scene's reveals is kept whole, whatever its
-// length and whatever order it was typed in.
+// A chain of tellings that owes nothing to the chosen ones is kept whole, whatever its length and
+// whatever order it was typed in.
 pub proof fn independent_chain_is_kept(
   before: [Entry],
   after: [Entry],
-  scene: SceneId,
+  choice: Choice,
   chain: [Entry],
 ) {
-  require loses_only_dependents(before, after, scene), is_founded(chain)
-  require every entry in chain {
-    before.has(entry) and (entry.telling.teller is not none or entry.telling.scene != scene)
-  }
-
+  require loses_only_dependents(before, after, choice), is_founded(chain)
+  require every entry in chain { before.has(entry) and not is_chosen(entry, choice) }
   claim every entry in chain { after.has(entry) }
 
   if chain.size > 0 {
-    independent_chain_is_kept(before, after, scene, chain[..chain.size - 1])
+    independent_chain_is_kept(before, after, choice, chain[..chain.size - 1])
   }
 }
 

@@ -51,7 +51,7 @@ test "hearing a fact back in the same scene doesn't change its source" {
 }
 
 fn Ledger.rewind_at(edit self, time: StoryTime) {
-  @rewind(Rewind { scene: scene(time), at: Moment.epoch() })
+  @cancel(:reveals_in(scene(time)), Moment.epoch())
 }
 
 test "a rewind cancels a long chain to its end" {
@@ -107,4 +107,28 @@ test "revealing again doesn't bring back a canceled share" {
   ledger.rewind_at(99)
   expect ledger.known_since(ada) == 10 and ledger.known_since(bram) is none
   expect ledger.standing.map(entry => entry.number) == [2]
+}
+
+fn Ledger.take_back(edit self, numbers: [Int]) {
+  @cancel(:numbered(Set.of(numbers)), Moment.epoch())
+}
+
+test "taking back a share cuts a long chain there, and records which link was chosen" {
+  var ledger = Ledger()
+  ledger.reveal_to(ada, 0)
+  for i in 0..500 { expect ledger.share(character(i), character(i + 1), i + 1) }
+  ledger.take_back([2])
+  expect ledger.standing.map(entry => entry.number) == [0, 1] and ledger.canceled.size == 499
+  for gone in ledger.canceled {
+    expect gone.cause
+      == :retracted(Retraction { at: Moment.epoch(), chosen: gone.entry.number == 2 })
+  }
+}
+
+test "taking back one of two tellings that are alike leaves the other, and its chain" {
+  var ledger = Ledger()
+  for _ in 0..2 { ledger.reveal_to(ada, 10) }
+  expect ledger.share(ada, bram, 20)
+  ledger.take_back([each(0, 1)])
+  expect ledger.canceled.size == 1 and ledger.known_since(bram) == 20
 }

@@ -4,7 +4,7 @@ import uuid { Uuid }
 import server/scenarios { kill, start }
 import ./helpers { Game, Hero, Party }
 import ./ids { CharacterId, FactId, SceneId }
-import ./ledger { Ledger, Rewind, Telling }
+import ./ledger { Ledger, Telling }
 import ./main { with_server }
 
 pub type Who = ada | bram | cleo
@@ -58,6 +58,30 @@ pub fn Model.rewind(edit self, when: When) {
     if told.from is none and told.when == when { told.is_canceled = true }
   }
 
+  @cancel_unfounded()
+}
+
+// Where each line of the fact's history is in the log.
+fn Model.history(self, secret: Secret) -> List<Int> {
+  List.filled_by(@log.size, i => i).filter(i => @log[i].secret == secret)
+}
+
+// Turns drawn picks into the numbers of tellings that stand, perhaps with repeats.
+pub fn Model.standing_numbers(self, secret: Secret, picks: [u8]) -> List<Int> {
+  history = @history(secret)
+  standing =
+    List.filled_by(history.size, i => i).filter(number => not @log[history[number]].is_canceled)
+  if standing.is_empty() { [] } else { picks.map(pick => standing[Int(pick) % standing.size]) }
+}
+
+pub fn Model.take_back(edit self, secret: Secret, numbers: [Int]) {
+  history = @history(secret)
+  for number in numbers { @log[history[number]].is_canceled = true }
+  @cancel_unfounded()
+}
+
+// Cancels every share that's left with no way back to a standing reveal.
+fn Model.cancel_unfounded(edit self) {
   for i in 0..@log.size {
     if @log[i].from is some(teller) and not @knows(teller, @log[i].secret, @log[i].when.time) {
       @log[i].is_canceled = true
@@ -175,8 +199,14 @@ fn Told.telling(self) -> Telling {
   Telling { scene: @when.id(), time: @when.time, teller: @from?.id(), listener: @to.id() }
 }
 
-// Two reveals, many tries at sharing, a third reveal, and then a rewind.
-data Session { reveals: [(When, Who); 3], shares: [(When, Who, Who); 8], rewound: When }
+// Two reveals, many tries at sharing, a third reveal, and then a rewind, perhaps after a
+// retraction.
+data Session {
+  reveals: [(When, Who); 3],
+  shares: [(When, Who, Who); 8],
+  taken_back: [u8; 2]?,
+  rewound: When,
+}
 
 // With no server, this can play far more stories than the test above.
 test "a ledger agrees with the model" (sessions: [Session; 3]) {
@@ -191,18 +221,29 @@ test "a ledger agrees with the model" (sessions: [Session; 3]) {
       if is_possible { model.log.push(told) }
     }
 
-    real.rewind(Rewind { scene: session.rewound.id(), at: Moment.epoch() })
-    model.rewind(session.rewound)
-    expect real.standing.size + real.canceled.size == model.log.size
-    for number, told in model.log {
-      expect real.standing.any(entry => entry.number == number) == not told.is_canceled
+    if session.taken_back is some(picks) {
+      numbers = model.standing_numbers(:duke, picks)
+      real.cancel(:numbered(Set.of(numbers)), Moment.epoch())
+      model.take_back(:duke, numbers)
+      expect_agreement(real, model)
     }
 
-    for who in Who.all {
-      expect real.earliest_times().get(who.id()) == model.known_since(who, :duke, :dusk)
-      for now in When.all {
-        expect real.first_heard(who.id(), now.time) == model.source(who, :duke, now)?.telling()
-      }
+    real.cancel(:reveals_in(session.rewound.id()), Moment.epoch())
+    model.rewind(session.rewound)
+    expect_agreement(real, model)
+  }
+}
+
+fn expect_agreement(real: Ledger, model: Model) {
+  expect real.standing.size + real.canceled.size == model.log.size
+  for number, told in model.log {
+    expect real.standing.any(entry => entry.number == number) == not told.is_canceled
+  }
+
+  for who in Who.all {
+    expect real.earliest_times().get(who.id()) == model.known_since(who, :duke, :dusk)
+    for now in When.all {
+      expect real.first_heard(who.id(), now.time) == model.source(who, :duke, now)?.telling()
     }
   }
 }

@@ -20,7 +20,7 @@ import server/http { SignedIn }
 import server/saved_state { Tx }
 import server/store
 import ./ids { CampaignId, CharacterId, FactId, SceneId }
-import ./ledger { Entry, Ledger, Rewind, StoryTime, Telling }
+import ./ledger { Cause, Entry, Ledger, Rewind, StoryTime, Telling }
 import ./paging { Paging }
 
 pub type Name = Text

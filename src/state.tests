@@ -1,6 +1,7 @@
 // These tests break each rule in `State.rules` on purpose. The routes never do, so nothing else
 // would notice if a rule were weakened or removed.
 import bytes
+import codec
 import uuid
 
 const ravenmoor = CampaignId(uuid.nil)
@@ -115,7 +116,7 @@ fn State.tell(
 }
 
 fn State.rewind_feast(edit self, at: Moment = Moment.epoch()) {
-  expect @ledgers.update(secret, row => row.rewind(Rewind { scene: feast.1, at }))
+  expect @ledgers.update(secret, row => row.cancel(:reveals_in(feast.1), at))
 }
 
 test "a player only adds their own characters' shares, in the current scene" {
@@ -183,8 +184,17 @@ test "deleting a campaign leaves none of its rows" {
   })
 }
 
-data SavedLedger { standing: List<Entry>, canceled: List<ledger.Canceled> }
-SavedLedger is bytes.Bytes
+test "a telling that an earlier release canceled is read as rewound" {
+  saved = codec.from_hex(
+    "8274254f35a102501dbff4820401766b84e277d8c650e570eb6200000a621fffffffffffffffff1fffffffffffffffff"
+      + "6200000382ad4270eb1e00809828176506621fffffffffffffffff1fffffffffffffffff60"
+  ) else panic("that's hex")
+
+  telling = Telling { scene: feast.1, time: 10, teller: ada.1, listener: butler }
+  rewind = Rewind { scene: SceneId(uuid.max_value), at: Moment.from_seconds(1_800_000_000) }
+  expect bytes.read_row<Ledger>(saved)?.canceled
+    == [ledger.Canceled { entry: Entry { number: 3, telling }, cause: :rewound(rewind) }]
+}
 
 fn wide_id(n: Int) -> uuid.Uuid {
   uuid.Uuid { high: u64.max_value(), low: u64.max_value() - u64(n) }
@@ -232,9 +242,10 @@ test "whatever the rules let people tell, a fact's ledger stays under 1 MB" {
     }
 
     var row = state.ledgers.get(secret) else panic("the fact has been added")
-    row.rewind(Rewind { scene, at: Moment.from_seconds(4_000_000_000) })
+    row.cancel(:reveals_in(scene), Moment.from_seconds(4_000_000_000))
     expect row.standing.is_empty()
-    expect bytes.encode(SavedLedger { standing: row.standing, canceled: row.canceled }).size
-      < 1_000_000
+    var saved = List<u8>()
+    bytes.write_row(row, edit saved)
+    expect saved.size < 1_000_000
   }
 }
