@@ -1,4 +1,5 @@
 // Steps for the tests that run the real server on a simulated network, disk and clock.
+import arrays
 import json
 import server/scenarios { Reply, TestClient, anonymous, as_user }
 
@@ -126,7 +127,37 @@ pub fn Game.share_as(
   client.post("{@path}/scenes/{scene}/shares", body)
 }
 
+// The game master enters it, so it can be in any scene.
+pub fn Game.enter_share(self, scene: Str, fact: Str, teller: Hero, listener: Hero) {
+  expect @share_as(@master, scene, fact, teller, listener).status() == 204
+}
+
 pub fn Game.rewind(self, scene: Str) -> Reply { @master.post("{@path}/scenes/{scene}/rewind", "") }
+
+// How many of each fact's tellings a rewind says that it canceled.
+pub fn counts_by_fact(reply: Reply) -> Map<Text, Int> {
+  Map.of_pairs(List.filled_by(reply.int_at("canceled.size"), i => {
+    (reply.text_at("canceled.{i}.fact"), reply.int_at("canceled.{i}.tellings"))
+  }))
+}
+
+pub fn Game.retract(self, fact: Str, numbers: [Int]) -> Reply {
+  @master.post("{@path}/facts/{fact}/retractions", json.object().put("numbers", numbers).finish())
+}
+
+// What the history says has become of each of the fact's tellings.
+pub fn Game.fates(self, fact: Str) -> List<Text> {
+  history = @master.get("{@path}/facts/{fact}/history?limit=200")
+  List.filled_by(history.int_at("items.size"), i => {
+    is_rewound = history.json_at("items.{i}.rewound") != "null"
+    if history.json_at("items.{i}.retracted") == "null" {
+      return if is_rewound { "rewound" } else { "stands" }
+    }
+
+    expect not is_rewound
+    if history.json_at("items.{i}.retracted.chosen") == "true" { "chosen" } else { "dependent" }
+  })
+}
 
 pub fn Game.handouts_path(self, hero: Hero) -> Text { "{@path}/characters/{hero.id}/handouts" }
 
@@ -140,4 +171,42 @@ pub fn Game.known_since(self, hero: Hero, fact: Str) -> Int? {
   }
 
   none
+}
+
+// Four heroes, whom Ann plays, and scenes at 10, 20, 30 and 40, of which the last is current. Ada
+// knows about the well from 10, and the duke has six tellings.
+pub data Story {
+  game: Game,
+  ada: Hero,
+  bram: Hero,
+  cleo: Hero,
+  dov: Hero,
+  s10: Text,
+  s20: Text,
+  s30: Text,
+  s40: Text,
+  duke: Text,
+  well: Text,
+}
+
+pub fn Story.new() -> Story {
+  game = Game("gail")
+  ann = game.add_player("ann")
+  [ada, bram, cleo, dov] = arrays.map(["Ada", "Bram", "Cleo", "Dov"], name => Hero {
+    id: game.add_character(name, ann),
+    player: ann,
+  })
+
+  [s10, s20, s30, s40] = arrays.map([10, 20, 30, 40], time => game.add_scene("S{time}", time))
+  (well, duke) = (game.add_fact("Well"), game.add_fact("Duke"))
+  game.play(s40)
+  game.reveal_to(s10, well, ada)
+
+  game.reveal_to(s10, duke, ada)           // 0
+  game.reveal_to(s10, duke, cleo)          // 1
+  game.enter_share(s20, duke, ada, bram)   // 2
+  game.enter_share(s20, duke, bram, dov)   // 3
+  game.enter_share(s30, duke, cleo, bram)  // 4
+  game.enter_share(s40, duke, bram, dov)   // 5
+  Story { game, ada, bram, cleo, dov, s10, s20, s30, s40, duke, well }
 }

@@ -124,13 +124,14 @@ spec fn State.standing_count(self, key: (CampaignId, FactId)) -> Int {
   if @ledgers.row(key) is some(row) { row.standing.size } else { 0 }
 }
 
-// `from` is none for a reveal, and `rewound` is none while the telling stands.
+// `from` is none for a reveal, and a canceled telling has just one of `rewound` and `retracted`.
 pub data HistoryLine {
   number: Int,
   scene: SceneView,
   from: CharacterId?,
   to: CharacterId,
   rewound: Rewind?,
+  retracted: Retraction?,
 }
 
 pub HistoryLine is Json { writes_null = true }
@@ -155,6 +156,7 @@ pub fn State.history(
     from: entry.telling.teller,
     to: entry.telling.listener,
     rewound: if cause is some(:rewound(rewind)) { rewind } else { none },
+    retracted: if cause is some(:retracted(retraction)) { retraction } else { none },
   })
 
   store.Page { items, next: entries.get(wanted.limit).map(((entry, _)) => "{entry.number}") }

@@ -27,20 +27,25 @@ spec fn State.revives_nothing(self, before: State) -> Bool {
   }
 }
 
-// While its campaign lasts, a telling is lost only to a rewind that's on record. It was one of that
-// scene's reveals, or its teller no longer knew the fact by then.
-spec fn State.loses_only_to_rewinds(self, before: State) -> Bool {
+// While its campaign lasts, a telling is lost only to a rewind or a retraction that's on record. It
+// was one of that scene's reveals, or was chosen, or its teller no longer knew the fact by then.
+spec fn State.loses_only_what_is_undone(self, before: State) -> Bool {
   every key: (CampaignId, FactId) {
     if @campaigns.has(key.0) and before.ledgers.row(key) is some(was) {
       @ledgers.row(key) is some(now) and every entry in was.standing {
         now.standing.has(entry) or any gone in now.canceled {
           gone.entry == entry
-            and gone.cause is :rewound(rewind)
-            and (entry.telling.is_reveal_in(rewind.scene)
-              or not ledger.has_source(now.standing, entry.telling))
+            and (was_asked_for(gone) or not ledger.has_source(now.standing, entry.telling))
         }
       }
     }
+  }
+}
+
+spec fn was_asked_for(gone: ledger.Canceled) -> Bool {
+  match gone.cause {
+    :rewound(rewind) => gone.entry.telling.is_reveal_in(rewind.scene)
+    :retracted(retraction) => retraction.chosen
   }
 }
 

@@ -29,6 +29,8 @@ fn set_up_customer(name: Str) -> Customer {
   Party { game, ada, cleo, secret, dawn, .. } = Party(name)
   for hero in [ada, cleo] { game.reveal_to(dawn, secret, hero) }
   expect game.share(dawn, secret, ada, cleo).status() == 204
+  expect game.share(dawn, secret, cleo, ada).status() == 204
+  expect game.retract(secret, [3]).status() == 200
   (player, dismissed, spare) = (ada.player, cleo.player, log_in(name))
   Customer {
     people: [game.master, player.client],

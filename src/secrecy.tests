@@ -22,7 +22,11 @@ fn expect_hidden_from_bram(secret_step: concurrent fn(Party, Str) -> Reply) {
       () => secret_step(party, rumor),
     )
 
-    for fact in [secret, rumor] { _ = game.share(dawn, fact, bram, cleo) }
+    for fact in [secret, rumor] {
+      _ = game.share(dawn, fact, bram, cleo)
+      _ = bram.player.client.post("{game.path}/facts/{fact}/retractions", `{"numbers":[1]}`)
+    }
+
     _ = bram.player.client.delete("{game.path}/players/{cleo.player.id}")
     worlds.also_get([
       "{game.handouts_path(bram)}?limit=1",

@@ -8,6 +8,7 @@ part handouts
 part history
 part invariants
 part privacy
+part retractions
 part rules
 part scenes
 part tellings
@@ -20,7 +21,7 @@ import server/http { SignedIn }
 import server/saved_state { Tx }
 import server/store
 import ./ids { CampaignId, CharacterId, FactId, SceneId }
-import ./ledger { Cause, Entry, Ledger, Rewind, StoryTime, Telling }
+import ./ledger { Cause, Choice, Entry, Ledger, Retraction, Rewind, StoryTime, Telling }
 import ./paging { Paging }
 
 pub type Name = Text
@@ -68,7 +69,7 @@ pub State is saved_state.Stored {
       proved require if before.is_valid() { is_on_time }
       proved require if before.is_valid() { after.is_valid() }
       proved require if before.is_valid() { after.revives_nothing(before) }
-      proved require after.loses_only_to_rewinds(before)
+      proved require after.loses_only_what_is_undone(before)
       proved require if before.has_valid_seats() { after.has_valid_seats() }
       proved require if before.has_valid_seats() { after.renews_no_quota(before) }
     }
