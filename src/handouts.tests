@@ -4,20 +4,21 @@
 // secrecy.tests does this through every route, which is too slow for more than a few stories.
 import ./model { Model, Secret, Told, When, Who }
 
-// Some reveals of one fact, some tries at sharing it, and perhaps a rewind.
+// Some reveals of one fact, some tries at sharing it, and perhaps a retraction or a rewind.
 data Episode {
   secret: Secret,
   reveals: [(When, Who); 2],
   shares: [(When, Who, Who); 6],
+  taken_back: [u8; 2]?,
   rewound: When?,
 }
 
-type Event = told(Told) | rewound(When)
+type Event = told(Told) | taken_back(Secret, Numbers) | rewound(When)
 
 // Returns the events that are possible, and where they leave the model.
 fn plot(episodes: [Episode]) -> (List<Event>, Model) {
   var events = List<Event>(), model = Model {}
-  for Episode { secret: fact, reveals, shares, rewound } in episodes {
+  for Episode { secret: fact, reveals, shares, taken_back, rewound } in episodes {
     tries = reveals.map(((when, to)) => Told { secret: fact, when, from: none, to })
       + shares.map(((when, from, to)) => Told { secret: fact, when, from, to })
     for told in tries {
@@ -28,6 +29,12 @@ fn plot(episodes: [Episode]) -> (List<Event>, Model) {
 
       events.push(:told(told))
       model.log.push(told)
+    }
+
+    if taken_back is some(picks)
+        and Numbers.of(model.standing_numbers(fact, picks)) is some(numbers) {
+      model.take_back(fact, numbers)
+      events.push(:taken_back(fact, numbers))
     }
 
     if rewound is some(when) {
@@ -76,6 +83,7 @@ fn acted_out(events: [Event]) -> State {
           some(teller) => state.share_fact(seen_by("gail", teller, when), fact.id(), [to.id()])
         }
       }
+      :taken_back(fact, numbers) => _ = state.retract(master, fact.id(), numbers, Moment.epoch())
       :rewound(when) => {
         _ = state.rewind_scene(master, Rewind { scene: when.id(), at: Moment.epoch() })
       }

@@ -134,11 +134,13 @@ pub fn Game.enter_share(self, scene: Str, fact: Str, teller: Hero, listener: Her
 
 pub fn Game.rewind(self, scene: Str) -> Reply { @master.post("{@path}/scenes/{scene}/rewind", "") }
 
-// How many of each fact's tellings a rewind says that it canceled.
-pub fn counts_by_fact(reply: Reply) -> Map<Text, Int> {
-  Map.of_pairs(List.filled_by(reply.int_at("canceled.size"), i => {
+// How many of each fact's tellings a rewind says that it canceled, in the order of the facts' ids.
+pub fn counts_by_fact(reply: Reply) -> List<(Text, Int)> {
+  counts = List.filled_by(reply.int_at("canceled.size"), i => {
     (reply.text_at("canceled.{i}.fact"), reply.int_at("canceled.{i}.tellings"))
-  }))
+  })
+
+  counts.sorted()
 }
 
 pub fn Game.retract(self, fact: Str, numbers: [Int]) -> Reply {

@@ -2,7 +2,7 @@
 import json { Json }
 import uuid { Uuid }
 import server/scenarios { kill, start }
-import ./helpers { Game, Hero, Party }
+import ./helpers { counts_by_fact, Game, Hero, Party }
 import ./ids { CharacterId, FactId, SceneId }
 import ./ledger { Ledger, Telling }
 import ./main { with_server }
@@ -18,14 +18,19 @@ pub table When | time: Int {
   dusk         | 18
 }
 
-pub data Told { secret: Secret, when: When, from: Who?, to: Who, is_canceled: Bool = false }
+// `chosen` and `dependent` are the two ways that a retraction cancels a telling.
+pub type Fate = stands | rewound | chosen | dependent
+
+pub data Told { secret: Secret, when: When, from: Who?, to: Who, fate: Fate = :stands }
+
+fn Told.is_canceled(self) -> Bool { @fate != :stands }
 
 pub data Model { log: List<Told> = [] }
 
 // Searches backward for a chain that ends in a reveal, and that passes through nobody twice.
 pub fn Model.knows(self, who: Who, secret: Secret, time: Int, asked: [Who] = []) -> Bool {
   not asked.has(who) and @log.any(told => {
-    if told.is_canceled or told.secret != secret or told.to != who or told.when.time > time {
+    if told.is_canceled() or told.secret != secret or told.to != who or told.when.time > time {
       return false
     }
 
@@ -45,20 +50,20 @@ fn Model.known_since(self, who: Who, secret: Secret, now: When) -> Int? {
 pub fn Model.source(self, who: Who, secret: Secret, now: When) -> Told? {
   since = try @known_since(who, secret, now)
   @log.first_where(told => {
-    not told.is_canceled and told.secret == secret and told.to == who and told.when.time == since
+    not told.is_canceled() and told.secret == secret and told.to == who and told.when.time == since
   })
 }
 
 fn Model.canceled_count(self, secret: Secret) -> Int {
-  @log.count(told => told.secret == secret and told.is_canceled)
+  @log.count(told => told.secret == secret and told.is_canceled())
 }
 
 pub fn Model.rewind(edit self, when: When) {
   for edit told in @log {
-    if told.from is none and told.when == when { told.is_canceled = true }
+    if told.from is none and told.when == when and not told.is_canceled() { told.fate = :rewound }
   }
 
-  @cancel_unfounded()
+  @cancel_unfounded(:rewound)
 }
 
 // Where each line of the fact's history is in the log.
@@ -70,21 +75,22 @@ fn Model.history(self, secret: Secret) -> List<Int> {
 pub fn Model.standing_numbers(self, secret: Secret, picks: [u8]) -> List<Int> {
   history = @history(secret)
   standing =
-    List.filled_by(history.size, i => i).filter(number => not @log[history[number]].is_canceled)
+    List.filled_by(history.size, i => i).filter(number => not @log[history[number]].is_canceled())
   if standing.is_empty() { [] } else { picks.map(pick => standing[Int(pick) % standing.size]) }
 }
 
 pub fn Model.take_back(edit self, secret: Secret, numbers: [Int]) {
   history = @history(secret)
-  for number in numbers { @log[history[number]].is_canceled = true }
-  @cancel_unfounded()
+  for number in numbers { @log[history[number]].fate = :chosen }
+  @cancel_unfounded(:dependent)
 }
 
 // Cancels every share that's left with no way back to a standing reveal.
-fn Model.cancel_unfounded(edit self) {
+fn Model.cancel_unfounded(edit self, fate: Fate) {
   for i in 0..@log.size {
+    if @log[i].is_canceled() { continue }
     if @log[i].from is some(teller) and not @knows(teller, @log[i].secret, @log[i].when.time) {
-      @log[i].is_canceled = true
+      @log[i].fate = fate
     }
   }
 }
@@ -105,7 +111,12 @@ fn all_handouts(game: Game, hero: Hero) -> List<HandoutShown> {
 }
 
 // In `gossip`, the scene is played, and each pair tries a share.
-type Step = tell(When, Secret, Who) | gossip(When, Secret, [(Who, Who); 3]) | rewind(When) | crash
+type Step =
+  | tell(When, Secret, Who)
+  | gossip(When, Secret, [(Who, Who); 3])
+  | take_back(Secret, [u8; 2])
+  | rewind(When)
+  | crash
 
 test "the server agrees with the model" (steps: [Step; 20]) with scenarios {
   set_time_limit(5m)
@@ -140,20 +151,24 @@ test "the server agrees with the model" (steps: [Step; 20]) with scenarios {
             if status == 204 { model.log.push(Told { secret, when, from, to }) }
           }
         }
+        :take_back(secret, picks) => {
+          numbers = model.standing_numbers(secret, picks)
+          if numbers.is_empty() { continue }
+          before = copy model
+          model.take_back(secret, numbers)
+          expect game.retract(facts[Int(secret)], numbers).int_at("canceled")
+            == model.canceled_count(secret) - before.canceled_count(secret)
+        }
         :rewind(when) => {
           reply = game.rewind(scenes[Int(when)])
           expect reply.status() == 200
           before = copy model
           model.rewind(when)
-          counts = List.filled_by(reply.int_at("canceled.size"), i => {
-            (reply.text_at("canceled.{i}.fact"), reply.int_at("canceled.{i}.tellings"))
-          })
-
           lost = Secret.all.map(secret => {
             (copy facts[Int(secret)], model.canceled_count(secret) - before.canceled_count(secret))
           })
 
-          expect counts.sorted() == lost.filter(((_, count)) => count > 0).sorted()
+          expect counts_by_fact(reply) == lost.filter(((_, count)) => count > 0).sorted()
         }
         :crash => {
           kill()
@@ -178,14 +193,13 @@ test "the server agrees with the model" (steps: [Step; 20]) with scenarios {
     for secret in Secret.all {
       history = game.master.get("{game.path}/facts/{facts[Int(secret)]}/history?limit=200")
       log = model.log.filter(told => told.secret == secret)
-      expect history.int_at("items.size") == log.size
+      expect game.fates(facts[Int(secret)]) == log.map(told => "{told.fate}")
       for i, told in log {
         from = told.from.map(teller => json.quote(heroes[Int(teller)].id)) else "null"
         expect history.int_at("items.{i}.number") == i
         expect history.text_at("items.{i}.scene.id") == scenes[Int(told.when)]
         expect history.json_at("items.{i}.from") == from
         expect history.text_at("items.{i}.to") == heroes[Int(told.to)].id
-        expect (history.json_at("items.{i}.rewound") != "null") == told.is_canceled
       }
     }
   })
@@ -237,7 +251,7 @@ test "a ledger agrees with the model" (sessions: [Session; 3]) {
 fn expect_agreement(real: Ledger, model: Model) {
   expect real.standing.size + real.canceled.size == model.log.size
   for number, told in model.log {
-    expect real.standing.any(entry => entry.number == number) == not told.is_canceled
+    expect real.standing.any(entry => entry.number == number) == not told.is_canceled()
   }
 
   for who in Who.all {

@@ -16,7 +16,15 @@ table Word | letters: Str | utf8_bytes: Int {
   emoji    | "🦇🦇"       | 8
 }
 
-type Deed = start(Word) | character(Word) | scene(Word) | fact(Word, Word?) | play | rewind | delete
+type Deed =
+  | start(Word)
+  | character(Word)
+  | scene(Word)
+  | fact(Word, Word?)
+  | play
+  | retract
+  | rewind
+  | delete
 
 type Room = Int where -10 <= it <= 40
 
@@ -49,7 +57,9 @@ fn State.write_saga(edit self, master: GameMaster, total: Int) {
 // Returns the bytes that it adds, or none if the campaign isn't ready for it.
 fn State.act(edit self, master: GameMaster, deed: Deed, id: uuid.Uuid) -> Int? {
   if @campaigns.has(master.campaign_id) == (deed is :start(_)) { return none }
-  if deed is :play | :rewind and not @facts.has((master.campaign_id, secret.1)) { return none }
+  if deed is :play | :retract | :rewind and not @facts.has((master.campaign_id, secret.1)) {
+    return none
+  }
 
   match deed {
     :start(name) => @open_campaign(master, name.letters)
@@ -66,6 +76,10 @@ fn State.act(edit self, master: GameMaster, deed: Deed, id: uuid.Uuid) -> Int? {
       @set_current_scene(master, feast.1)
       @reveal_fact(master, feast.1, secret.1, [ada.1])
     }
+    :retract => {
+      first = try @ledgers.get((master.campaign_id, secret.1))?.standing.first()
+      _ = @retract(master, secret.1, [first.number], Moment.epoch())
+    }
     :rewind => _ = @rewind_scene(master, Rewind { scene: feast.1, at: Moment.epoch() })
     :delete => @delete_campaign(master)
   }
@@ -73,7 +87,7 @@ fn State.act(edit self, master: GameMaster, deed: Deed, id: uuid.Uuid) -> Int? {
   match deed {
     :start(word) | :character(word) | :scene(word) => word.utf8_bytes
     :fact(title, text) => title.utf8_bytes + (text?.utf8_bytes else 0)
-    :play | :rewind | :delete => 0
+    :play | :retract | :rewind | :delete => 0
   }
 }
 

@@ -92,3 +92,40 @@ test "a player can't tell that a second source of what they know was rewound" {
     game.rewind(aside)
   })
 }
+
+test "a reveal that was taken back leaves a player no trace" {
+  expect_hidden_from_bram((party, _) => {
+    party.game.reveal_to(party.dawn, party.secret, party.bram)
+    reply = party.game.retract(party.secret, [1])
+    expect reply.status() == 200
+    reply
+  })
+}
+
+// Bram has read the secret and passed it on. He keeps it from noon, by a second source.
+test "a player can't tell a telling that was taken back from one that was rewound" {
+  two_worlds.run(with_server, worlds => {
+    Party { game, ada, bram, cleo, secret, dawn, noon, .. } = Party("gail")
+    slip = game.add_scene("A slip", 0)
+    game.reveal_to(slip, secret, bram)
+    game.reveal_to(noon, secret, bram)
+    expect game.known_since(bram, secret) == 0
+    expect game.share(dawn, secret, bram, cleo).status() == 204
+
+    _ = worlds.secretly_either(
+      owner: game.master,
+      outsiders: [bram.player.client, cleo.player.client],
+      () => game.retract(secret, [0]),
+      () => game.rewind(slip),
+    )
+
+    expect game.share(dawn, secret, bram, ada).status() == 404
+    game.play(noon)
+    expect [bram, cleo].map(hero => game.known_since(hero, secret)) == [12, none]
+    for hero in [bram, cleo] {
+      _ = hero.player.client.post("{game.path}/facts/{secret}/retractions", `{"numbers":[0]}`)
+    }
+
+    worlds.also_get(["{game.path}/facts/{secret}/history"])
+  })
+}

@@ -119,6 +119,10 @@ fn State.rewind_feast(edit self, at: Moment = Moment.epoch()) {
   expect @ledgers.update(secret, row => row.cancel(:reveals_in(feast.1), at))
 }
 
+fn State.take_back(edit self, number: Int) {
+  expect @ledgers.update(secret, row => row.cancel(:numbered(Set.of([number])), Moment.epoch()))
+}
+
 test "a player only adds their own characters' shares, in the current scene" {
   expect is_allowed("gail", state => state.tell(feast.1, none, butler))
   expect is_allowed("ann", state => state.tell(feast.1, ada.1, butler))
@@ -129,6 +133,8 @@ test "a player only adds their own characters' shares, in the current scene" {
   expect broken_rule("ann", state => state.tell(SceneId(uuid.max_value), ada.1, butler)) == rule
   expect broken_rule("ann", state => state.ledgers.put(secret, Ledger())) == rule
   expect broken_rule("ann", state => state.rewind_feast()) == rule
+  expect broken_rule("ann", state => state.take_back(2)) == rule
+  expect is_allowed("gail", state => state.take_back(2))
 }
 
 // Replaces the ledger with one of a reveal that was rewound at that moment, if any, and then some

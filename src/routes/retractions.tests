@@ -112,7 +112,7 @@ test "a later rewind leaves what was taken back as it was, and nothing brings it
     before = game.master.get(path)
 
     scenarios.wait(1m)
-    expect counts_by_fact(game.rewind(s10)) == Map.of_pairs([(duke, 3), (well, 1)])
+    expect counts_by_fact(game.rewind(s10)) == [(copy duke, 3), (copy well, 1)].sorted()
     expect game.fates(duke) == ["chosen", "rewound", "dependent", "dependent", "rewound", "rewound"]
     after = game.master.get(path)
     for i in [0, 2, 3] {
