@@ -253,6 +253,13 @@ pub spec fn loses_only_dependents(before: [Entry], after: [Entry], choice: Choic
   }
 }
 
+// What stands after canceling: all that still leads back to a reveal without the chosen entries.
+pub spec fn is_left_by(before: [Entry], choice: Choice, after: [Entry]) -> Bool {
+  is_founded(after)
+    and (every entry in after { before.has(entry) and not is_chosen(entry, choice) })
+    and loses_only_dependents(before, after, choice)
+}
+
 // A chain of tellings that owes nothing to the chosen ones is kept whole, whatever its length and
 // whatever order it was typed in.
 pub proof fn independent_chain_is_kept(

@@ -4,7 +4,8 @@ import uuid { Uuid }
 import server/scenarios { kill, start }
 import ./helpers { counts_by_fact, Game, Hero, Party }
 import ./ids { CharacterId, FactId, SceneId }
-import ./ledger { Ledger, Telling }
+import ./ledger { Choice, Ledger, Telling }
+import ./loss { Loss, Setback }
 import ./main { with_server }
 
 pub type Who = ada | bram | cleo
@@ -93,6 +94,24 @@ fn Model.cancel_unfounded(edit self, fate: Fate) {
       @log[i].fate = fate
     }
   }
+}
+
+// The tellings that have been canceled, and the times of first learning that have changed.
+fn Model.loss_since(self, before: Model, secret: Secret) -> Loss {
+  var lost = Loss { numbers: [], setbacks: [] }
+  for number, i in @history(secret) {
+    if @log[i].is_canceled() and not before.log[i].is_canceled() { lost.numbers.push(number) }
+  }
+
+  for who in Who.all {
+    knew_from = before.known_since(who, secret, :dusk) else continue
+    knows_from = @known_since(who, secret, :dusk)
+    if knows_from != knew_from {
+      lost.setbacks.push(Setback { character: who.id(), knew_from, knows_from })
+    }
+  }
+
+  lost
 }
 
 data SceneShown { id: Text, time: Int }
@@ -237,18 +256,30 @@ test "a ledger agrees with the model" (sessions: [Session; 3]) {
 
     if session.taken_back is some(picks) {
       numbers = model.standing_numbers(:duke, picks)
-      real.cancel(:numbered(Set.of(numbers)), Moment.epoch())
-      model.take_back(:duke, numbers)
-      expect_agreement(real, model)
+      expect_agreement(
+        edit real,
+        :numbered(Set.of(numbers)),
+        edit model,
+        it => it.take_back(:duke, numbers),
+      )
     }
 
-    real.cancel(:reveals_in(session.rewound.id()), Moment.epoch())
-    model.rewind(session.rewound)
-    expect_agreement(real, model)
+    expect_agreement(
+      edit real,
+      :reveals_in(session.rewound.id()),
+      edit model,
+      it => it.rewind(session.rewound),
+    )
   }
 }
 
-fn expect_agreement(real: Ledger, model: Model) {
+// Cancels the same thing in both, and compares what was foretold and what's left.
+fn expect_agreement(edit real: Ledger, choice: Choice, edit model: Model, act: fn(edit Model)) {
+  before = copy model
+  act(edit model)
+  expect Loss.of(real, choice) == model.loss_since(before, :duke)
+
+  real.cancel(choice, Moment.epoch())
   expect real.standing.size + real.canceled.size == model.log.size
   for number, told in model.log {
     expect real.standing.any(entry => entry.number == number) == not told.is_canceled()
