@@ -147,6 +147,14 @@ pub fn Game.retract(self, fact: Str, numbers: [Int]) -> Reply {
   @master.post("{@path}/facts/{fact}/retractions", json.object().put("numbers", numbers).finish())
 }
 
+pub fn Game.preview_retraction(self, fact: Str, numbers: [Int]) -> Reply {
+  @master.get("{@path}/facts/{fact}/retraction-preview?numbers={numbers.map(n => "{n}").join(",")}")
+}
+
+pub fn Game.preview_rewind(self, scene: Str, query: Str = "") -> Reply {
+  @master.get("{@path}/scenes/{scene}/rewind-preview?{query}")
+}
+
 // What the history says has become of each of the fact's tellings.
 pub fn Game.fates(self, fact: Str) -> List<Text> {
   history = @master.get("{@path}/facts/{fact}/history?limit=200")

@@ -1,4 +1,5 @@
 // What one fact would lose by a rewind or a retraction, as plain values.
+import json { Json }
 import ./ids { CharacterId }
 import ./ledger { Choice, Entry, has_heard, Ledger, StoryTime }
 
@@ -7,6 +8,7 @@ pub data Setback { character: CharacterId, knew_from: StoryTime, knows_from: Sto
 
 // Both lists are sorted, so two losses that mean the same are equal, however the ledger is ordered.
 pub data Loss { numbers: List<Size>, setbacks: List<Setback> }
+pub Loss is Json
 
 // This does the real thing to a copy, so there's no second rule to keep in step.
 pub fn Loss.of(row: Ledger, choice: Choice) -> Loss {

@@ -31,6 +31,10 @@ fn set_up_customer(name: Str) -> Customer {
   expect game.share(dawn, secret, ada, cleo).status() == 204
   expect game.share(dawn, secret, cleo, ada).status() == 204
   expect game.retract(secret, [3]).status() == 200
+  paged = "limit=1&from={secret}.{ada.id}"
+  expect game.master.get("{game.path}/facts/{secret}/retraction-preview?numbers=0&{paged}").status()
+    == 200
+  expect game.preview_rewind(dawn, paged).status() == 200
   (player, dismissed, spare) = (ada.player, cleo.player, log_in(name))
   Customer {
     people: [game.master, player.client],

@@ -34,6 +34,7 @@ fn expect_hidden_from_bram(secret_step: concurrent fn(Party, Str) -> Reply) {
       "{game.handouts_path(bram)}?scene={party.dusk}",
       "{game.path}/facts/{secret}/history",
       "{game.path}/facts/{rumor}/history",
+      "{game.path}/facts/{secret}/retraction-preview?numbers=1",
     ])
   })
 }

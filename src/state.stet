@@ -7,21 +7,25 @@ part facts
 part handouts
 part history
 part invariants
+part previews
 part privacy
 part retractions
 part rules
 part scenes
 part tellings
 
+import codec
 import error
 import json { Json }
 import sha256
 import unicode
+import uuid
 import server/http { SignedIn }
 import server/saved_state { Tx }
 import server/store
 import ./ids { CampaignId, CharacterId, FactId, SceneId }
 import ./ledger { Cause, Choice, Entry, Ledger, Retraction, Rewind, StoryTime, Telling }
+import ./loss { Loss, Setback }
 import ./paging { Paging }
 
 pub type Name = Text

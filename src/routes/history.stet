@@ -1,12 +1,13 @@
-// Rewinds, retractions and their history, which only the game master sees. For a player, what's
-// canceled is gone.
+// Rewinds and retractions, their previews and their history, which only the game master sees. For a
+// player, what's canceled is gone.
+import error
 import json { Json }
 import server/http { Request, Response, SignedIn }
 import server/verbs { Verbs }
 import /src/ids { CampaignId, FactId, SceneId }
 import /src/ledger { Rewind }
 import /src/paging { Listing, Paging }
-import /src/state { database, HistoryLine, Numbers, Undone }
+import /src/state { database, HistoryLine, Numbers, Preview, PreviewLine, State, Undone }
 
 pub fn add_routes(edit router: http.Router<Text>) {
   router.read("GET /campaigns/:campaign/facts/:fact/history", list)
@@ -16,6 +17,8 @@ pub fn add_routes(edit router: http.Router<Text>) {
   router.with(http.Options { cpu: 5s }, group => {
     group.write("POST /campaigns/:campaign/scenes/:scene/rewind", rewind)
     group.write("POST /campaigns/:campaign/facts/:fact/retractions", retract)
+    group.read("GET /campaigns/:campaign/scenes/:scene/rewind-preview", preview_rewind)
+    group.read("GET /campaigns/:campaign/facts/:fact/retraction-preview", preview_retraction)
   })
 }
 
@@ -48,6 +51,59 @@ fn retract(
     master = state.game_master(caller, campaign)
     new = body.read()
     http.json_of(200, RetractionView { canceled: state.retract(master, fact, new.numbers, tx.now) })
+  })
+}
+
+data PreviewPage { items: List<PreviewLine>, next: Text?, canceled: Int, stamp: Text }
+PreviewPage is Json { writes_null = true }
+
+fn PreviewPage.new(state: State, preview: Preview, wanted: Paging) -> PreviewPage {
+  page = state.preview_lines(preview, wanted)
+  PreviewPage {
+    items: page.items,
+    next: page.next,
+    canceled: preview.canceled(),
+    stamp: preview.stamp(),
+  }
+}
+
+fn preview_rewind(
+  caller: SignedIn<Text>,
+  request: Request,
+  campaign: CampaignId,
+  scene: SceneId,
+  wanted: Paging,
+) -> PreviewPage {
+  database.read(request, state => {
+    PreviewPage(state, state.preview_rewind(state.game_master(caller, campaign), scene), wanted)
+  })
+}
+
+// As in ?numbers=0,3.
+data Chosen is http.Query { numbers: Text = "" }
+
+fn parse_numbers(text: Str) -> Numbers? {
+  var numbers = List<Int>()
+  for part in text.split(',') { numbers.push(try part.to_int()) }
+  Numbers.of(numbers)
+}
+
+fn preview_retraction(
+  caller: SignedIn<Text>,
+  request: Request,
+  campaign: CampaignId,
+  fact: FactId,
+  chosen: Chosen,
+  wanted: Paging,
+) -> PreviewPage {
+  database.read(request, state => {
+    master = state.game_master(caller, campaign)
+    numbers = error.check_field(
+      "numbers",
+      parse_numbers(chosen.numbers),
+      "must have 1 to 500 numbers, with commas between",
+    )
+    PreviewPage(state, state.preview_retraction(master, fact, numbers), wanted)
   })
 }
 
