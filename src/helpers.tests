@@ -132,7 +132,9 @@ pub fn Game.enter_share(self, scene: Str, fact: Str, teller: Hero, listener: Her
   expect @share_as(@master, scene, fact, teller, listener).status() == 204
 }
 
-pub fn Game.rewind(self, scene: Str) -> Reply { @master.post("{@path}/scenes/{scene}/rewind", "") }
+pub fn Game.rewind(self, scene: Str, body: Str = "") -> Reply {
+  @master.post("{@path}/scenes/{scene}/rewind", body)
+}
 
 // How many of each fact's tellings a rewind says that it canceled, in the order of the facts' ids.
 pub fn counts_by_fact(reply: Reply) -> List<(Text, Int)> {
@@ -143,8 +145,9 @@ pub fn counts_by_fact(reply: Reply) -> List<(Text, Int)> {
   counts.sorted()
 }
 
-pub fn Game.retract(self, fact: Str, numbers: [Int]) -> Reply {
-  @master.post("{@path}/facts/{fact}/retractions", json.object().put("numbers", numbers).finish())
+pub fn Game.retract(self, fact: Str, numbers: [Int], stamp: Text? = none) -> Reply {
+  body = json.object().put("numbers", numbers).put("stamp", stamp).finish()
+  @master.post("{@path}/facts/{fact}/retractions", body)
 }
 
 pub fn Game.preview_retraction(self, fact: Str, numbers: [Int]) -> Reply {

@@ -30,7 +30,8 @@ fn set_up_customer(name: Str) -> Customer {
   for hero in [ada, cleo] { game.reveal_to(dawn, secret, hero) }
   expect game.share(dawn, secret, ada, cleo).status() == 204
   expect game.share(dawn, secret, cleo, ada).status() == 204
-  expect game.retract(secret, [3]).status() == 200
+  expect game.retract(secret, [2, 3]).status() == 200
+  expect game.share(dawn, secret, ada, cleo).status() == 204
   paged = "limit=1&from={secret}.{ada.id}"
   expect game.master.get("{game.path}/facts/{secret}/retraction-preview?numbers=0&{paged}").status()
     == 200

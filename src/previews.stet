@@ -60,6 +60,13 @@ pub fn Preview.stamp(self) -> Text {
   codec.hex(hash.digest()[..16])
 }
 
+// Call this in the same change as the action, so that nothing can come between them.
+pub fn Preview.check_stamp(self, seen: Str) {
+  if @stamp() != seen {
+    fail error.conflict("That would no longer do what its preview showed.", code: "stale_preview")
+  }
+}
+
 // `knows_from` is none if the character would never know the fact.
 pub data PreviewLine {
   fact: FactId,

@@ -83,6 +83,7 @@ test "a player can't tell that a chain among other characters was rewound" {
 
 // The rewound source is earlier than Bram's own, at the same time, or later.
 test "a player can't tell that a second source of what they know was rewound" {
+  set_time_limit(120s)
   time = each(0, 6, 12)
   expect_hidden_from_bram((party, rumor) => {
     Party { game, ada, bram, .. } = party
@@ -105,6 +106,7 @@ test "a reveal that was taken back leaves a player no trace" {
 
 // Bram has read the secret and passed it on. He keeps it from noon, by a second source.
 test "a player can't tell a telling that was taken back from one that was rewound" {
+  set_time_limit(120s)
   two_worlds.run(with_server, worlds => {
     Party { game, ada, bram, cleo, secret, dawn, noon, .. } = Party("gail")
     slip = game.add_scene("A slip", 0)

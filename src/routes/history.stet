@@ -24,19 +24,37 @@ pub fn add_routes(edit router: http.Router<Text>) {
 
 data RewindView is Json { canceled: List<Undone> }
 
+// A rewind takes any body, or none. But it's final, so a stamp that can't be read has to stop it.
+fn stamp_in(body: [u8]) -> Text? {
+  sent = json.parse(body) catch _ {
+    if body.contains("stamp") {
+      fail error.bad_request("A body with a stamp has to be JSON.")
+    }
+
+    return none
+  }
+
+  stamp = sent.at("stamp")
+  if not stamp.has_value() { return none }
+  some(error.check_field("stamp", stamp.as_text(), "must be text"))
+}
+
 fn rewind(
   caller: SignedIn<Text>,
   request: Request,
   campaign: CampaignId,
   scene: SceneId,
+  body: http.Body,
 ) -> Response {
   database.write(request, caller, (state, tx) => {
-    canceled = state.rewind_scene(state.game_master(caller, campaign), Rewind { scene, at: tx.now })
+    master = state.game_master(caller, campaign)
+    if stamp_in(body.bytes) is some(seen) { state.preview_rewind(master, scene).check_stamp(seen) }
+    canceled = state.rewind_scene(master, Rewind { scene, at: tx.now })
     http.json_of(200, RewindView { canceled })
   })
 }
 
-data NewRetraction is Json { numbers: Numbers }
+data NewRetraction is Json { numbers: Numbers, stamp: Text? }
 data RetractionView is Json { canceled: Int }
 
 // The body is read after the caller is checked, so that others get one refusal whatever they send.
@@ -50,6 +68,10 @@ fn retract(
   database.write(request, caller, (state, tx) => {
     master = state.game_master(caller, campaign)
     new = body.read()
+    if new.stamp is some(seen) {
+      state.preview_retraction(master, fact, new.numbers).check_stamp(seen)
+    }
+
     http.json_of(200, RetractionView { canceled: state.retract(master, fact, new.numbers, tx.now) })
   })
 }
@@ -79,7 +101,7 @@ fn preview_rewind(
   })
 }
 
-// As in ?numbers=0,3.
+// As in ?numbers=0,3. The default puts off refusing a missing list until the caller is checked.
 data Chosen is http.Query { numbers: Text = "" }
 
 fn parse_numbers(text: Str) -> Numbers? {

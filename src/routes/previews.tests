@@ -145,7 +145,9 @@ test "anyone but the game master is refused a preview as they are a history" {
       usual = client.get("{game.path}/facts/{duke}/history")
       paths = [s10, unused_id].map(scene => "scenes/{scene}/rewind-preview")
         + [duke, unused_id].flat_map(fact => {
-          ["?numbers=0", "?numbers=6", ""].map(query => "facts/{fact}/retraction-preview{query}")
+          ["?numbers=0", "?numbers=0&limit=1&from={duke}.{ada.id}", "?numbers=6", ""].map(
+            query => "facts/{fact}/retraction-preview{query}"
+          )
         })
 
       for path in paths {
