@@ -181,7 +181,7 @@ pub spec fn is_chosen(entry: Entry, choice: Choice) -> Bool {
   }
 }
 
-pub fn Choice.has(self, entry: Entry) -> Bool {
+fn Choice.has(self, entry: Entry) -> Bool {
   claim result == is_chosen(entry, self)
 
   match self {
@@ -211,15 +211,32 @@ pub spec fn record_of(entry: Entry, choice: Choice, at: Moment) -> Canceled {
 pub fn Ledger.cancel(edit self, choice: Choice, at: Moment) {
   claim is_founded(@standing)
   claim every entry in @standing { not is_chosen(entry, choice) }
+  claim is_left_by(old @standing, choice, @standing)
   claim @is_canceled_from(old self, choice, at)
 
-  chosen = @standing.filter(entry => choice.has(entry))
-  others = @standing.filter(entry => not choice.has(entry))
-  prove chosen.size + others.size == @standing.size
+  (chosen, others) = split_chosen(@standing, choice)
   (founded, unfounded) = split_founded(sources_first(others))
   @standing = founded
   mark_canceled(edit @canceled, chosen, choice.cause(at, chosen: true))
+  prove every entry in chosen { @canceled.has(record_of(entry, choice, at)) }
   mark_canceled(edit @canceled, unfounded, choice.cause(at, chosen: false))
+  prove every entry in chosen { @canceled.has(record_of(entry, choice, at)) }
+  prove every entry in unfounded { @canceled.has(record_of(entry, choice, at)) }
+}
+
+// Returns the entries that are chosen, and then the others.
+fn split_chosen(entries: [Entry], choice: Choice) -> (List<Entry>, List<Entry>) {
+  claim every entry in result.0 { entries.has(entry) and is_chosen(entry, choice) }
+  claim every entry in result.1 { entries.has(entry) and not is_chosen(entry, choice) }
+  claim every entry in entries { result.0.has(entry) or result.1.has(entry) }
+  claim result.0.size + result.1.size == entries.size
+
+  var chosen = List<Entry>(), others = List<Entry>()
+  for entry in entries {
+    if choice.has(entry) { chosen.push(entry) } else { others.push(entry) }
+  }
+
+  (chosen, others)
 }
 
 // Canceling took only what it had to, added nothing, and recorded just what it took.

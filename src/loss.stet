@@ -16,8 +16,21 @@ pub fn Loss.of(row: Ledger, choice: Choice) -> Loss {
 
   var after = copy row
   after.cancel(choice, Moment.epoch())
-  numbers = after.canceled[row.canceled.size..].map(gone => gone.entry.number)
-  Loss { numbers: numbers.sorted(), setbacks: setbacks_between(row, after) }
+  lost = Loss { numbers: numbers_between(row, after), setbacks: setbacks_between(row, after) }
+  proof one_outcome(lost, row.standing, choice, after.standing)
+  lost
+}
+
+fn numbers_between(before: Ledger, after: Ledger) -> List<Size> {
+  claim are_numbers(result, before.standing, after.standing)
+
+  left = Set.of(after.standing)
+  var numbers = List<Size>()
+  for entry in before.standing {
+    if not left.has(entry) { numbers.push(entry.number) }
+  }
+
+  numbers.sorted()
 }
 
 fn setbacks_between(before: Ledger, after: Ledger) -> List<Setback> {
@@ -40,13 +53,39 @@ pub spec fn Loss.foretells(self, before: [Entry], choice: Choice) -> Bool {
   }
 }
 
-// It has the numbers of just the tellings that no longer stand, and just the times that changed.
+// Two lists that canceling may leave have the same entries, since each is a chain that the other
+// has to keep.
+proof fn one_outcome(lost: Loss, before: [Entry], choice: Choice, after: [Entry]) {
+  require ledger.is_left_by(before, choice, after), lost.is_between(before, after)
+  claim lost.foretells(before, choice)
+
+  prove every other: List<Entry> {
+    if ledger.is_left_by(before, choice, other) { lost.is_between(before, other) }
+  } by {
+    same_outcome(lost, before, choice, after, other)
+  }
+}
+
+proof fn same_outcome(lost: Loss, before: [Entry], choice: Choice, after: [Entry], other: [Entry]) {
+  require ledger.is_left_by(before, choice, after), lost.is_between(before, after)
+  claim if ledger.is_left_by(before, choice, other) { lost.is_between(before, other) }
+
+  if ledger.is_left_by(before, choice, other) {
+    ledger.independent_chain_is_kept(before, after, choice, other)
+    ledger.independent_chain_is_kept(before, other, choice, after)
+  }
+}
+
 pub spec fn Loss.is_between(self, before: [Entry], after: [Entry]) -> Bool {
-  (every entry in before { after.has(entry) or @numbers.has(entry.number) })
-    and (every number in @numbers {
+  are_numbers(@numbers, before, after) and are_setbacks(@setbacks, before, after)
+}
+
+// They're the numbers of just the tellings that no longer stand.
+spec fn are_numbers(numbers: [Size], before: [Entry], after: [Entry]) -> Bool {
+  (every entry in before { after.has(entry) or numbers.has(entry.number) })
+    and every number in numbers {
       any entry in before { entry.number == number and not after.has(entry) }
-    })
-    and are_setbacks(@setbacks, before, after)
+    }
 }
 
 // Each one is true and is a change, and anyone who isn't listed still knows all that they did.

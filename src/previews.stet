@@ -39,7 +39,20 @@ pub fn State.preview_rewind(self, master: GameMaster, scene: SceneId) -> Preview
   if not @scenes.has((master.campaign_id, scene)) { fail error.not_found() }
 
   var losses = Map<FactId, Loss>()
-  for key in @ledgers.keys_in(:under(master.campaign_id)) {
+  keys = @ledgers.keys_in(:under(master.campaign_id))
+  for done, key in keys {
+    invariant every fact: FactId {
+      seen = (master.campaign_id, fact)
+      losses.has(fact) == (keys[..done].has(seen) and @has_reveal_in(seen, scene))
+    }
+
+    invariant every fact: FactId {
+      if losses.get(fact) is some(lost) and @ledgers.row((master.campaign_id, fact)) is some(was) {
+        lost.foretells(was.standing, :reveals_in(scene))
+      }
+    }
+
+    prove key == (master.campaign_id, key.1)
     row = @ledgers.get(key) else panic("the key has just been listed")
     if row.standing.any(entry => entry.telling.is_reveal_in(scene)) {
       losses[key.1] = Loss.of(row, :reveals_in(scene))
