@@ -1,5 +1,5 @@
-// Fills campaigns to their quotas on the built server, and then rewinds, reads and deletes them.
-// It prints how long the heaviest requests take.
+// Fills campaigns to their quotas on the built server, and then previews, takes back, rewinds,
+// reads and deletes. It prints how long the heaviest requests take.
 import error
 import exec
 import io
@@ -27,6 +27,8 @@ data Invitation is Json { code: Text }
 data Told is Json { fact: Text, from: Text?, to: List<Text> }
 data Undone { tellings: Int }
 data Rewound is Json { canceled: List<Undone> }
+data Retracted is Json { canceled: Int }
+data Previewed is Json { items: List<json.RawJson>, canceled: Int, stamp: Text }
 data Page is Json { items: List<json.RawJson>, next: Text? }
 
 data Person { id: Text, api: web.Client }
@@ -89,9 +91,35 @@ fn Game.tell(self, by: Person, scene: Str, told: Told) {
 }
 
 // Returns how many tellings were canceled.
-fn Game.rewind(self, scene: Str) -> Int {
-  rewound = @master.api.post_json<Rewound>("/campaigns/{@id}/scenes/{scene}/rewind", `{}`)
+fn Game.rewind(self, scene: Str, stamp: Text? = none) -> Int {
+  body = json.object().put("stamp", stamp).finish()
+  rewound = @master.api.post_json<Rewound>("/campaigns/{@id}/scenes/{scene}/rewind", body)
   rewound.canceled.sum(undone => undone.tellings)
+}
+
+fn Game.preview_rewind(self, scene: Str) -> Previewed {
+  @master.api.get_json<Previewed>("/campaigns/{@id}/scenes/{scene}/rewind-preview?limit=200")
+}
+
+fn Game.retract(self, fact: Str, numbers: [Int], stamp: Text? = none) -> Int {
+  body = json.object().put("numbers", numbers).put("stamp", stamp).finish()
+  @master.api.post_json<Retracted>("/campaigns/{@id}/facts/{fact}/retractions", body).canceled
+}
+
+fn Game.preview_retraction<Reply: Json + Owned>(
+  self,
+  fact: Str,
+  numbers: [Int],
+  from: Str = "",
+) -> Reply {
+  list = numbers.map(number => "{number}").join(",")
+  @master.api.get_json<Reply>(
+    "/campaigns/{@id}/facts/{fact}/retraction-preview?numbers={list}&limit=200&from={from}"
+  )
+}
+
+fn Game.count_setbacks(self, fact: Str, numbers: [Int]) -> Int {
+  count_items(from => @preview_retraction<Page>(fact, numbers, from))
 }
 
 fn count_items(page_from: fn(Str) -> Page fails error.Error) -> Int {
@@ -167,6 +195,33 @@ fn one_busy_fact(game: Game) {
   }
 }
 
+// The game master uses up their tellings of one fact, on a reveal and a chain through everyone,
+// four times over. The reveals are numbers 0 and 1,997 to 1,999.
+fn one_long_chain(game: Game) {
+  (fact, scene) = (game.add("facts", `{"title":"Chain"}`), game.play_new_scene())
+  to_first = Told { fact, from: none, to: [game.cast[0]] }
+  game.tell(game.master, scene, to_first)
+  for _ in 0..4 {
+    for i in 1..characters {
+      game.tell(game.master, scene, Told { fact, from: game.cast[i - 1], to: [game.cast[i]] })
+    }
+  }
+
+  for _ in 0..3 { game.tell(game.master, scene, to_first) }
+
+  (three, last) = ([0, 1_997, 1_998], [1_999])
+  measure("listing who'd forget without three reveals", 0, () => game.count_setbacks(fact, three))
+  measure("taking those back", 3, () => game.retract(fact, three))
+  measure("listing who'd forget without the last", 500, () => game.count_setbacks(fact, last))
+  measure("previewing that", 1_997, () => game.preview_retraction<Previewed>(fact, last).canceled)
+  measure("taking it back", 1_997, () => game.retract(fact, last))
+
+  request = web.Request { method: "POST", body: :json(json.encode(to_first)) }
+  sent = game.master.api.send("/campaigns/{game.id}/scenes/{scene}/reveals", request)
+  :response(reply) = sent else panic("a reveal got no reply")
+  if reply.status != 409 { panic("a reveal past the quota got {reply.status}") }
+}
+
 // Everyone tells a new fact as often as they may. Its chain is typed in backward, which is the
 // slowest order to trace.
 fn add_deep_fact(game: Game, party: [Person], first: Str, second: Str) -> Text {
@@ -200,7 +255,16 @@ fn few_deep_facts(game: Game, party: [Person]) {
   }
 
   measure("rewinding one of two sources", deep.size * characters, () => game.rewind(first))
-  measure("rewinding the other", deep.size * (full_ledger - characters), () => game.rewind(second))
+
+  // These are gossip, and nothing depends on them.
+  numbers = List.filled_by(500, i => full_ledger - 2 - i)
+  stamp = game.preview_retraction<Previewed>(deep[0], numbers).stamp
+  measure("taking back the most numbers", 500, () => game.retract(deep[0], numbers, stamp))
+
+  left = deep.size * (full_ledger - characters) - 500
+  measure("previewing the other source's rewind", left, () => game.preview_rewind(second).canceled)
+  rewind_stamp = game.preview_rewind(second).stamp
+  measure("rewinding the other", left, () => game.rewind(second, rewind_stamp))
   measure("reading the history", full_ledger, () => game.count_under("facts", deep[0], "history"))
 }
 
@@ -242,6 +306,7 @@ fn main() {
   master = sign_up("gail")
   for i in 0..players { party.push(sign_up("player{i}")) }
   one_busy_fact(Game(master, []))
+  one_long_chain(Game(master, []))
   few_deep_facts(Game(master, party), party)
 
   game = Game(master, party)
@@ -252,11 +317,10 @@ fn main() {
   measure("listing scenes", scenes, () => game.count("scenes"))
   measure("listing facts", facts, () => game.count("facts"))
   measure("listing handouts", facts, () => game.count_under("characters", game.cast[0], "handouts"))
-  measure(
-    "rewinding every fact",
-    (reveals_per_fact + shares_per_fact) * facts,
-    () => game.rewind(scene),
-  )
+  tellings = (reveals_per_fact + shares_per_fact) * facts
+  measure("previewing a rewind of every fact", tellings, () => game.preview_rewind(scene).canceled)
+  stamp = game.preview_rewind(scene).stamp
+  measure("rewinding every fact", tellings, () => game.rewind(scene, stamp))
 
   full = Game(sign_up("ivy"), party)
   _ = many_long_facts(full, party)
