@@ -2,7 +2,8 @@
 
 An HTTP service that tracks which characters in a role-playing campaign know which secrets, by the
 story's own clock. The game master reveals facts in scenes, players pass them on, and rewinding a
-scene undoes everything that followed from its reveals.
+scene undoes everything that followed from its reveals. One slip can be taken back by itself, and
+the game master can see what either would cost first.
 
 ## Running it
 
@@ -10,6 +11,9 @@ scene undoes everything that followed from its reveals.
     tmp/main
 
 It listens on `HOST` (127.0.0.1) and `PORT` (8080), and keeps its data in the folder `DATA` (data/).
+
+Data from before retractions is converted when it's first opened. An earlier release can't open it
+after that, so take a backup first if you may want to go back.
 
 Anyone who can reach it can sign up, unless `SIGNUP_CODE` is set. Then `POST /join` needs that code
 in its body, as `code`, and otherwise gets 403 `signup_closed`. Logging in needs no code. The server
@@ -43,6 +47,29 @@ api $ann GET $c/characters/$ada/handouts   # {"items":[],"next":null}
 api $gail GET $c/facts/$fact/history       # The reveal and the share, both marked as rewound.
 ```
 
+## Putting a slip right
+
+Going on from there, Gail means to reveal the heir to the butler, but reveals it to Ada. She passes
+it on to the cook before Gail notices.
+
+```sh
+cook=$(api $gail POST $c/characters '{"name":"The cook"}' | get id)
+heir=$(api $gail POST $c/facts '{"title":"The heir","text":"She lives."}' | get id)
+api $gail POST $c/scenes/$crypt/reveals '{"fact":"'$heir'","to":["'$ada'"]}'
+api $ann POST $c/scenes/$crypt/shares '{"fact":"'$heir'","from":"'$ada'","to":["'$cook'"]}'
+
+api $gail GET $c/facts/$heir/history       # The slip is number 0, and Ada's share is 1.
+preview=$(api $gail GET "$c/facts/$heir/retraction-preview?numbers=0")
+echo "$preview"                            # Two tellings would go, and Ada and the cook would forget.
+
+stamp=$(echo "$preview" | get stamp)
+api $gail POST $c/facts/$heir/retractions '{"numbers":[0],"stamp":"'$stamp'"}'   # {"canceled":2}
+api $gail POST $c/scenes/$crypt/reveals '{"fact":"'$heir'","to":["'$butler'"]}'
+```
+
+If Ada had told someone else after the preview, the retraction would have got 409 `stale_preview`
+and changed nothing. The server doesn't tell Ann, so Gail asks her to forget the heir.
+
 ## Routes
 
 `POST /join` and `POST /login` take `{name, password}`, and return the account's `id` and a bearer
@@ -67,8 +94,11 @@ api $gail GET $c/facts/$fact/history       # The reveal and the share, both mark
 | `POST /scenes/:id/reveals` | GM | `{fact, to: […]}` | Reveals a fact to characters |
 | `POST /scenes/:id/shares` | GM, the teller's player | `{fact, from, to: […]}` | Passes a fact on. A player can only in the current scene |
 | `GET /characters/:id/handouts` | GM, its player | | Lists what it knows as of the current scene, and how it first learned each. The GM may add `?scene=` |
-| `POST /scenes/:id/rewind` | GM | | Cancels the scene's reveals and what depended on them, and counts those for each fact |
-| `GET /facts/:id/history` | GM | | Lists every reveal and share, with the rewind that canceled it, if any |
+| `POST /scenes/:id/rewind` | GM | `{stamp?}`, or none | Cancels the scene's reveals and what depended on them, and counts those for each fact |
+| `GET /scenes/:id/rewind-preview` | GM | | Lists whose knowledge that would change |
+| `GET /facts/:id/history` | GM | | Lists every reveal and share by `number`, with the rewind or the retraction that canceled it, if any |
+| `POST /facts/:id/retractions` | GM | `{numbers: […], stamp?}` | Cancels 1 to 500 tellings of that history and what depended on them, and counts them all |
+| `GET /facts/:id/retraction-preview?numbers=0,3` | GM | | Lists whose knowledge that would change |
 
 A story `time` is an integer of up to 15 digits, in any unit, and may be negative. A list is
 `{items, next}`, and takes `?limit=` (up to 200) and `?from=` (the last page's `next`). An error is
@@ -77,6 +107,17 @@ A story `time` is an integer of up to 15 digits, in any unit, and may be negativ
 A handout names the source that the character heard first, and in a tie the one typed first. So at
 one story time, two handouts can name each other: if two characters told each other a fact, and a
 rewind leaves only a source that was typed after that, each is shown as the other's teller.
+
+A retraction is all or nothing. A number that isn't in the history gets 400 `unknown_telling`, and
+one that's already canceled gets 409 `already_canceled`. In the history, `retracted` is then
+`{at, chosen}`, where `chosen` is false for a share that only depended on the ones that were named.
+No quota or allowance stops a retraction, and what it cancels still counts toward the quotas.
+
+A preview refuses what its action would. It has `{fact, title, character, name, knew_from,
+knows_from}` for each fact and character whose story time of first learning would change, and
+`knows_from` is null if they'd never know it. Every page also has `canceled` and `stamp`, for the
+whole action. With that stamp, the action goes ahead only if it would still cancel the same tellings
+and change the same times, and otherwise gets 409 `stale_preview`.
 
 A GM can run 50 campaigns. Each holds 25 players, 500 characters, 5,000 scenes and 2,000 facts of
 10,000 characters. A *telling* is a reveal or a share to one listener, and in each campaign the GM
@@ -119,8 +160,9 @@ The proofs are about calls that return, and trust the library's store and sign-i
 - Every standing share leads back to a standing reveal, and every standing telling has its scene's
   story time.
 - While its campaign lasts, a canceled telling stays on record and never stands again.
-- While its campaign lasts, a telling stops standing only by being marked as rewound, and only if it
-  was a reveal in the rewound scene or its teller no longer knew the fact by then.
+- While its campaign lasts, a telling stops standing only by being marked as rewound or retracted,
+  and only if it was a reveal in the rewound scene, is marked as chosen, or its teller no longer knew
+  the fact by then.
 - While a campaign lasts, nobody's counts toward the quotas of tellings go down, and someone who has
   had a character there keeps their place.
 
@@ -144,6 +186,13 @@ code are only tested.
 - A rewind leaves none of the scene's reveals standing, keeps every chain that's independent of
   them, adds nothing, and records and counts what it cancels. It leaves other campaigns, other
   tables and facts with no reveal in that scene as they were.
+- A retraction is accepted just when each number is that of a standing telling of the fact. It
+  leaves none of those standing, keeps every chain that's independent of them, adds nothing, and
+  records and counts what it cancels, and which of those were chosen. It changes nothing but that
+  fact's tellings, and a refusal changes nothing.
+- A preview is refused just when its action would be, stamps aside. It has just the tellings that the
+  action would cancel, and just the characters whose times would change, with the right times. Its
+  count, its pages and its stamp are only tested.
 - A handout is of a fact that the character heard at or before the scene's story time. It has that
   fact's words, and the scene and teller of their earliest hearing, or in a tie the one typed first.
 - The index that handouts are listed from has each listener at the time that they learned the fact,
@@ -163,11 +212,16 @@ and that a new telling has its scene's time.
 **Only tested:**
 - That hidden facts leave no trace in the pages of handouts, their cursors, or anything else that a
   player is sent. Drawn stories are compared with the barest ones that give a player the same
-  handouts, and nine fixed ones are played through every route with and without a secret. Timing
+  handouts, and ten fixed ones are played through every route with and without a secret. Timing
   isn't compared.
 - That the handouts leave nothing out and come in story order, that the history is right, and that
   routes pass the right values to the proved code and send its result. Random stories are compared
   with a model of the spec.
+- That a preview's pages hold all of its lines in order, and that a stamp is accepted just when the
+  action would do what the preview showed. A stamp is 128 bits of a SHA-256 hash of those tellings
+  and times. Previews are read routes, which the compiler keeps from saving anything.
+- That a player can't tell a retraction from a rewind. One story is played through every route with
+  each, and the drawn stories have both.
 - That the allowance counts the right bytes, and only the GM's own. Drawn changes near the limit are
   compared with a count of what was typed.
 - Invitations, freeing a place, the rest of keeping campaigns apart, crashes, races, campaigns that are filled to

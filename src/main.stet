@@ -1,13 +1,17 @@
 // A server that tracks which characters in a role-playing campaign know which secrets.
 //
-// ledger.stet has the rules of knowing, sharing and rewinding. state.stet and its parts have the
-// stored data, and routes/ has the handlers.
+// ledger.stet has the rules of knowing, sharing and canceling, and loss.stet says what canceling
+// would cost. state.stet and its parts have the stored data, and routes/ has the handlers.
 //
 // What must never happen, and what stops it:
 // - A player sees a fact too soon. They only get facts from `State.handouts`, whose claims rule it
 //   out.
-// - A share has no source, or a rewind takes too much or too little. The claims of Ledger and of
-//   `State.rewind_scene` rule those out.
+// - A share has no source, or a rewind or a retraction takes too much or too little. The claims of
+//   Ledger, `State.rewind_scene` and `State.retract` rule those out.
+// - An action with a stamp does something that its preview didn't show. The claims in previews.stet
+//   tie a preview to its action, and the stamp is compared in the action's own change.
+// - A player tells a retraction from a rewind. Both are `Ledger.cancel`, and only the history reads
+//   which it was. secrecy.tests compares the two.
 // - Something canceled comes back, or a telling has another time than its scene. Every route has to
 //   prove what's in invariants.stet, and rules.stet tests every change.
 // - A hidden fact leaves a trace. Ids are random and quotas aren't shared. privacy.stet rules it
@@ -15,7 +19,7 @@
 //   and handouts.tests compare what a player is sent with and without a secret.
 // - Someone oversteps their role. State's methods take a check from access.stet, and rules.stet
 //   tests every change.
-// - A rewind is half done. It's one change to the store.
+// - A rewind or a retraction is half done. Each is one change to the store.
 // - One fact's ledger grows so large that rewriting it fills the disk. A quota in rules.stet stops
 //   that, and state.tests measures the largest ledger that it allows.
 // - A game master's words pass their allowance, or count against someone else's. rules.stet tests
