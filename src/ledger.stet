@@ -218,7 +218,6 @@ pub fn Ledger.cancel(edit self, choice: Choice, at: Moment) {
   (founded, unfounded) = split_founded(sources_first(others))
   @standing = founded
   mark_canceled(edit @canceled, chosen, choice.cause(at, chosen: true))
-  prove every entry in chosen { @canceled.has(record_of(entry, choice, at)) }
   mark_canceled(edit @canceled, unfounded, choice.cause(at, chosen: false))
   prove every entry in chosen { @canceled.has(record_of(entry, choice, at)) }
   prove every entry in unfounded { @canceled.has(record_of(entry, choice, at)) }
