@@ -1,5 +1,4 @@
 // Steps for the tests that run the real server on a simulated network, disk and clock.
-import arrays
 import json
 import server/scenarios { Reply, TestClient, anonymous, as_user }
 
@@ -205,12 +204,14 @@ pub data Story {
 pub fn Story.new() -> Story {
   game = Game("gail")
   ann = game.add_player("ann")
-  [ada, bram, cleo, dov] = arrays.map(["Ada", "Bram", "Cleo", "Dov"], name => Hero {
+  heroes = ["Ada", "Bram", "Cleo", "Dov"].map(name => Hero {
     id: game.add_character(name, ann),
     player: ann,
   })
 
-  [s10, s20, s30, s40] = arrays.map([10, 20, 30, 40], time => game.add_scene("S{time}", time))
+  scenes = [10, 20, 30, 40].map(time => game.add_scene("S{time}", time))
+  (ada, bram, cleo, dov) = (heroes[0], heroes[1], heroes[2], heroes[3])
+  (s10, s20, s30, s40) = (scenes[0], scenes[1], scenes[2], scenes[3])
   (well, duke) = (game.add_fact("Well"), game.add_fact("Duke"))
   game.play(s40)
   game.reveal_to(s10, well, ada)
