@@ -1,7 +1,10 @@
 # Notes
 
 ## Open questions about the spec
-None.
+- What should a correction do if its new time would put a share before its teller knew the fact?
+  The ticket doesn't say. Rule 2 forbids leaving the share, and rule 14 forbids canceling it, so the
+  whole correction, title included, gets 409 `share_without_source`. The game master can first take
+  the share back, give its teller another source, or move the other scene. Is that what's wanted?
 
 ## Rules that must always hold
 1. My character sees a fact only from the story time they learned it, whenever that was typed in.
@@ -22,6 +25,8 @@ None.
     chain, and nothing else, even across a crash.
 12. A preview changes nothing, and an action with its stamp does exactly what it showed, or nothing.
 13. A player can't tell a telling that was taken back from one that was rewound.
+14. A correction never adds a telling, cancels one or brings one back.
+15. A scene and all that was told in it move together or not at all, even across a crash.
 
 ## Other rules
 - Scenes with the same story time are simultaneous: what's learned in one is known in all of them.
@@ -41,7 +46,8 @@ None.
   themselves.
 - Sharing a fact that the teller doesn't know gets the same 404 as one that doesn't exist.
 - The time that a refusal takes isn't a trace of a hidden fact.
-- Players aren't told of a rewind or a retraction. What was canceled just disappears for them.
+- Players aren't told of a rewind, a retraction or a correction. What was canceled just disappears
+  for them, and so does what now comes after the current scene.
 - A retraction and its preview check the caller, the list's form, the fact, that each number is in
   its history, and that each still stands, in that order. A stamp is compared last.
 - The limit of 500 numbers is on the list as it's sent, repeats included. A negative number is an
@@ -59,7 +65,15 @@ None.
 - Knowledge belongs to the character, and goes with it to a new player. A player who leaves gives up
   their characters, and their shares stand.
 - An invitation works for any number of people, until it's replaced or a player is dismissed.
-- Scenes and facts can't be edited, and they and characters are deleted only with their campaign.
+- Facts and characters' names can't be edited. Scenes, facts and characters are deleted only with
+  their campaign.
+- A correction checks the caller, the body, the scene, the shares and the allowance, in that order.
+  A canceled share never stands in its way.
+- A corrected title counts toward the allowance in place of the old one, so only a longer one can be
+  refused. A server that's out of memory or disk can refuse any correction.
+- A correction makes a stamp stale only if it changes what the preview showed would be canceled, or
+  the times that it listed.
+- A list that goes by story time can skip or repeat an item whose scene moves between two pages.
 - Replies that are kept for retries don't count toward the allowance, and have only the limits that
   README.md gives.
 - For a day after a campaign is deleted, its game master can still get an earlier reply again by
