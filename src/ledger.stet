@@ -20,6 +20,8 @@ pub data Rewind { scene: SceneId, at: Moment }
 pub data Retraction { at: Moment, chosen: Bool }
 
 pub type Cause = rewound(Rewind) | retracted(Retraction)
+
+// The entry is kept as it was when it was canceled, so its scene may have another time by now.
 pub data Canceled { entry: Entry, cause: Cause }
 
 pub Canceled is store.Row {
@@ -291,6 +293,23 @@ pub proof fn independent_chain_is_kept(
   if chain.size > 0 {
     independent_chain_is_kept(before, after, choice, chain[..chain.size - 1])
   }
+}
+
+// The number of a share that would have no way back to a reveal.
+pub data Stranded { number: Size }
+
+// Gives the scene's standing tellings a new time, unless that would strand a share. A share may now
+// rest on another source than it did, so they're all traced afresh.
+pub fn Ledger.move_scene(edit self, scene: SceneId, time: StoryTime) {
+  moved = @standing.map(entry => entry.after_move(scene, time))
+  (founded, unfounded) = split_founded(sources_first(moved))
+  if unfounded.first() is some(share) { fail Stranded { number: share.number } }
+  @standing = founded
+}
+
+fn Entry.after_move(self, scene: SceneId, time: StoryTime) -> Entry {
+  if @telling.scene != scene { return self }
+  Entry { number: @number, telling: Telling { ..@telling, time } }
 }
 
 // Puts the reveals first, and then the shares in the order that their tellers learned the fact.

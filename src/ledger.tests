@@ -7,7 +7,7 @@ const ada = character(0)
 const bram = character(1)
 const cleo = character(2)
 
-// In these helpers, each story time has one scene.
+// In these helpers, each story time has one scene, which keeps that name if it's moved.
 fn Ledger.reveal_to(edit self, listener: CharacterId, time: StoryTime) {
   expect @record([Telling { scene: scene(time), time, teller: none, listener }])
 }
@@ -131,4 +131,46 @@ test "taking back one of two tellings that are alike leaves the other, and its c
   expect ledger.share(ada, bram, 20)
   ledger.take_back([each(0, 1)])
   expect ledger.canceled.size == 1 and ledger.known_since(bram) == 20
+}
+
+test "a reveal can move as late as its share, and a share as early as its reveal, but no further" {
+  var ledger = Ledger()
+  ledger.reveal_to(ada, 10)
+  expect ledger.share(ada, bram, 20)
+  before = copy ledger
+  expect ledger.move_scene(scene(10), 21) fails Stranded { number: 1 }
+  expect ledger.move_scene(scene(20), 9) fails Stranded { number: 1 }
+  expect ledger == before
+
+  (from, to) = each((10, 20), (20, 10))
+  ledger.move_scene(scene(from), to)
+  expect ledger.known_since(ada) == to and ledger.known_since(bram) == to
+}
+
+test "after a move, a share can rest on a source that was typed after it" {
+  var ledger = Ledger()
+  ledger.reveal_to(ada, 10)
+  expect ledger.share(ada, bram, 20)
+  ledger.reveal_to(ada, 15)
+  ledger.move_scene(scene(10), 30)
+  expect [ada, bram].map(who => ledger.known_since(who)) == [15, 20]
+  ledger.rewind_at(15)
+  expect [ada, bram].map(who => ledger.known_since(who)) == [30, none]
+}
+
+test "characters who told each other don't let their only reveal move past them" {
+  var ledger = Ledger()
+  ledger.reveal_to(ada, 10)
+  expect ledger.share(ada, bram, 20) and ledger.share(bram, ada, 20)
+  expect ledger.move_scene(scene(10), 30) fails Stranded { number: 1 }
+}
+
+test "a canceled share doesn't stop a move, or come back when a source moves before it" {
+  var ledger = Ledger()
+  ledger.reveal_to(ada, 10)
+  expect ledger.share(ada, bram, 20)
+  ledger.reveal_to(ada, 30)
+  ledger.rewind_at(10)
+  ledger.move_scene(scene(30), each(5, 40))
+  expect ledger.standing.map(entry => entry.number) == [2] and ledger.canceled.size == 2
 }
