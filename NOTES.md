@@ -3,8 +3,9 @@
 ## Open questions about the spec
 - What should a correction do if its new time would put a share before its teller knew the fact?
   The ticket doesn't say. Rule 2 forbids leaving the share, and rule 14 forbids canceling it, so the
-  whole correction, title included, gets 409 `share_without_source`. The game master can first take
-  the share back, give its teller another source, or move the other scene. Is that what's wanted?
+  whole correction, title included, gets 409 `share_without_source`, which names one such share. The
+  game master can first take it back, give its teller another source, or move the other scene. Is
+  that what's wanted?
 
 ## Rules that must always hold
 1. My character sees a fact only from the story time they learned it, whenever that was typed in.

@@ -53,6 +53,11 @@ pub fn Game.add_scene(self, title: Str, time: Int) -> Text {
   @master.post("{@path}/scenes", body).text_at("id")
 }
 
+pub fn Game.correct(self, scene: Str, title: Str, time: Int) -> Reply {
+  body = json.object().put("title", title).put("time", time).finish()
+  @master.put("{@path}/scenes/{scene}", body)
+}
+
 pub fn Game.play(self, scene: Str) {
   expect @master.put("{@path}/current-scene", body_with("scene", scene)).status() == 204
 }

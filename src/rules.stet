@@ -26,12 +26,14 @@ fn guard_authority(before: State, after: State, edit tx: Tx) {
 
   tx.guard_rule("a player can give up a character, and change nothing else of one", own_characters)
 
-  // Tellings keep a copy of their scene's time, so a scene mustn't be moved.
-  own_scenes = scenes.all_changes(before.scenes, ((id, _), old_row, _) => {
-    runs(before, after, user, id) and (old_row is none or not campaigns.has(id))
+  own_scenes = scenes.all_changes(before.scenes, ((id, _), _, new_row) => {
+    runs(before, after, user, id) and (new_row is not none or not campaigns.has(id))
   })
 
-  tx.guard_rule("only the game master adds a scene, which then never changes", own_scenes)
+  tx.guard_rule(
+    "only the game master writes a scene, which lasts as long as its campaign",
+    own_scenes,
+  )
 
   own_facts = facts.all_changes(before.facts, ((id, _), _, _) => runs(before, after, user, id))
   tx.guard_rule("only the game master writes facts", own_facts)
@@ -88,6 +90,19 @@ fn tells_on_time(before: State, after: State) -> Bool {
     now.standing.all(entry => {
       entry.number < first_new
         or after.scenes.get((id, entry.telling.scene))?.time == entry.telling.time
+    })
+  })
+}
+
+// When a scene's time changes, none of its standing tellings is left at another.
+fn moves_tellings(before: State, after: State) -> Bool {
+  after.scenes.all_changes(before.scenes, ((id, scene), old_row, new_row) => {
+    was = old_row else return true
+    now = new_row else return true
+    now.time == was.time or after.ledgers.keys_in(:under(id)).all(key => {
+      after.ledgers.read(key, row => {
+        row.standing.all(entry => entry.telling.scene != scene or entry.telling.time == now.time)
+      }) == true
     })
   })
 }

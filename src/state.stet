@@ -3,6 +3,7 @@
 part access
 part campaigns
 part characters
+part corrections
 part facts
 part handouts
 part history
@@ -65,7 +66,7 @@ pub State is saved_state.Stored {
     kept_record = tx.keeps_rule("what's canceled stays canceled", keeps_record(before, after))
     proved require kept_record
 
-    is_on_time = tells_on_time(before, after)
+    is_on_time = tells_on_time(before, after) and moves_tellings(before, after)
     tx.guard_rule("a telling's time is its scene's", is_on_time)
 
     // Only the tests that break a rule on purpose skip these.

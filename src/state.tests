@@ -84,13 +84,28 @@ test "a campaign has 500 characters" {
   expect has_room_for(499, (state, id) => state.characters.put((ravenmoor, CharacterId(id)), extra))
 }
 
-test "only the game master adds a scene, which then never changes" {
+test "only the game master writes a scene, which lasts as long as its campaign" {
   key = (ravenmoor, SceneId(uuid.max_value))
   scene = Scene { title: "The feast", time: 20 }
   expect is_allowed("gail", state => state.scenes.put(key, scene))
   expect not is_allowed("ann", state => state.scenes.put(key, scene))
-  expect not is_allowed("gail", state => state.scenes.put(feast, scene))
   expect not is_allowed("gail", state => state.scenes.remove(feast))
+
+  renamed = Scene { title: "The ball", time: 10 }
+  expect is_allowed("gail", state => state.scenes.put(feast, renamed))
+  expect not is_allowed("ann", state => state.scenes.put(feast, renamed))
+}
+
+test "a scene moves only together with its tellings" {
+  later = Scene { title: "The feast", time: 20 }
+  expect broken_rule("gail", state => state.scenes.put(feast, later))
+    == "a telling's time is its scene's"
+  expect is_allowed("gail", state => {
+    state.scenes.put(feast, later)
+    expect state.ledgers.update(secret, row => row.move_scene(feast.1, 20) catch _ {
+      panic("it has no shares")
+    })
+  })
 }
 
 test "a campaign has 5,000 scenes" {
