@@ -1,5 +1,5 @@
-// Fills campaigns to their quotas on the built server, and then previews, takes back, rewinds,
-// reads and deletes. It prints how long the heaviest requests take.
+// Fills campaigns to their quotas on the built server, and then corrects, previews, takes back,
+// rewinds, reads and deletes. It prints how long the heaviest requests take.
 import error
 import exec
 import io
@@ -17,6 +17,7 @@ const player_allowance = 3_000
 const master_allowance = 25_000
 const player_per_fact = 250
 const master_per_fact = 2_000
+const earliest_time = -999_999_999_999_999
 const full_ledger = master_per_fact + players * player_per_fact
 const reveals_per_fact = master_allowance / facts
 const shares_per_fact = players * player_allowance / facts
@@ -29,6 +30,8 @@ data Undone { tellings: Int }
 data Rewound is Json { canceled: List<Undone> }
 data Retracted is Json { canceled: Int }
 data Previewed is Json { items: List<json.RawJson>, canceled: Int, stamp: Text }
+data Setback { knew_from: Int }
+data Setbacks is Json { items: List<Setback> }
 data Page is Json { items: List<json.RawJson>, next: Text? }
 
 data Person { id: Text, api: web.Client }
@@ -88,6 +91,21 @@ fn Game.assign(self, character: Str, player: Person) {
 fn Game.tell(self, by: Person, scene: Str, told: Told) {
   kind = if told.from is none { "reveals" } else { "shares" }
   _ = by.api.post("/campaigns/{@id}/scenes/{scene}/{kind}", :json(json.encode(told)))
+}
+
+fn Game.move_scene(self, scene: Str, time: Int) {
+  body = json.object().put("title", "The ball").put("time", time).finish()
+  request = web.Request { method: "PUT", body: :json(body) }
+  _ = @master.api.request("/campaigns/{@id}/scenes/{scene}", request)
+}
+
+// Times a move of a scene that has everyone's first source, and checks that its tellings moved too.
+fn Game.measure_move(self, what: Str, scene: Str, time: Int) {
+  began = Clock.monotonic()
+  @move_scene(scene, time)
+  Console.print("{what}: in {Clock.monotonic() - began}")
+  lines = @master.api.get_json<Setbacks>("/campaigns/{@id}/scenes/{scene}/rewind-preview").items
+  if lines.count(line => line.knew_from == time) != 50 { panic("some tellings didn't move") }
 }
 
 // Returns how many tellings were canceled.
@@ -254,6 +272,10 @@ fn few_deep_facts(game: Game, party: [Person]) {
     deep.push(add_deep_fact(game, party, first, second))
   }
 
+  // This leaves each chain resting on the reveal that was typed last.
+  game.move_scene(first, 2)
+  game.measure_move("moving the deepest chains", second, earliest_time)
+
   measure("rewinding one of two sources", deep.size * characters, () => game.rewind(first))
 
   // These are gossip, and nothing depends on them.
@@ -311,6 +333,7 @@ fn main() {
 
   game = Game(master, party)
   scene = many_long_facts(game, party)
+  game.measure_move("moving every fact's tellings", scene, earliest_time)
   _ = exec.stop(server, :kill, 0s)
   server = start()
   measure("listing characters", characters, () => game.count("characters"))
