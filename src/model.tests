@@ -11,12 +11,22 @@ import ./main { with_server }
 pub type Who = ada | bram | cleo
 pub type Secret = duke | well
 
-// Two scenes share a time, so that ties are tried.
-pub table When | time: Int {
+// Two scenes start out with the same time, so that ties are tried.
+pub table When | first_time: Int {
   dawn         | 6
   noon         | 12
   lunch        | 12
   dusk         | 18
+}
+
+// Where a scene may be moved to: before, between, after or onto the others.
+pub table Hour | time: Int {
+  three        | 3
+  six          | 6
+  nine         | 9
+  twelve       | 12
+  eighteen     | 18
+  twenty       | 20
 }
 
 // `chosen` and `dependent` are the two ways that a retraction cancels a telling.
@@ -26,32 +36,36 @@ pub data Told { secret: Secret, when: When, from: Who?, to: Who, fate: Fate = :s
 
 fn Told.is_canceled(self) -> Bool { @fate != :stands }
 
-pub data Model { log: List<Told> = [] }
+// A telling has no time of its own here, so it can't be left behind by its scene.
+pub data Model { log: List<Told> = [], moved_to: Map<When, Hour> = Map() }
+
+pub fn Model.time_of(self, when: When) -> Int { @moved_to.get(when)?.time else when.first_time }
 
 // Searches backward for a chain that ends in a reveal, and that passes through nobody twice.
 pub fn Model.knows(self, who: Who, secret: Secret, time: Int, asked: [Who] = []) -> Bool {
   not asked.has(who) and @log.any(told => {
-    if told.is_canceled() or told.secret != secret or told.to != who or told.when.time > time {
+    if told.is_canceled() or told.secret != secret or told.to != who or @time_of(told.when) > time {
       return false
     }
 
     teller = told.from else return true
-    @knows(teller, secret, told.when.time, asked + [who])
+    @knows(teller, secret, @time_of(told.when), asked + [who])
   })
 }
 
-fn Model.known_since(self, who: Who, secret: Secret, now: When) -> Int? {
-  When.all
-    .map(when => when.time)
-    .filter(time => time <= now.time and @knows(who, secret, time))
-    .min()
+fn Model.known_since(self, who: Who, secret: Secret) -> Int? {
+  When.all.map(when => @time_of(when)).filter(time => @knows(who, secret, time)).min()
 }
 
 // The earliest telling that stands, and of several at that time, the one that was typed first.
 pub fn Model.source(self, who: Who, secret: Secret, now: When) -> Told? {
-  since = try @known_since(who, secret, now)
+  since = try @known_since(who, secret)
+  if since > @time_of(now) { return none }
   @log.first_where(told => {
-    not told.is_canceled() and told.secret == secret and told.to == who and told.when.time == since
+    not told.is_canceled()
+      and told.secret == secret
+      and told.to == who
+      and @time_of(told.when) == since
   })
 }
 
@@ -90,10 +104,25 @@ pub fn Model.take_back(edit self, secret: Secret, numbers: [Int]) {
 fn Model.cancel_unfounded(edit self, fate: Fate) {
   for i in 0..@log.size {
     if @log[i].is_canceled() { continue }
-    if @log[i].from is some(teller) and not @knows(teller, @log[i].secret, @log[i].when.time) {
+    if @log[i].from is some(teller) and not @knows(teller, @log[i].secret, @time_of(@log[i].when)) {
       @log[i].fate = fate
     }
   }
+}
+
+// Returns false, and changes nothing, if someone would then have passed on what they didn't know.
+pub fn Model.move_scene(edit self, when: When, hour: Hour) -> Bool {
+  var after = copy self
+  after.moved_to[when] = hour
+  for told in @log {
+    teller = told.from else continue
+    if not told.is_canceled() and not after.knows(teller, told.secret, after.time_of(told.when)) {
+      return false
+    }
+  }
+
+  self = after
+  true
 }
 
 // The tellings that have been canceled, and the times of first learning that have changed.
@@ -104,8 +133,8 @@ fn Model.loss_since(self, before: Model, secret: Secret) -> Loss {
   }
 
   for who in Who.all {
-    knew_from = before.known_since(who, secret, :dusk) else continue
-    knows_from = @known_since(who, secret, :dusk)
+    knew_from = before.known_since(who, secret) else continue
+    knows_from = @known_since(who, secret)
     if knows_from != knew_from {
       lost.setbacks.push(Setback { character: who.id(), knew_from, knows_from })
     }
@@ -135,9 +164,10 @@ type Step =
   | gossip(When, Secret, [(Who, Who); 3])
   | take_back(Secret, [u8; 2])
   | rewind(When)
+  | correct(When, Hour)
   | crash
 
-test "the server agrees with the model" (steps: [Step; 20]) with scenarios {
+test "the server agrees with the model" (steps: [Step; 24]) with scenarios {
   set_time_limit(5m)
   with_server(() => {
     Party { game, ada, bram, cleo, secret: duke, dawn, noon, dusk } = Party("gail")
@@ -158,7 +188,7 @@ test "the server agrees with the model" (steps: [Step; 20]) with scenarios {
           for (from, to) in pairs {
             status = if from == to {
               400
-            } else if model.knows(from, secret, when.time) {
+            } else if model.knows(from, secret, model.time_of(when)) {
               204
             } else {
               404
@@ -189,6 +219,10 @@ test "the server agrees with the model" (steps: [Step; 20]) with scenarios {
 
           expect counts_by_fact(reply) == lost.filter(((_, count)) => count > 0).sorted()
         }
+        :correct(when, hour) => {
+          status = if model.move_scene(when, hour) { 200 } else { 409 }
+          expect game.correct(scenes[Int(when)], "Moved", hour.time).status() == status
+        }
         :crash => {
           kill()
           start([])
@@ -199,7 +233,7 @@ test "the server agrees with the model" (steps: [Step; 20]) with scenarios {
         sources = Secret.all.filter_map(secret => model.source(who, secret, now))
         expected = sources.map(told => HandoutShown {
           fact: facts[Int(told.secret)],
-          learned_in: SceneShown { id: scenes[Int(told.when)], time: told.when.time },
+          learned_in: SceneShown { id: scenes[Int(told.when)], time: model.time_of(told.when) },
           told_by: told.from.map(teller => copy heroes[Int(teller)].id),
         })
 
@@ -217,6 +251,7 @@ test "the server agrees with the model" (steps: [Step; 20]) with scenarios {
         from = told.from.map(teller => json.quote(heroes[Int(teller)].id)) else "null"
         expect history.int_at("items.{i}.number") == i
         expect history.text_at("items.{i}.scene.id") == scenes[Int(told.when)]
+        expect history.int_at("items.{i}.scene.time") == model.time_of(told.when)
         expect history.json_at("items.{i}.from") == from
         expect history.text_at("items.{i}.to") == heroes[Int(told.to)].id
       }
@@ -228,15 +263,16 @@ pub fn Who.id(self) -> CharacterId { CharacterId(Uuid { high: 0, low: u64(Int(se
 pub fn When.id(self) -> SceneId { SceneId(Uuid { high: 1, low: u64(Int(self)) }) }
 pub fn Secret.id(self) -> FactId { FactId(Uuid { high: 2, low: u64(Int(self)) }) }
 
-fn Told.telling(self) -> Telling {
-  Telling { scene: @when.id(), time: @when.time, teller: @from?.id(), listener: @to.id() }
+fn Told.telling(self, model: Model) -> Telling {
+  Telling { scene: @when.id(), time: model.time_of(@when), teller: @from?.id(), listener: @to.id() }
 }
 
-// Two reveals, many tries at sharing, a third reveal, and then a rewind, perhaps after a
-// retraction.
+// Two reveals, many tries at sharing, a third reveal, some tries at moving a scene, and then a
+// rewind, perhaps after a retraction.
 data Session {
   reveals: [(When, Who); 3],
   shares: [(When, Who, Who); 8],
+  moves: [(When, Hour)?; 3],
   taken_back: [u8; 2]?,
   rewound: When,
 }
@@ -249,9 +285,20 @@ test "a ledger agrees with the model" (sessions: [Session; 3]) {
     shares = session.shares.map(((when, from, to)) => Told { secret: :duke, when, from, to })
     for told in reveals[..2] + shares + reveals[2..] {
       Told { when, from, .. } = told
-      is_possible = from.map(teller => model.knows(teller, :duke, when.time)) else true
-      expect real.record([told.telling()]) == is_possible
+      is_possible = from.map(teller => model.knows(teller, :duke, model.time_of(when))) else true
+      expect real.record([told.telling(model)]) == is_possible
       if is_possible { model.log.push(told) }
+    }
+
+    for drawn in session.moves {
+      (when, hour) = drawn else continue
+      if model.move_scene(when, hour) {
+        real.move_scene(when.id(), hour.time)
+      } else {
+        expect real.move_scene(when.id(), hour.time) fails ledger.Stranded { .. }
+      }
+
+      expect_same_knowledge(real, model)
     }
 
     if session.taken_back is some(picks) {
@@ -280,15 +327,20 @@ fn expect_agreement(edit real: Ledger, choice: Choice, edit model: Model, act: f
   expect Loss.of(real, choice) == model.loss_since(before, :duke)
 
   real.cancel(choice, Moment.epoch())
+  expect_same_knowledge(real, model)
+}
+
+fn expect_same_knowledge(real: Ledger, model: Model) {
   expect real.standing.size + real.canceled.size == model.log.size
   for number, told in model.log {
     expect real.standing.any(entry => entry.number == number) == not told.is_canceled()
   }
 
   for who in Who.all {
-    expect real.earliest_times().get(who.id()) == model.known_since(who, :duke, :dusk)
+    expect real.earliest_times().get(who.id()) == model.known_since(who, :duke)
     for now in When.all {
-      expect real.first_heard(who.id(), now.time) == model.source(who, :duke, now)?.telling()
+      expect real.first_heard(who.id(), model.time_of(now))
+        == model.source(who, :duke, now)?.telling(model)
     }
   }
 }

@@ -21,6 +21,7 @@ type Deed =
   | character(Word)
   | scene(Word)
   | fact(Word, Word?)
+  | retitle(Word)
   | play
   | retract
   | rewind
@@ -57,7 +58,8 @@ fn State.write_saga(edit self, master: GameMaster, total: Int) {
 // Returns the bytes that it adds, or none if the campaign isn't ready for it.
 fn State.act(edit self, master: GameMaster, deed: Deed, id: uuid.Uuid) -> Int? {
   if @campaigns.has(master.campaign_id) == (deed is :start(_)) { return none }
-  if deed is :play | :retract | :rewind and not @facts.has((master.campaign_id, secret.1)) {
+  if deed is :retitle(_) | :play | :retract | :rewind
+      and not @facts.has((master.campaign_id, secret.1)) {
     return none
   }
 
@@ -69,6 +71,11 @@ fn State.act(edit self, master: GameMaster, deed: Deed, id: uuid.Uuid) -> Int? {
     :scene(title) => @add_scene(master, SceneId(id), Scene { title: title.letters, time: 0 })
     :fact(title, text) => {
       @add_fact(master, FactId(id), Fact { title: title.letters, text: text?.letters else "" })
+    }
+    :retitle(title) => {
+      was = @stored_scene(master.campaign_id, feast.1)
+      @correct_scene(master, feast.1, Scene { title: title.letters, time: was.time + 1 })
+      return title.utf8_bytes - was.title.size
     }
     :play => {
       @invite(master, "{id}")
@@ -87,7 +94,7 @@ fn State.act(edit self, master: GameMaster, deed: Deed, id: uuid.Uuid) -> Int? {
   match deed {
     :start(word) | :character(word) | :scene(word) => word.utf8_bytes
     :fact(title, text) => title.utf8_bytes + (text?.utf8_bytes else 0)
-    :play | :retract | :rewind | :delete => 0
+    else => 0
   }
 }
 

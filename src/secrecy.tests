@@ -40,26 +40,31 @@ fn expect_hidden_from_bram(secret_step: concurrent fn(Party, Str) -> Reply) {
 }
 
 test "a player can't tell that a fact was written" {
+  set_time_limit(120s)
   expect_hidden_from_bram((party, _) => {
     party.game.master.post("{party.game.path}/facts", body_with("title", "The duke is a vampire"))
   })
 }
 
 test "a player can't tell what their character will learn later" {
+  set_time_limit(120s)
   expect_hidden_from_bram((party, _) => party.game.try_reveal(party.dusk, party.secret, party.bram))
 }
 
 test "a player can't tell that others shared a fact" {
+  set_time_limit(120s)
   expect_hidden_from_bram(
     (party, _) => party.game.share(party.dawn, party.secret, party.ada, party.cleo)
   )
 }
 
 test "a player can't tell that their listener already knew" {
+  set_time_limit(120s)
   expect_hidden_from_bram((party, rumor) => party.game.try_reveal(party.dawn, rumor, party.cleo))
 }
 
 test "a rewound reveal leaves a player no trace" {
+  set_time_limit(120s)
   expect_hidden_from_bram((party, _) => {
     flashback = party.game.add_scene("A flashback", 0)
     party.game.reveal_to(flashback, party.secret, party.bram)
@@ -68,6 +73,7 @@ test "a rewound reveal leaves a player no trace" {
 }
 
 test "a player can't tell that a chain among other characters was rewound" {
+  set_time_limit(120s)
   expect_hidden_from_bram((party, rumor) => {
     Party { game, ada, cleo, secret, dawn, .. } = party
     flashback = game.add_scene("A flashback", 0)
@@ -96,9 +102,23 @@ test "a player can't tell that a second source of what they know was rewound" {
 }
 
 test "a reveal that was taken back leaves a player no trace" {
+  set_time_limit(120s)
   expect_hidden_from_bram((party, _) => {
     party.game.reveal_to(party.dawn, party.secret, party.bram)
     reply = party.game.retract(party.secret, [1])
+    expect reply.status() == 200
+    reply
+  })
+}
+
+test "a player can't tell that a scene was corrected, if all that it told is hidden from them" {
+  set_time_limit(120s)
+  expect_hidden_from_bram((party, rumor) => {
+    Party { game, ada, cleo, secret, dusk, .. } = party
+    game.reveal_to(dusk, rumor, cleo)
+    game.enter_share(dusk, secret, ada, cleo)
+    expect game.correct(dusk, "Too soon", 5).status() == 409
+    reply = game.correct(dusk, "The betrayal", 6)
     expect reply.status() == 200
     reply
   })
