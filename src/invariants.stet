@@ -16,12 +16,12 @@ spec fn State.is_valid(self) -> Bool {
 
 pub proof fn new_state_is_valid() { claim State {}.is_valid() and State {}.has_valid_seats() }
 
-// While its campaign lasts, a canceled telling is neither forgotten nor brought back.
+// While its campaign lasts, a canceled telling is neither forgotten nor brought back, at any time.
 spec fn State.revives_nothing(self, before: State) -> Bool {
   every key: (CampaignId, FactId) {
     if @campaigns.has(key.0) and before.ledgers.row(key) is some(was) {
       @ledgers.row(key) is some(now) and every gone in was.canceled {
-        now.canceled.has(gone) and not now.standing.has(gone.entry)
+        now.canceled.has(gone) and every entry in now.standing { entry.number != gone.entry.number }
       }
     }
   }
@@ -33,13 +33,18 @@ spec fn State.loses_only_what_is_undone(self, before: State) -> Bool {
   every key: (CampaignId, FactId) {
     if @campaigns.has(key.0) and before.ledgers.row(key) is some(was) {
       @ledgers.row(key) is some(now) and every entry in was.standing {
-        now.standing.has(entry) or any gone in now.canceled {
+        still_stands(entry, now.standing) or any gone in now.canceled {
           gone.entry == entry
             and (was_asked_for(gone) or not ledger.has_source(now.standing, entry.telling))
         }
       }
     }
   }
+}
+
+// Only its time may differ, which `is_valid` ties to its scene's.
+spec fn still_stands(entry: Entry, standing: [Entry]) -> Bool {
+  any kept in standing { kept == ledger.at_time(entry, kept.telling.time) }
 }
 
 spec fn was_asked_for(gone: ledger.Canceled) -> Bool {

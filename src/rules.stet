@@ -99,12 +99,21 @@ fn moves_tellings(before: State, after: State) -> Bool {
   after.scenes.all_changes(before.scenes, ((id, scene), old_row, new_row) => {
     was = old_row else return true
     now = new_row else return true
-    now.time == was.time or after.ledgers.keys_in(:under(id)).all(key => {
-      after.ledgers.read(key, row => {
-        row.standing.all(entry => entry.telling.scene != scene or entry.telling.time == now.time)
-      }) == true
-    })
+    now.time == was.time or after.is_all_told_at(id, scene, now.time)
   })
+}
+
+fn State.is_all_told_at(self, id: CampaignId, scene: SceneId, time: StoryTime) -> Bool {
+  claim if @is_valid() and @scenes.row((id, scene))?.time == time { result }
+
+  for key in @ledgers.keys_in(:under(id)) {
+    row = @ledgers.get(key) else panic("the key has just been listed")
+    for entry in row.standing {
+      if entry.telling.scene == scene and entry.telling.time != time { return false }
+    }
+  }
+
+  true
 }
 
 // The bytes of names, titles and texts in all the campaigns that someone runs. The indexes keep the

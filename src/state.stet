@@ -66,13 +66,17 @@ pub State is saved_state.Stored {
     kept_record = tx.keeps_rule("what's canceled stays canceled", keeps_record(before, after))
     proved require kept_record
 
-    is_on_time = tells_on_time(before, after) and moves_tellings(before, after)
+    is_on_time = tells_on_time(before, after)
     tx.guard_rule("a telling's time is its scene's", is_on_time)
+
+    moves_together = moves_tellings(before, after)
+    tx.guard_rule("a scene's tellings move with it", moves_together)
 
     // Only the tests that break a rule on purpose skip these.
     if not tx.skips_proof {
-      proved require if before.is_valid() { is_on_time }
       proved require if before.is_valid() { after.is_valid() }
+      proved require if before.is_valid() { is_on_time }
+      proved require if before.is_valid() { moves_together }
       proved require if before.is_valid() { after.revives_nothing(before) }
       proved require after.loses_only_what_is_undone(before)
       proved require if before.has_valid_seats() { after.has_valid_seats() }

@@ -99,7 +99,7 @@ test "only the game master writes a scene, which lasts as long as its campaign" 
 test "a scene moves only together with its tellings" {
   later = Scene { title: "The feast", time: 20 }
   expect broken_rule("gail", state => state.scenes.put(feast, later))
-    == "a telling's time is its scene's"
+    == "a scene's tellings move with it"
   expect is_allowed("gail", state => {
     state.scenes.put(feast, later)
     expect state.ledgers.update(secret, row => row.move_scene(feast.1, 20) catch _ {
