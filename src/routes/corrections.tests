@@ -1,4 +1,5 @@
 import json
+import tasks
 import server/scenarios { Reply, anonymous, kill, start }
 import /src/helpers { body_with, Game, Hero, new_player, unused_id }
 import /src/main { with_server }
@@ -230,5 +231,44 @@ test "a move that would put a share before its source is refused, until the shar
     expect game.retract(duke, [1]).status() == 200
     tale.move_scene(title, time)
     expect game.known_since(cleo, well) == time
+  })
+}
+
+// Ada learns about the well at 15 and may tell it at 30. Any two of these fit, but not all three.
+test "corrections and a share that race never leave the share before its source" {
+  with_server(() => {
+    tale = Tale()
+    Tale { game, ada, cleo, well, .. } = tale
+    tale.move_scene("S40", 15)
+    statuses = simulate(only: [], () => tasks.map_index(3, i => match i {
+      0 => game.correct(tale.scene("S40"), "S40", 25).status()
+      1 => game.correct(tale.scene("S30"), "S30", 20).status()
+      else => game.share(tale.scene("S30"), well, ada, cleo).status()
+    }))
+
+    known = [ada, cleo].map(hero => game.known_since(hero, well))
+    expect (statuses == [200, 200, 404] and known == [none, none])
+      or (statuses == [200, 409, 204] and known == [25, 30])
+      or (statuses == [409, 200, 204] and known == [15, 20])
+  })
+}
+
+test "whatever fails, a scene and its tellings move together, and do if it was acknowledged" {
+  with_server(() => {
+    tale = Tale()
+    Tale { game, ada, cleo, duke, well, .. } = tale
+    s40 = tale.scene("S40")
+    game.reveal_to(s40, duke, cleo)
+    game.enter_share(s40, well, ada, cleo)
+    before = tale.everything()
+
+    reply = simulate(() => game.correct(s40, "A flashback", 5))
+    if titles(tale.scene_list())[0] == "A flashback" {
+      preview = game.preview_rewind(s40)
+      expect [0, 1, 2].map(i => preview.int_at("items.{i}.knew_from")) == [5, 5, 5]
+      expect titles(game.handouts(cleo)).sorted() == ["Duke", "Well"]
+    } else {
+      expect tale.everything() == before and reply.end is not :status(200)
+    }
   })
 }
