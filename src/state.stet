@@ -74,8 +74,8 @@ pub State is saved_state.Stored {
 
     // Only the tests that break a rule on purpose skip these.
     if not tx.skips_proof {
-      proved require if before.is_valid() { after.is_valid() }
       proved require if before.is_valid() { is_on_time }
+      proved require if before.is_valid() { after.is_valid() }
       proved require if before.is_valid() { moves_together }
       proved require if before.is_valid() { after.revives_nothing(before) }
       proved require after.loses_only_what_is_undone(before)

@@ -207,10 +207,14 @@ fn one_busy_fact(game: Game) {
       :response(reply) = sent else panic("a reveal got no reply")
       if reply.status == 409 { break }
       if reply.status != 204 { panic("a reveal got {reply.status}") }
-      megabytes = io.list("data").sum(file => file.stat.size) / 1_000_000
-      if megabytes > 100 { panic("the data folder has grown to {megabytes} MB") }
+      check_disk_use()
     }
   }
+}
+
+fn check_disk_use() {
+  megabytes = io.list("data").sum(file => file.stat.size) / 1_000_000
+  if megabytes > 100 { panic("the data folder has grown to {megabytes} MB") }
 }
 
 // The game master uses up their tellings of one fact, on a reveal and a chain through everyone,
@@ -275,6 +279,12 @@ fn few_deep_facts(game: Game, party: [Person]) {
   // This leaves each chain resting on the reveal that was typed last.
   game.move_scene(first, 2)
   game.measure_move("moving the deepest chains", second, earliest_time)
+
+  // Each of these rewrites about 8 MB of ledgers, and the old ones mustn't pile up.
+  for time in -30..0 {
+    game.move_scene(second, time)
+    check_disk_use()
+  }
 
   measure("rewinding one of two sources", deep.size * characters, () => game.rewind(first))
 

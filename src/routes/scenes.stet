@@ -41,7 +41,7 @@ fn correct(
   scene: SceneId,
   body: http.Later<NewScene>,
 ) -> Response {
-  database.write(request, caller, (state, _) => {
+  response = database.write(request, caller, (state, _) => {
     master = state.game_master(caller, campaign)
     new = body.read()
     corrected = Scene { title: new.title, time: new.time }
@@ -51,6 +51,25 @@ fn correct(
 
     http.json_of(200, SceneView(scene, corrected))
   })
+
+  // The correction is saved by now, so its reply mustn't become an error.
+  if response.status == 200 {
+    reclaim_disk(caller, request, campaign, scene) catch e {
+      Log.line("couldn't compact after a correction: {e}")
+    }
+  }
+
+  response
+}
+
+// The store's own compaction falls behind changes that are larger than one full ledger. No quota
+// limits corrections, so a run of those would fill the disk.
+fn reclaim_disk(caller: SignedIn<Text>, request: Request, campaign: CampaignId, scene: SceneId) {
+  is_costly = database.read(request, state => {
+    state.is_costly_to_move(state.game_master(caller, campaign), scene)
+  })
+
+  if is_costly { database.erase_removed_data() }
 }
 
 data ShareError is Json { error: Text, message: Text, fact: FactId, number: Int }
