@@ -3,7 +3,8 @@
 An HTTP service that tracks which characters in a role-playing campaign know which secrets, by the
 story's own clock. The game master reveals facts in scenes, players pass them on, and rewinding a
 scene undoes everything that followed from its reveals. One slip can be taken back by itself, and
-the game master can see what either would cost first.
+the game master can see what either would cost first. A scene's title or time can be corrected, and
+what was told in it moves with it.
 
 ## Running it
 
@@ -88,6 +89,7 @@ and changed nothing. The server doesn't tell Ann, so Gail asks her to forget the
 | `PUT /characters/:id/player` | GM | `{player?}` | Gives it to a player, or to none |
 | `POST /scenes` | GM | `{title, time}` | Adds a scene, at any story time |
 | `GET /scenes` | GM | | Lists them by story time |
+| `PUT /scenes/:id` | GM | `{title, time}` | Corrects a scene, moves what was told in it, and returns `{id, title, time}` |
 | `PUT /current-scene` | GM | `{scene}` | Moves the story forward or back |
 | `POST /facts` | GM | `{title, text?}` | Writes a fact |
 | `GET /facts` | GM | | Lists them by title |
@@ -106,7 +108,13 @@ A story `time` is an integer of up to 15 digits, in any unit, and may be negativ
 
 A handout names the source that the character heard first, and in a tie the one typed first. So at
 one story time, two handouts can name each other: if two characters told each other a fact, and a
-rewind leaves only a source that was typed after that, each is shown as the other's teller.
+rewind or a correction leaves only a source that was typed after that, each is shown as the other's
+teller.
+
+A correction never adds a telling, cancels one or brings one back. So if the new time would put a
+standing share before its teller knew the fact, it changes nothing and gets 409
+`share_without_source`. That error also has the `fact` and the history's `number` of one such share.
+Take the share back, give its teller another source or move the other scene, and then try again.
 
 A retraction is all or nothing. A number that isn't in the history gets 400 `unknown_telling`, and
 one that's already canceled gets 409 `already_canceled`. In the history, `retracted` is then
@@ -131,6 +139,10 @@ in even when the campaign is full.
 A GM also has an allowance of 25,000,000 bytes of words, across all their campaigns. It counts the
 UTF-8 bytes of campaigns' and characters' names, scenes' titles, and facts' titles and texts. A
 request that would add words past it gets 409, and deleting a campaign gives its bytes back.
+
+If the facts that are told in a scene have over 8,250 tellings between them, correcting it also
+compacts the server's data files before it replies. For a full campaign on a server with 30 MB of
+data, that's about a second in all, and more data takes longer.
 
 ## Memory
 
@@ -162,7 +174,7 @@ The proofs are about calls that return, and trust the library's store and sign-i
 - While its campaign lasts, a canceled telling stays on record and never stands again.
 - While its campaign lasts, a telling stops standing only by being marked as rewound or retracted,
   and only if it was a reveal in the rewound scene, is marked as chosen, or its teller no longer knew
-  the fact by then.
+  the fact by then. Until then, all that can change of it is its time, along with its scene's.
 - While a campaign lasts, nobody's counts toward the quotas of tellings go down, and someone who has
   had a character there keeps their place.
 
@@ -193,6 +205,11 @@ code are only tested.
 - A preview is refused just when its action would be, stamps aside. It has just the tellings that the
   action would cancel, and just the characters whose times would change, with the right times. Its
   count, its pages and its stamp are only tested.
+- The allowance aside, a correction is accepted just when its scene is in the campaign and every
+  standing share would still lead back to a reveal. It changes that scene's title and time, the
+  times of its standing tellings, and nothing else. So no telling is added, canceled, brought back
+  or renumbered, and no quota of tellings is used. A refusal changes nothing. Which share it names
+  is only tested.
 - A handout is of a fact that the character heard at or before the scene's story time. It has that
   fact's words, and the scene and teller of their earliest hearing, or in a tie the one typed first.
 - The index that handouts are listed from has each listener at the time that they learned the fact,
@@ -207,7 +224,7 @@ code are only tested.
 **Checked on every write,** and not proved: the quotas and the allowance of words, that only the GM
 changes the campaign, its scenes and its facts, and that a player adds only their own characters'
 shares. It's also checked, as well as proved, that no ledger shrinks or loses a canceled telling,
-and that a new telling has its scene's time.
+that a new telling has its scene's time, and that a scene's standing tellings move with it.
 
 **Only tested:**
 - That hidden facts leave no trace in the pages of handouts, their cursors, or anything else that a
@@ -225,4 +242,4 @@ and that a new telling has its scene's time.
 - That the allowance counts the right bytes, and only the GM's own. Drawn changes near the limit are
   compared with a count of what was typed.
 - Invitations, freeing a place, the rest of keeping campaigns apart, crashes, races, campaigns that are filled to
-  their quotas, and that the quotas keep one fact's tellings from filling the disk.
+  their quotas, and that neither one fact's tellings nor a run of corrections fills the disk.

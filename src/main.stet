@@ -1,7 +1,8 @@
 // A server that tracks which characters in a role-playing campaign know which secrets.
 //
-// ledger.stet has the rules of knowing, sharing and canceling, and loss.stet says what canceling
-// would cost. state.stet and its parts have the stored data, and routes/ has the handlers.
+// ledger.stet has the rules of knowing, sharing, canceling and moving, and loss.stet says what
+// canceling would cost. state.stet and its parts have the stored data, and routes/ has the
+// handlers.
 //
 // What must never happen, and what stops it:
 // - A player sees a fact too soon. They only get facts from `State.handouts`, whose claims rule it
@@ -14,14 +15,18 @@
 //   which it was. secrecy.tests compares the two.
 // - Something canceled comes back, or a telling has another time than its scene. Every route has to
 //   prove what's in invariants.stet, and rules.stet tests every change.
+// - A correction adds, cancels or revives a telling, or puts a share before its source. The claims
+//   of `State.correct_scene` rule those out.
 // - A hidden fact leaves a trace. Ids are random and quotas aren't shared. privacy.stet rules it
 //   out for the functions that it names, so add any new one that answers a player. secrecy.tests
 //   and handouts.tests compare what a player is sent with and without a secret.
 // - Someone oversteps their role. State's methods take a check from access.stet, and rules.stet
 //   tests every change.
-// - A rewind or a retraction is half done. Each is one change to the store.
+// - A rewind, a retraction or a correction is half done. Each is one change to the store.
 // - One fact's ledger grows so large that rewriting it fills the disk. A quota in rules.stet stops
 //   that, and state.tests measures the largest ledger that it allows.
+// - Corrections rewrite so many ledgers that they fill the disk. Their route compacts the store
+//   after a large one, and test/largest.stet watches the data folder.
 // - A game master's words pass their allowance, or count against someone else's. rules.stet tests
 //   every change, by totals that the indexes keep, and rules.tests compares those with what's
 //   typed.
