@@ -29,7 +29,6 @@ pub fn State.correct_scene(edit self, master: GameMaster, id: SceneId, scene: Sc
   if scene.time != old_time {
     moved = @moved_ledgers(master.campaign_id, id, scene.time)
     for fact, row in moved {
-      invariant identical(self, State { ..old self, ledgers: @ledgers })
       invariant every key: (CampaignId, FactId) {
         if key.0 == master.campaign_id and moved.has(key.1) and not _rest.has(key.1) {
           identical(@ledgers.row(key), moved.get(key.1))

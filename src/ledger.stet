@@ -368,7 +368,6 @@ proof fn no_other_way(
 
   claim not can_move(before, scene, time)
 
-  prove not founded.has(unfounded[0])
   prove every after: List<Entry> {
     not (is_founded(after) and are_moved(before, scene, time, after))
   } by {
