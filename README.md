@@ -166,38 +166,40 @@ several accounts can still fill any server.** If strangers can reach yours, set 
 
 ## How sure it is
 
-The proofs are about calls that return, and trust the library's store and sign-in.
+The proofs trust the library's store and sign-in, and don't rule out a panic or a request that's
+stopped at one of the server's limits. Below, a telling *stands* until it's canceled.
 
 **Proved of every route,** including any that's added later:
 - Every standing share leads back to a standing reveal, and every standing telling has its scene's
   story time.
 - While its campaign lasts, a canceled telling stays on record and never stands again.
-- While its campaign lasts, a telling stops standing only by being marked as rewound or retracted,
-  and only if it was a reveal in the rewound scene, is marked as chosen, or its teller no longer knew
-  the fact by then. Until then, all that can change of it is its time, along with its scene's.
+- While its campaign lasts, a telling is canceled only by a rewind or a retraction that the history
+  records. It has to be a reveal in the rewound scene, be marked as `chosen`, or be a share whose
+  teller no longer knew the fact in time.
+- All that can change of a standing telling is its time, along with its scene's.
 - While a campaign lasts, nobody's counts toward the quotas of tellings go down, and someone who has
   had a character there keeps their place.
 
-All but the third are proved from an empty store on. Rows that an earlier release saved aren't
-rechecked.
+These are proved for a server that began with no data. What an earlier release saved isn't rechecked.
 
 **Proved of sign-up:** no route signs someone up by name and password until that request has passed
 the check of the code, and a closed check passes only a `code` that has the right SHA-256 hash. That
 the check gets the server's setting, that the right code works, and that no reply or log has the
 code are only tested.
 
-**Proved of the functions that the routes call:**
-- The access checks let in just the campaign's people, pass just its GM as the GM, and give a player
-  just their own characters in the current scene. Each is for the campaign, character and scene that
-  were asked for. They go by who's on record as being in the campaign, and joining, leaving and
-  being dismissed are only tested.
+**Proved of the functions that the routes call.** That a route reads its request rightly, calls the
+right function and sends its answer is only tested.
+- Only a campaign's people get in, only its GM acts as the GM, and a player sees and speaks as just
+  their own characters, in the current scene. These checks go by what's on record. Keeping that right
+  is only tested: joining, leaving, dismissing, giving a character to a player, and setting the
+  current scene.
 - Quotas aside, a reveal is accepted just when its scene, fact and listeners are in the campaign,
   and a share just when its teller knew the fact by then and its listeners are other characters
   there. Each chosen listener gets one telling, in that scene and at its time. Nothing else changes
   but the caller's counts toward their quotas, and a refusal changes nothing.
 - A rewind leaves none of the scene's reveals standing, keeps every chain that's independent of
-  them, adds nothing, and records and counts what it cancels. It leaves other campaigns, other
-  tables and facts with no reveal in that scene as they were.
+  them, adds nothing, and records and counts what it cancels. It changes nothing but the tellings of
+  facts that had a reveal in that scene.
 - A retraction is accepted just when each number is that of a standing telling of the fact. It
   leaves none of those standing, keeps every chain that's independent of them, adds nothing, and
   records and counts what it cancels, and which of those were chosen. It changes nothing but that
@@ -212,34 +214,36 @@ code are only tested.
   is only tested.
 - A handout is of a fact that the character heard at or before the scene's story time. It has that
   fact's words, and the scene and teller of their earliest hearing, or in a tie the one typed first.
-- The index that handouts are listed from has each listener at the time that they learned the fact,
-  and every fact that's known makes a handout. That the pages then hold them all is only tested.
-- No fact or ledger makes any difference to an access check, the current scene, or the lists of
-  campaigns, people and characters. To a share's answer, all that matters of them is whether the
-  teller knows that fact. This covers refusals, but not timing, and just the functions that
-  src/privacy.stet names. It doesn't cover how many tellings others have entered: that those counts
-  stay hidden is only tested.
-- Deleting a campaign removes its facts and their tellings, and no other campaign's.
+- Every fact that a character knows has a handout, which is filed under the time that they learned
+  it. That the pages then hold them all is only tested.
+- Facts, and who knows them, make no difference to who's let in, the current scene, or the lists of
+  campaigns, people and characters. The answer to a share gives away only whether its teller knows
+  the fact. That a refusal by a quota gives away nothing more, and that a player can't learn how many
+  tellings others have entered, are only tested. The time that a reply takes isn't covered.
+- Deleting a campaign removes its facts and their tellings, and no other campaign's. It doesn't erase
+  them at once: their words can stay for a day in the data files, and in replies kept for retries.
 
 **Checked on every write,** and not proved: the quotas and the allowance of words, that only the GM
 changes the campaign, its scenes and its facts, and that a player adds only their own characters'
-shares. It's also checked, as well as proved, that no ledger shrinks or loses a canceled telling,
-that a new telling has its scene's time, and that a scene's standing tellings move with it.
+shares. It's also checked, as well as proved, that no fact's history shrinks or loses a canceled
+telling, that a new telling has its scene's time, and that a scene's standing tellings move with it.
 
 **Only tested:**
 - That hidden facts leave no trace in the pages of handouts, their cursors, or anything else that a
   player is sent. Drawn stories are compared with the barest ones that give a player the same
   handouts, and ten fixed ones are played through every route with and without a secret. Timing
   isn't compared.
-- That the handouts leave nothing out and come in story order, that the history is right, and that
-  routes pass the right values to the proved code and send its result. Random stories are compared
-  with a model of the spec.
+- That the handouts leave nothing out and come in story order, and that the history is right. Random
+  stories are played through the routes, and compared with a model of the spec.
 - That a preview's pages hold all of its lines in order, and that a stamp is accepted just when the
   action would do what the preview showed. A stamp is 128 bits of a SHA-256 hash of those tellings
-  and times. Previews are read routes, which the compiler keeps from saving anything.
+  and times. Previews are read routes, which the compiler keeps from saving anything. Send a rewind's
+  stamp as `{"stamp": …}` in plain UTF-8, since one that the rewind doesn't find is ignored, and it
+  goes ahead unchecked (see REVIEWS.md).
 - That a player can't tell a retraction from a rewind. One story is played through every route with
   each, and the drawn stories have both.
 - That the allowance counts the right bytes, and only the GM's own. Drawn changes near the limit are
   compared with a count of what was typed.
-- Invitations, freeing a place, the rest of keeping campaigns apart, crashes, races, campaigns that are filled to
-  their quotas, and that neither one fact's tellings nor a run of corrections fills the disk.
+- Invitations, freeing a place, the rest of keeping campaigns apart, crashes, races, campaigns that
+  are filled to their quotas, and that neither one fact's tellings nor a run of corrections fills the
+  disk.
