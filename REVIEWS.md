@@ -66,3 +66,78 @@ Each was tried, and is as README.md, NOTES.md or the ticket has it.
   sessions in README.md.
 
 I didn't try a full disk, or compare the times that refusals take.
+
+## 2027-01-07, of 8b38286
+
+A second review of the same code, which looks where the first didn't. It found two more bugs, and
+the one above is still open. Again I found no wrong answer about who knows what, and no lost data.
+
+### Bug: a run of rewinds takes gigabytes of the disk that all campaigns share
+
+**Input.** One account, within every quota. Make a campaign with one character, 12 facts and 2,000
+scenes, and reveal each fact to that character in each scene. Then rewind the scenes one after
+another, and watch the size of the `DATA` folder.
+
+**Right answer.** A folder that stays in proportion to its 3 MB of data. It does for a run of
+corrections or of one fact's tellings, where the same growth was taken for a bug and mended (b4b1536
+and 98abdf8). README.md warns only of the memory that one account can take.
+
+**What it did.** Every rewind got 200, and the folder grew by 3 to 4 MB with each.
+
+| Run | Time | Size of the folder |
+|-|-|-|
+| As above | 29 s | 7.1 GB, and 3 MB again within 10 s |
+| The same in four campaigns of that account | 136 s | 11.3 GB, and still 10.9 GB after 150 s of rest |
+| 600 rewinds of 12 facts that 25 players had also shared 250 times each | 35 s | 6.9 GB |
+
+After the second run a kill and restart took 29 s, and the folder then shrank to 10 MB. The peak
+varies with when the store compacts, and a repeat of the first run ended at 3.6 GB. I didn't fill a
+real disk. With each file limited to 500 MB, the 360th rewind got 507 after 5 s, and the store
+compacted itself 21 s later. It takes a script: at one rewind a second, the peak was 147 MB.
+
+### Bug: in Greek and Cyrillic, an accented letter sorts before its plain one
+
+**Input.** Add characters or facts named Αγάθη, Αθηνά and Άρης, and list them. Or use Ева, Елена,
+Ёж, Иван, Ирина and Йорик.
+
+**Right answer.** The order given here. NOTES.md has "an accented letter just after its plain one",
+and Eve does come before Émile.
+
+**What it did.** It listed Άρης, Αγάθη, Αθηνά, and Ёж, Ева, Елена, Йорик, Иван, Ирина. Nothing is
+left out, so the harm is small.
+
+### For the owner to decide
+
+Each was tried, and none is plainly against README.md or NOTES.md.
+
+1. **Should a full server still let a game master rewind?** With a 256 MB server's memory full,
+   rewinds and corrections of a scene of 25,000 reveals got 507, so its secrets stay revealed. Small
+   ones worked, and so did dismissing a player and deleting a campaign.
+2. **A player who leaves first can't be dismissed, and can come back.** The dismissal gets 404 and
+   doesn't withdraw the invitation, so their code still works until the game master replaces it.
+3. **A player can pose as someone else.** With `gail` taken, `gаil` with a Cyrillic а can sign up.
+   The list of people is all that a game master has to go by when giving out a character.
+4. **A password can't be changed, and an account can't be closed.** So whoever learns a game
+   master's password can read their secrets for good. A logout ends only its own token.
+5. **Should Ł, Ø and Æ count as accented letters?** Łucja and Øystein are listed after Zed.
+6. **A refusal's time does depend on a hidden fact,** which NOTES.md allows. Over 1,000 tries each,
+   a player's share got its 404 in a median of 243 µs for a hidden fact with 1,996 tellings, 195 µs
+   for one with a single telling, and 202 µs for no fact. They'd need its id, as after a rewind.
+
+### What I tried, on the built server
+
+- 20,000 random requests by 32 people in pairs of campaigns, against a model of my own, with 46
+  kills: inviting, joining, leaving, dismissing, giving out characters, setting the current scene,
+  handouts and shares, with old codes, full tables and the other campaign's ids. All agreed.
+- 27 corrections, retractions and rewinds under a limit on file size, or with writes or syncs made
+  to fail. Each was saved or changed nothing, as its reply said, and a restart showed the same.
+- A data file that was cut in half, emptied, removed or had a bit flipped, and a second server on
+  the same folder. Each was refused at startup. A folder reached through a link worked.
+- A 256 MB server filled with words, and again with tellings. It restarted, let people log in and
+  took writes again once a campaign was deleted.
+- Runs of 6,249 retractions from one full fact, and of small corrections across 2,000 facts, from
+  one client and from eight. The folder stayed at about 20 MB or less.
+- Data from the first release (73b5017), with 98,811 tellings of one fact. Its history was the same,
+  and a share, a correction, a retraction and a stamped rewind each took under 0.2 s.
+- Odd names, numbers and query strings, a join repeated with its idempotency key after a dismissal,
+  and a logout across a kill. The log had no fact's words and no invitation code.
