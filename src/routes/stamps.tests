@@ -1,7 +1,9 @@
 // Acting on a preview, while the others play on.
+import gzip
+import json
 import tasks
 import server/scenarios { Reply, kill, start }
-import /src/helpers { body_with, counts_by_fact, Story, unused_id }
+import /src/helpers { body_with, counts_by_fact, Game, Hero, Party, Story, unused_id }
 import /src/main { with_server }
 
 with scenarios
@@ -137,5 +139,74 @@ test "a share that races with a stamped action is never canceled unseen" {
     expect (statuses == [204, 409] and game.fates(well) == ["stands", "stands"])
       or (statuses == [404, 200]
         and game.fates(well) == [if is_rewind { "rewound" } else { "chosen" }])
+  })
+}
+
+// Gail has previewed the rewind of Ada's reveal, and Ada has told Bram since.
+data Overtaken { game: Game, ada: Hero, scene: Text, fact: Text, stale: Text }
+
+fn Overtaken.new() -> Overtaken {
+  Party { game, ada, bram, secret, dawn, noon, .. } = Party("gail")
+  game.reveal_to(dawn, secret, ada)
+  game.play(noon)
+  preview = game.preview_rewind(dawn)
+  expect preview.int_at("canceled") == 1
+  expect game.share(noon, secret, ada, bram).status() == 204
+  Overtaken { game, ada, scene: dawn, fact: secret, stale: preview.text_at("stamp") }
+}
+
+fn Overtaken.rewind_path(self) -> Text { "{@game.path}/scenes/{@scene}/rewind" }
+
+fn Overtaken.retraction_path(self) -> Text { "{@game.path}/facts/{@fact}/retractions" }
+
+fn Overtaken.is_untouched(self) -> Bool { @game.fates(@fact) == ["stands", "stands"] }
+
+fn utf16(text: Str) -> List<u8> {
+  var bytes: List<u8> = [0xff, 0xfe]
+  for unit in text.to_utf16() { bytes.put_le16(unit) }
+  bytes
+}
+
+test "a rewind refuses a body that isn't just a stamp in plain JSON" {
+  with_server(() => {
+    story = Overtaken()
+    Overtaken { game, scene, stale, .. } = story
+    plain = body_with("stamp", stale)
+    with_note = json.object().put("stamp", stale).put("note", "oops").finish()
+    for body in [body_with("Stamp", stale), with_note, "[{plain}]", json.quote(plain), stale] {
+      expect game.rewind(scene, body).status() == 400
+    }
+
+    path = story.rewind_path()
+    expect game.master.call_with_bytes("POST", path, utf16(plain)).status() == 400
+    zipping = game.master.with_header("content-encoding", "gzip")
+    expect zipping.call_with_bytes("POST", path, gzip.compress(plain)).status() == 415
+    expect is_stale(game.rewind(scene, plain))
+    expect story.is_untouched()
+  })
+}
+
+test "a rewind and a retraction refuse a query, once the caller is checked" {
+  with_server(() => {
+    story = Overtaken()
+    Overtaken { game, ada, stale, .. } = story
+    (rewind, retraction) = (story.rewind_path(), story.retraction_path())
+    expect game.master.post("{rewind}?stamp={stale}", "").status() == 400
+    expect game.master.post("{retraction}?stamp={stale}", `{"numbers":[0]}`).status() == 400
+
+    ann = ada.player.client
+    expect ann.post("{rewind}?stamp={stale}", "").status() == 403
+    expect ann.post("{retraction}?stamp={stale}", `{"numbers":[0]}`).status() == 403
+    expect ann.post(rewind, body_with("Stamp", stale)).status() == 403
+    expect story.is_untouched()
+  })
+}
+
+test "a rewind goes ahead with no stamp, or with a new one" {
+  with_server(() => {
+    Overtaken { game, scene, fact, .. } = Overtaken()
+    fresh = body_with("stamp", game.preview_rewind(scene).text_at("stamp"))
+    body = each("", `{}`, `{"stamp":null}`, fresh)
+    expect counts_by_fact(game.rewind(scene, body)) == [(copy fact, 2)]
   })
 }
