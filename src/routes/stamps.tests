@@ -210,3 +210,93 @@ test "a rewind goes ahead with no stamp, or with a new one" {
     expect counts_by_fact(game.rewind(scene, body)) == [(copy fact, 2)]
   })
 }
+
+// The parts of a request, each of which a client may get wrong.
+type Action = rewind | retraction
+type FieldName = stamp | capitalized | other(Text)
+type FieldValue = null | fresh | stale | number | nested
+type Layout = object | in_list | quoted | cut_short | twice
+type Encoding = utf8 | utf16 | gzipped
+
+data Attempt {
+  fields: [(FieldName, FieldValue)?; 2],
+  layout: Layout?,
+  encoding: Encoding?,
+  query: (FieldName, FieldValue)?,
+}
+
+fn FieldName.spelling(self) -> Text {
+  match self {
+    :stamp => "stamp"
+    :capitalized => "Stamp"
+    :other(suffix) => "stamp_{suffix}"
+  }
+}
+
+fn Overtaken.value(self, action: Action, value: FieldValue) -> Text {
+  match value {
+    :null => "null"
+    :stale => json.quote(@stale)
+    :number => "5"
+    :nested => body_with("stamp", @stale)
+    :fresh if action is :rewind => @game.preview_rewind(@scene).json_at("stamp")
+    :fresh => @game.preview_retraction(@fact, [0]).json_at("stamp")
+  }
+}
+
+fn Overtaken.send(self, action: Action, attempt: Attempt) -> Reply {
+  var members = attempt.fields
+    .filter_map(field => field)
+    .map(((name, value)) => "{json.quote(name.spelling())}:{@value(action, value)}")
+  if action is :retraction { members.push(`"numbers":[0]`) }
+  object = "\{{members.join(",")}}"
+  text = match attempt.layout else :object {
+    :object => object
+    :in_list => "[{object}]"
+    :quoted => json.quote(object)
+    :cut_short => copy object.trim_suffix("}")
+    :twice => object.repeat(2)
+  }
+
+  var path = if action is :rewind { @rewind_path() } else { @retraction_path() }
+  if attempt.query is some((name, value)) {
+    path.add("?{name.spelling().percent_encode()}={@value(action, value).percent_encode()}")
+  }
+
+  match attempt.encoding else :utf8 {
+    :utf8 => @game.master.post(path, text)
+    :utf16 => @game.master.call_with_bytes("POST", path, utf16(text))
+    :gzipped => {
+      zipping = @game.master.with_header("content-encoding", "gzip")
+      zipping.call_with_bytes("POST", path, gzip.compress(text))
+    }
+  }
+}
+
+fn Attempt.right_status(self) -> Int {
+  if @query is not none { return 400 }
+  if @encoding == :gzipped { return 415 }
+  if @encoding == :utf16 or (@layout else :object) != :object { return 400 }
+  match @fields.filter_map(field => field) {
+    [] | [(:stamp, :null | :fresh)] => 200
+    [(:stamp, :stale)] => 409
+    else => 400
+  }
+}
+
+test "a rewind or a retraction goes ahead only on a request that it wholly understands" (
+  action: Action,
+  attempts: [Attempt; 12],
+) {
+  with_server(() => {
+    story = Overtaken()
+
+    // The first that goes ahead ends the story, so those come last.
+    for attempt in attempts.sorted_by(attempt => attempt.right_status() == 200) {
+      status = attempt.right_status()
+      expect story.send(action, attempt).status() == status
+      expect story.is_untouched() == (status != 200)
+      if status == 200 { break }
+    }
+  })
+}
