@@ -28,6 +28,7 @@
 13. A player can't tell a telling that was taken back from one that was rewound.
 14. A correction never adds a telling, cancels one or brings one back.
 15. A scene and all that was told in it move together or not at all, even across a crash.
+16. A rewind or a retraction never goes ahead on a body or a query that it didn't wholly understand.
 
 ## Other rules
 - Scenes with the same story time are simultaneous: what's learned in one is known in all of them.
@@ -50,15 +51,17 @@
 - Players aren't told of a rewind, a retraction or a correction. What was canceled just disappears
   for them, and so does what now comes after the current scene.
 - A retraction and its preview check the caller, the list's form, the fact, that each number is in
-  its history, and that each still stands, in that order. A stamp is compared last.
+  its history, and that each still stands, in that order. A retraction's query is refused just after
+  the caller is checked, and a stamp is compared last.
 - The limit of 500 numbers is on the list as it's sent, repeats included. A negative number is an
   `unknown_telling`, and one that doesn't fit in 64 bits makes the list malformed.
 - No quota or allowance stops a retraction. A server that's out of memory or disk can refuse one, as
   it can a rewind.
 - A stamp stands for what would be canceled and whose times would change, and not for the request.
   So it also fits other numbers, or a rewind, that would do just the same.
-- A null `stamp` is no stamp, and an empty one is stale. A rewind ignores the rest of its body, but
-  gets 400 if `stamp` isn't text, or if the body has that word and isn't JSON.
+- A null `stamp` is no stamp, and an empty one is stale.
+- A rewind checks the caller, the query, the body, the scene and the stamp, in that order. A body of
+  only spaces isn't empty, and a `?` with nothing after it isn't a query.
 - Each page of a preview is worked out afresh, so if two pages' stamps differ, play changed the
   cost in between. A `from` that isn't a cursor gets 400, as in a history.
 - Players see every character's name, so a name mustn't hold a secret. Of the scenes, they see only

@@ -127,6 +127,10 @@ knows_from}` for each fact and character whose story time of first learning woul
 whole action. With that stamp, the action goes ahead only if it would still cancel the same tellings
 and change the same times, and otherwise gets 409 `stale_preview`.
 
+A rewind takes an empty body, or a JSON object in UTF-8 with no field but `stamp`. Any other body
+gets 400, or 415 if it has a `Content-Encoding` such as gzip. A rewind or a retraction with any query
+parameter gets 400. These refusals change nothing.
+
 A GM can run 50 campaigns. Each holds 25 players, 500 characters, 5,000 scenes and 2,000 facts of
 10,000 characters. A *telling* is a reveal or a share to one listener, and in each campaign the GM
 can enter 25,000 and each player 3,000. Of those, 2,000 and 250 can be of any one fact. Going over a
@@ -237,9 +241,9 @@ telling, that a new telling has its scene's time, and that a scene's standing te
   stories are played through the routes, and compared with a model of the spec.
 - That a preview's pages hold all of its lines in order, and that a stamp is accepted just when the
   action would do what the preview showed. A stamp is 128 bits of a SHA-256 hash of those tellings
-  and times. Previews are read routes, which the compiler keeps from saving anything. Send a rewind's
-  stamp as `{"stamp": …}` in plain UTF-8, since one that the rewind doesn't find is ignored, and it
-  goes ahead unchecked (see REVIEWS.md).
+  and times. Previews are read routes, which the compiler keeps from saving anything.
+- That a rewind or a retraction refuses a body or a query that it doesn't wholly understand. Requests
+  are drawn with wrong fields, layouts and encodings.
 - That a player can't tell a retraction from a rewind. One story is played through every route with
   each, and the drawn stories have both.
 - That the allowance counts the right bytes, and only the GM's own. Drawn changes near the limit are

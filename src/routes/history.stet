@@ -22,33 +22,33 @@ pub fn add_routes(edit router: http.Router<Text>) {
   })
 }
 
-data RewindView is Json { canceled: List<Undone> }
-
-// A rewind takes any body, or none. But it's final, so a stamp that can't be read has to stop it.
-fn stamp_in(body: [u8]) -> Text? {
-  sent = json.parse(body) catch _ {
-    if body.contains("stamp") {
-      fail error.bad_request("A body with a stamp has to be JSON.")
-    }
-
-    return none
+// Canceling is final, so a stamp that was sent in the wrong place has to stop it. The library
+// refuses a body's unknown fields, but ignores a query's.
+fn refuse_query(request: Request) {
+  if request.target().cut('?').1 is some(query) and not query.is_empty() {
+    fail error.bad_request("This takes no query. A stamp goes in the body.")
   }
-
-  stamp = sent.at("stamp")
-  if not stamp.has_value() { return none }
-  some(error.check_field("stamp", stamp.as_text(), "must be text"))
 }
 
+data NewRewind is Json { stamp: Text? }
+data RewindView is Json { canceled: List<Undone> }
+
+// The body is read after the caller is checked, so that others get one refusal whatever they send.
 fn rewind(
   caller: SignedIn<Text>,
   request: Request,
   campaign: CampaignId,
   scene: SceneId,
-  body: http.Body,
+  raw: http.Body,
+  body: http.Later<NewRewind>,
 ) -> Response {
   database.write(request, caller, (state, tx) => {
     master = state.game_master(caller, campaign)
-    if stamp_in(body.bytes) is some(seen) { state.preview_rewind(master, scene).check_stamp(seen) }
+    refuse_query(request)
+    if not raw.bytes.is_empty() and body.read().stamp is some(seen) {
+      state.preview_rewind(master, scene).check_stamp(seen)
+    }
+
     canceled = state.rewind_scene(master, Rewind { scene, at: tx.now })
     http.json_of(200, RewindView { canceled })
   })
@@ -67,6 +67,7 @@ fn retract(
 ) -> Response {
   database.write(request, caller, (state, tx) => {
     master = state.game_master(caller, campaign)
+    refuse_query(request)
     new = body.read()
     if new.stamp is some(seen) {
       state.preview_retraction(master, fact, new.numbers).check_stamp(seen)

@@ -108,18 +108,22 @@ test "the other refusals come before a stale stamp's" {
   })
 }
 
-test "a rewind ignores a body that has no stamp, but never a stamp that it can't read" {
+test "a rewind needs no stamp, but ignores nothing that it's sent" {
   with_server(() => {
     Story { game, s10, s20, duke, .. } = Story()
-    for body in ["", " ", `{}`, `null`, `[]`, `{"stamp":null}`, `{"why":"a stampede"}`, "junk"] {
+    for body in ["", `{}`, `{"stamp":null}`] {
       expect game.rewind(s20, body).body == `{"canceled":[]}`
+    }
+
+    for body in [" ", `null`, `[]`, `{"why":"a stampede"}`, "junk"] {
+      expect game.rewind(s10, body).status() == 400
     }
 
     for body in [`{"stamp":5}`, `{"stamp":"abc"`, "stamp=abc", `{"stamp":"a","stamp":null}`] {
       expect game.rewind(s10, body).status() == 400
     }
 
-    expect is_stale(game.rewind(s10, `{"stamp":"abc","why":"a slip"}`))
+    expect game.rewind(s10, `{"stamp":"abc","why":"a slip"}`).status() == 400
     expect game.fates(duke) == List.filled(6, "stands")
   })
 }
