@@ -1,7 +1,7 @@
 // Who holds one of a campaign's 25 places, as people come and go on the running server.
 import json
 import tasks
-import server/scenarios
+import server/scenarios { kill, start }
 import ./helpers { Game, Hero, new_player, Player }
 import ./main { with_server }
 
@@ -90,6 +90,61 @@ test "a player who leaves as they're given a character frees their place only if
       | [400, 204, 409, 409]
     is_free = statuses == [400, 204, 409, 409]
     expect join(game, new_player("dee"), invitation) == if is_free { 204 } else { 409 }
+  })
+}
+
+test "dismissing a player who has just left withdraws the invitation, and keeps their counts" {
+  with_server(() => {
+    game = Game("gail")
+    (ada, bram) = (game.add_hero("ann"), game.add_hero("bob"))
+    (ann, eve) = (ada.player, new_player("eve"))
+    (scene, fact) = (game.add_scene("The feast", 10), game.add_fact("The duke is a vampire"))
+    game.play(scene)
+    game.reveal_to(scene, fact, ada)
+    for _ in 0..249 { expect game.share(scene, fact, ada, bram).status() == 204 }
+
+    old_invitation = game.invitation()
+    expect leave(game, ann) == 204
+    expect dismiss(game, ann) == 204
+    for _ in 0..2 {
+      for player in [ann, eve] { expect join(game, player, old_invitation) == 404 }
+      kill()
+      start([])
+    }
+
+    expect join(game, ann, game.invitation()) == 204
+    expect assign(game, ada.id, ann) == 204
+    expect [1, 2].map(_ => game.share(scene, fact, ada, bram).status()) == [204, 409]
+  })
+}
+
+test "the invitation outlasts leaving, and a dismissal of someone who keeps no place" {
+  with_server(() => {
+    game = Game("gail")
+    (ann, otto) = (game.add_hero("ann").player, game.add_player("otto"))
+    invitation = game.invitation()
+    expect leave(game, otto) == 204 and dismiss(game, otto) == 404
+    expect join(game, otto, invitation) == 204
+
+    expect leave(game, ann) == 204 and leave(game, ann) == 404
+    expect otto.client.delete("{game.path}/players/{ann.id}").status() == 403
+    expect join(game, ann, invitation) == 204
+  })
+}
+
+test "a player who leaves and rejoins as they're dismissed ends up outside" {
+  with_server(() => {
+    game = Game("gail")
+    ann = game.add_hero("ann").player
+    invitation = game.invitation()
+    statuses = simulate(only: [], () => tasks.map_index(3, i => match i {
+      0 => leave(game, ann)
+      1 => join(game, ann, invitation)
+      else => dismiss(game, ann)
+    }))
+
+    expect statuses[2] == 204
+    expect ann.client.get(game.path).status() == 404 and join(game, ann, invitation) == 404
   })
 }
 
