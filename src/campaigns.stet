@@ -100,6 +100,10 @@ pub fn State.invite(edit self, master: GameMaster, code: Str) {
 }
 
 pub fn State.accept_invitation(edit self, tx: Tx, id: CampaignId, code: Str) {
+  // With no invitation, no code lets anyone in.
+  claim succeeds == ((old @campaigns).row(id)?.invitation_hash == sha256.sha256(code))
+  claim if fails { identical(self, old self) }
+
   if @campaigns.get(id)?.invitation_hash != sha256.sha256(code) { fail error.not_found() }
   @take_seat(tx, id)
 }
@@ -119,6 +123,22 @@ fn State.edit_seat(edit self, id: CampaignId, user_id: Str, change: fn(edit Seat
 }
 
 pub fn State.unseat_player(edit self, viewer: Viewer, player_id: Str) {
+  spec key = (viewer.campaign_id, copy player_id)
+  spec is_master = viewer.user_id == viewer.campaign.game_master
+  spec is_leaving = player_id == viewer.user_id
+
+  // Whoever holds a place can be dismissed, whether or not they're still in it.
+  claim if is_master { succeeds == (not is_leaving and (old @seats).has(key)) }
+  claim if succeeds { not @has_seat(viewer.campaign_id, player_id) }
+  claim if fails { identical(self, old self) }
+
+  // A dismissal withdraws the invitation, and leaving never does.
+  claim if is_leaving {
+    identical(@campaigns, old @campaigns)
+  } else if succeeds {
+    is_master and @campaigns.row(viewer.campaign_id) is some(now) and now.invitation_hash is none
+  }
+
   viewer.check_may_unseat(player_id)
   if not @is_seated(viewer.campaign_id, player_id) { fail error.not_found() }
   if player_id == viewer.campaign.game_master {
