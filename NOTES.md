@@ -29,6 +29,7 @@
 14. A correction never adds a telling, cancels one or brings one back.
 15. A scene and all that was told in it move together or not at all, even across a crash.
 16. A rewind or a retraction never goes ahead on a body or a query that it didn't wholly understand.
+17. Once I'm told that a dismissal worked, no earlier code lets anyone in.
 
 ## Other rules
 - Scenes with the same story time are simultaneous: what's learned in one is known in all of them.
@@ -69,6 +70,8 @@
 - Knowledge belongs to the character, and goes with it to a new player. A player who leaves gives up
   their characters, and their shares stand.
 - An invitation works for any number of people, until it's replaced or a player is dismissed.
+- Dismissing someone who has gone but keeps a place can be repeated, and each time withdraws the
+  invitation.
 - Facts and characters' names can't be edited. Scenes, facts and characters are deleted only with
   their campaign.
 - A correction checks the caller, the body, the scene, the shares and the allowance, in that order.

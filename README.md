@@ -140,6 +140,10 @@ Someone who leaves or is dismissed frees their place, unless they've ever had a 
 campaign. Then they keep it, with their counts toward the quotas, and an invitation lets them back
 in even when the campaign is full.
 
+A dismissal withdraws the invitation, even if the player has already gone but keeps a place. Leaving
+never withdraws it. Dismissing someone who has gone and keeps no place gets 404 and changes nothing,
+so to keep them out, replace the invitation with `POST /invitation`.
+
 A GM also has an allowance of 25,000,000 bytes of words, across all their campaigns. It counts the
 UTF-8 bytes of campaigns' and characters' names, scenes' titles, and facts' titles and texts. A
 request that would add words past it gets 409, and deleting a campaign gives its bytes back.
@@ -195,8 +199,11 @@ code are only tested.
 right function and sends its answer is only tested.
 - Only a campaign's people get in, only its GM acts as the GM, and a player sees and speaks as just
   their own characters, in the current scene. These checks go by what's on record. Keeping that right
-  is only tested: joining, leaving, dismissing, giving a character to a player, and setting the
-  current scene.
+  is only tested for joining, giving a character to a player, and setting the current scene.
+- The GM can dismiss anyone else who holds a place, whether or not they've left. Whoever leaves or is
+  dismissed is no longer one of the campaign's people. A dismissal leaves no invitation, leaving
+  doesn't change it, and a refusal changes nothing. Joining takes the code of the invitation that's
+  on record, so with none, no code works.
 - Quotas aside, a reveal is accepted just when its scene, fact and listeners are in the campaign,
   and a share just when its teller knew the fact by then and its listeners are other characters
   there. Each chosen listener gets one telling, in that scene and at its time. Nothing else changes
@@ -248,6 +255,6 @@ telling, that a new telling has its scene's time, and that a scene's standing te
   each, and the drawn stories have both.
 - That the allowance counts the right bytes, and only the GM's own. Drawn changes near the limit are
   compared with a count of what was typed.
-- Invitations, freeing a place, the rest of keeping campaigns apart, crashes, races, campaigns that
+- Making an invitation, freeing a place, the rest of keeping campaigns apart, crashes, races, campaigns that
   are filled to their quotas, and that neither one fact's tellings nor a run of corrections fills the
   disk.

@@ -140,12 +140,12 @@ pub fn State.unseat_player(edit self, viewer: Viewer, player_id: Str) {
   }
 
   viewer.check_may_unseat(player_id)
-  if not @is_seated(viewer.campaign_id, player_id) { fail error.not_found() }
+  place = error.found(@seats.get((viewer.campaign_id, player_id)))
   if player_id == viewer.campaign.game_master {
     fail error.conflict("A campaign can't lose its game master.", code: "is_game_master")
   }
 
-  if @seats.get((viewer.campaign_id, player_id))?.has_had_character == true {
+  if place.has_had_character {
     @edit_seat(viewer.campaign_id, player_id, seat => { seat.has_left = true })
     @release_characters(viewer.campaign_id, player_id)
   } else {

@@ -34,6 +34,8 @@
 //   typed.
 // - Leaving and coming back renews a quota, or costs someone who has had a character their place.
 //   Every route has to prove `State.renews_no_quota`.
+// - An earlier code lets someone in after a dismissal. The claims of `State.unseat_player` and
+//   `State.accept_invitation` rule it out.
 // - Someone gets an account without the code while sign-up is closed. The claims below, and that of
 //   `SignUp.check_code`, rule it out.
 
