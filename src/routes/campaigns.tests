@@ -1,4 +1,4 @@
-import server/scenarios { anonymous }
+import server/scenarios { anonymous, kill, start }
 import /src/helpers { Game, sign_up }
 import /src/main { with_server }
 
@@ -74,6 +74,38 @@ test "people, characters and facts are listed in one alphabet, whatever their ca
       reply = game.master.get("{game.path}{path}")
       names = List.filled_by(reply.int_at("{list}.size"), i => reply.text_at("{list}.{i}.{field}"))
       expect names.join(", ") == expected
+    }
+  })
+}
+
+fn names_in_pages(game: Game, list: Str, field: Str, limit: Int) -> List<Text> {
+  var names = List<Text>(), cursor = ""
+  loop {
+    page = game.master.get("{game.path}/{list}?limit={limit}&from={cursor}")
+    for i in 0..page.int_at("items.size") { names.push(page.text_at("items.{i}.{field}")) }
+    if page.json_at("next") == "null" { return names }
+    cursor = page.text_at("next")
+  }
+}
+
+test "an accented letter is listed after its plain one, in Greek and Cyrillic as in Latin" {
+  with_server(() => {
+    game = Game("gail")
+    in_order = each(
+      "Αγάθη Αθηνά Άρης Βέρα",
+      "Ева Елена Ёж Жанна Иван Ирина Йорик",
+      "Eve Émile Fay Zed Øystein",
+    )
+
+    for name in in_order.words().list().reversed() {
+      _ = (game.add_character(name), game.add_fact(name))
+    }
+
+    for limit in [50, 1] {
+      expect names_in_pages(game, "characters", "name", limit).join(" ") == in_order
+      expect names_in_pages(game, "facts", "title", limit).join(" ") == in_order
+      kill()
+      start([])
     }
   })
 }
