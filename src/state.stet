@@ -24,6 +24,7 @@ import uuid
 import server/http { SignedIn }
 import server/saved_state { Tx }
 import server/store
+import ./alphabet { alphabetical }
 import ./ids { CampaignId, CharacterId, FactId, SceneId }
 import ./ledger { Cause, Choice, Entry, Ledger, Retraction, Rewind, StoryTime, Telling }
 import ./loss { Loss, Setback }
@@ -31,9 +32,6 @@ import ./paging { Paging }
 
 pub type Name = Text
   where not unicode.trim(it).is_empty() and it.char_count() <= 200, "must be 1 to 200 characters"
-
-// What lists are sorted by. It ignores case, and keeps an accented letter beside its plain one.
-fn alphabetical(name: Str) -> Text { unicode.nfd(unicode.name_key(name)) }
 
 // Every key begins with its campaign, so an id from another campaign finds nothing.
 type ByCampaign<Id: store.SavedKey, Row: Copy + Owned, By: store.Indexes<(CampaignId, Id), Row>> =
