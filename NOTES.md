@@ -87,8 +87,8 @@
   repeating the request with its `idempotency-key`, even one that has a fact's words.
 - While sign-up is closed, the code is checked first and has to match exactly. So without it, even a
   malformed request to join gets 403 `signup_closed`.
-- Names and titles have 1 to 200 characters, and needn't be unique. Lists sort them without regard
-  to case, with an accented letter just after its plain one.
+- Names and titles have 1 to 200 characters, and needn't be unique. A vowel sign, as in Thai or
+  Hindi, isn't sorted as an accent.
 - Of any one fact, a player can enter 250 tellings and the game master 2,000. That keeps its row
   under 1 MB.
 - Tellings that were canceled still count toward the quotas.

@@ -106,6 +106,10 @@ A story `time` is an integer of up to 15 digits, in any unit, and may be negativ
 `{items, next}`, and takes `?limit=` (up to 200) and `?from=` (the last page's `next`). An error is
 `{error, message}`.
 
+Names and titles are sorted without regard to case, and in every alphabet an accented letter comes
+just after its plain one: Eve, Émile, Fay. That leaves out letters that Unicode doesn't split into a
+plain letter and a mark, such as Ł, Ø and Æ, which come after Z.
+
 A handout names the source that the character heard first, and in a tie the one typed first. So at
 one story time, two handouts can name each other: if two characters told each other a fact, and a
 rewind or a correction leaves only a source that was typed after that, each is shown as the other's

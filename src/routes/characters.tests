@@ -17,11 +17,12 @@ test "characters are listed by name, a page at a time" {
   })
 }
 
-// This note is one character of 4 bytes, and 12 bytes in the key that a cursor holds.
+// In the key that a cursor holds, this note takes 16 bytes, and this letter 20.
 test "the longest names can be paged through" {
   with_server(() => {
     game = Game("gail")
-    added = List.filled_by(2, _ => game.add_character("\u{1D160}".repeat(200))).sorted()
+    name = each("\u{1D160}", "ᾂ").repeat(200)
+    added = List.filled_by(2, _ => game.add_character(name)).sorted()
     first = game.master.get("{game.path}/characters?limit=1")
     last = game.master.get("{game.path}/characters?limit=1&from={first.text_at("next")}")
     expect [first, last].map(page => page.text_at("items.0.id")) == added
