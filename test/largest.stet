@@ -2,14 +2,12 @@
 // rewinds, reads and deletes. It prints how long the heaviest requests take.
 import error
 import exec
-import io
 import json { Json }
-import settings
 import unix
 import web
+import ./game { characters, check_disk_use, Game, Made, Person, Previewed, sign_up, start, Told }
 
 const players = 25
-const characters = 500
 const scenes = 5_000
 const facts = 2_000
 const word_allowance = 25_000_000
@@ -22,141 +20,17 @@ const full_ledger = master_per_fact + players * player_per_fact
 const reveals_per_fact = master_allowance / facts
 const shares_per_fact = players * player_allowance / facts
 
-data Joined is Json { id: Text, token: Text }
-data Made is Json { id: Text }
-data Invitation is Json { code: Text }
-data Told is Json { fact: Text, from: Text?, to: List<Text> }
-data Undone { tellings: Int }
-data Rewound is Json { canceled: List<Undone> }
-data Retracted is Json { canceled: Int }
-data Previewed is Json { items: List<json.RawJson>, canceled: Int, stamp: Text }
 data Setback { knew_from: Int }
 data Setbacks is Json { items: List<Setback> }
-data Page is Json { items: List<json.RawJson>, next: Text? }
-
-data Person { id: Text, api: web.Client }
-data Game { master: Person, id: Text, cast: List<Text> = [] }
-
-// Starts the server, and waits until it says that it's ready.
-fn start(variables: List<exec.EnvVar> = []) -> exec.Child {
-  program = settings.program("PROGRAM") else panic("PROGRAM isn't set")
-  options = exec.Start { output: :pipe, settings: variables, overrides: exec.any_environment() }
-  :started(server) = exec.start(program, options) else panic("the server didn't start")
-  if Exec.stream(server, :output)?.next() is none { panic("the server didn't start") }
-  server
-}
-
-fn sign_up(name: Str) -> Person {
-  url = settings.url("URL") else panic("URL isn't set")
-  var api = web.Client { site: web.site(url) }
-  login = json.object().put("name", name).put("password", "a long password").finish()
-  joined = api.post_json<Joined>("/join", login)
-  api.auth = web.bearer_from_secret(copy joined.token, url)
-  Person { id: joined.id, api }
-}
-
-fn Game.new(master: Person, party: [Person]) -> Game {
-  id = master.api.post_json<Made>("/campaigns", `{"name":"Ravenmoor"}`).id
-  invitation = master.api.post_json<Invitation>("/campaigns/{id}/invitation", `{}`)
-  for player in party {
-    _ = player.api.post("/campaigns/{id}/players", :json(json.encode(invitation)))
-  }
-
-  var game = Game { master, id }
-  for _ in 0..characters { game.cast.push(game.add("characters", `{"name":"Extra"}`)) }
-  game
-}
-
-fn Game.add(self, kind: Str, body: Text) -> Text {
-  @master.api.post_json<Made>("/campaigns/{@id}/{kind}", body).id
-}
-
-fn Game.play_new_scene(self) -> Text {
-  scene = @add("scenes", `{"title":"The ball","time":1}`)
-  body = json.object().put("scene", scene).finish()
-  _ = @master.api.request("/campaigns/{@id}/current-scene", web.Request {
-    method: "PUT",
-    body: :json(body),
-  })
-
-  scene
-}
-
-fn Game.assign(self, character: Str, player: Person) {
-  body = json.object().put("player", player.id).finish()
-  request = web.Request { method: "PUT", body: :json(body) }
-  _ = @master.api.request("/campaigns/{@id}/characters/{character}/player", request)
-}
-
-fn Game.tell(self, by: Person, scene: Str, told: Told) {
-  kind = if told.from is none { "reveals" } else { "shares" }
-  _ = by.api.post("/campaigns/{@id}/scenes/{scene}/{kind}", :json(json.encode(told)))
-}
-
-fn Game.move_scene(self, scene: Str, time: Int) {
-  body = json.object().put("title", "The ball").put("time", time).finish()
-  request = web.Request { method: "PUT", body: :json(body) }
-  _ = @master.api.request("/campaigns/{@id}/scenes/{scene}", request)
-}
 
 // Times a move of a scene that has everyone's first source, and checks that its tellings moved too.
-fn Game.measure_move(self, what: Str, scene: Str, time: Int) {
+fn measure_move(game: Game, what: Str, scene: Str, time: Int) {
   began = Clock.monotonic()
-  @move_scene(scene, time)
+  game.move_scene(scene, time)
   Console.print("{what}: in {Clock.monotonic() - began}")
-  lines = @master.api.get_json<Setbacks>("/campaigns/{@id}/scenes/{scene}/rewind-preview").items
+  lines =
+    game.master.api.get_json<Setbacks>("/campaigns/{game.id}/scenes/{scene}/rewind-preview").items
   if lines.count(line => line.knew_from == time) != 50 { panic("some tellings didn't move") }
-}
-
-// Returns how many tellings were canceled.
-fn Game.rewind(self, scene: Str, stamp: Text? = none) -> Int {
-  body = json.object().put("stamp", stamp).finish()
-  rewound = @master.api.post_json<Rewound>("/campaigns/{@id}/scenes/{scene}/rewind", body)
-  rewound.canceled.sum(undone => undone.tellings)
-}
-
-fn Game.preview_rewind(self, scene: Str) -> Previewed {
-  @master.api.get_json<Previewed>("/campaigns/{@id}/scenes/{scene}/rewind-preview?limit=200")
-}
-
-fn Game.retract(self, fact: Str, numbers: [Int], stamp: Text? = none) -> Int {
-  body = json.object().put("numbers", numbers).put("stamp", stamp).finish()
-  @master.api.post_json<Retracted>("/campaigns/{@id}/facts/{fact}/retractions", body).canceled
-}
-
-fn Game.preview_retraction<Reply: Json + Owned>(
-  self,
-  fact: Str,
-  numbers: [Int],
-  from: Str = "",
-) -> Reply {
-  list = numbers.map(number => "{number}").join(",")
-  @master.api.get_json<Reply>(
-    "/campaigns/{@id}/facts/{fact}/retraction-preview?numbers={list}&limit=200&from={from}"
-  )
-}
-
-fn Game.count_setbacks(self, fact: Str, numbers: [Int]) -> Int {
-  count_items(from => @preview_retraction<Page>(fact, numbers, from))
-}
-
-fn count_items(page_from: fn(Str) -> Page fails error.Error) -> Int {
-  var count = 0, cursor = ""
-  loop {
-    page = page_from(cursor)
-    count += page.items.size
-    cursor = page.next else return count
-  }
-}
-
-fn Game.count(self, kind: Str) -> Int {
-  count_items(from => @master.api.get_json<Page>("/campaigns/{@id}/{kind}?limit=200&from={from}"))
-}
-
-fn Game.count_under(self, kind: Str, id: Str, list: Str) -> Int {
-  count_items(
-    from => @master.api.get_json<Page>("/campaigns/{@id}/{kind}/{id}/{list}?limit=200&from={from}")
-  )
 }
 
 fn measure(what: Str, expected: Int, work: fn() -> Int fails error.Error) {
@@ -210,11 +84,6 @@ fn one_busy_fact(game: Game) {
       check_disk_use()
     }
   }
-}
-
-fn check_disk_use() {
-  megabytes = io.list("data").sum(file => file.stat.size) / 1_000_000
-  if megabytes > 100 { panic("the data folder has grown to {megabytes} MB") }
 }
 
 // The game master uses up their tellings of one fact, on a reveal and a chain through everyone,
@@ -278,7 +147,7 @@ fn few_deep_facts(game: Game, party: [Person]) {
 
   // This leaves each chain resting on the reveal that was typed last.
   game.move_scene(first, 2)
-  game.measure_move("moving the deepest chains", second, earliest_time)
+  measure_move(game, "moving the deepest chains", second, earliest_time)
 
   // Each of these rewrites about 8 MB of ledgers, and the old ones mustn't pile up.
   for time in -30..0 {
@@ -343,7 +212,7 @@ fn main() {
 
   game = Game(master, party)
   scene = many_long_facts(game, party)
-  game.measure_move("moving every fact's tellings", scene, earliest_time)
+  measure_move(game, "moving every fact's tellings", scene, earliest_time)
   _ = exec.stop(server, :kill, 0s)
   server = start()
   measure("listing characters", characters, () => game.count("characters"))
