@@ -4,6 +4,7 @@ import exec
 import io
 import json { Json }
 import settings
+import tasks
 import web
 
 pub const characters = 500
@@ -137,4 +138,31 @@ pub fn Game.count_under(self, kind: Str, id: Str, list: Str) -> Int {
 pub fn check_disk_use() {
   megabytes = io.list("data").sum(file => file.stat.size) / 1_000_000
   if megabytes > 100 { panic("the data folder has grown to {megabytes} MB") }
+}
+
+// Adds that many facts and scenes, and reveals each fact to the listeners in each scene. Returns
+// the facts, and then the scenes.
+pub fn Game.reveal_throughout(
+  self,
+  fact_count: Size,
+  scene_count: Size,
+  listeners: [Text],
+) -> (List<Text>, List<Text>) {
+  var facts = List<Text>(), scenes = List<Text>()
+  for _ in 0..fact_count { facts.push(@add("facts", `{"title":"The well is poisoned"}`)) }
+  for time in 0..scene_count {
+    scene = @add("scenes", json.object().put("title", "The ball").put("time", time).finish())
+    for fact in facts { @tell(@master, scene, Told { fact, from: none, to: copy listeners }) }
+    scenes.push(scene)
+  }
+
+  (facts, scenes)
+}
+
+// Takes each step, from that many clients at once, and watches the data folder.
+pub fn run_watching_disk(steps: Size, clients: Size, step: concurrent fn(Int) fails error.Error) {
+  _ = tasks.map_index(steps, max_tasks: clients, i => {
+    step(i)
+    check_disk_use()
+  })
 }
