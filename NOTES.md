@@ -30,6 +30,7 @@
 15. A scene and all that was told in it move together or not at all, even across a crash.
 16. A rewind or a retraction never goes ahead on a body or a query that it didn't wholly understand.
 17. Once I'm told that a dismissal worked, no earlier code lets anyone in.
+18. No run of rewinds, retractions or corrections takes disk out of proportion to the data.
 
 ## Other rules
 - Scenes with the same story time are simultaneous: what's learned in one is known in all of them.

@@ -27,6 +27,8 @@
 // - A rewind, a retraction or a correction is half done. Each is one change to the store.
 // - One fact's ledger grows so large that rewriting it fills the disk. A quota in rules.stet stops
 //   that, and state.tests measures the largest ledger that it allows.
+// - A run of rewinds or retractions fills the disk. They go through `disk.write`, which keeps the
+//   store compacted, and test/disk.stet watches the data folder.
 // - Corrections rewrite so many ledgers that they fill the disk. Their route compacts the store
 //   after a large one, and test/largest.stet watches the data folder.
 // - A game master's words pass their allowance, or count against someone else's. rules.stet tests
@@ -47,6 +49,7 @@ import server/config
 import server/http
 import server/members
 import server/saved_state
+import ./disk
 import ./routes/accounts
 import ./routes/campaigns
 import ./routes/characters
@@ -74,6 +77,7 @@ fn add_routes(edit router: http.Router<Text>) {
   knowledge.add_routes(edit router)
   history.add_routes(edit router)
   router.health("/healthz", () => true)
+  router.background(disk.compact_when_due)
 }
 
 fn sign_in(request: http.SignInRequest) -> auth.SignIn<Text> {
@@ -90,7 +94,9 @@ fn main() {
 
   // Check the settings first, since opening the data may upgrade it, and that can't be undone.
   http_config.validate(host)
-  with settings.Given = settings.give(sign_up), saved_state.Store = database.open() {
+  with settings.Given = settings.give(sign_up),
+      saved_state.Store = database.open(),
+      disk.Rewrites = disk.Backlog() {
     cores.each(config.core_count(port), _ => {
       http.serve(
         host,

@@ -119,13 +119,17 @@ fn State.is_all_told_at(self, id: CampaignId, scene: SceneId, time: StoryTime) -
 // The bytes of names, titles and texts in all the campaigns that someone runs. The indexes keep the
 // totals, and are built from the rows at each start.
 fn State.words_of(self, game_master: Str) -> Int {
+  ids = @campaigns.all_with_key(it => it.game_master, game_master).keys()
+  @campaigns.sum_by(it => it.game_master, game_master) + ids.sum(id => @words_in(id))
+}
+
+// One campaign's, but for its own name.
+fn State.words_in(self, id: CampaignId) -> Int {
   // A new table won't compile until it's listed here.
-  State { campaigns, seats: _, characters, scenes, facts, ledgers: _, tallies: _ } = self
-  ids = campaigns.all_with_key(it => it.game_master, game_master).keys()
-  campaigns.sum_by(it => it.game_master, game_master)
-    + ids.sum(id => characters.sum_by(it => it.words, id))
-    + ids.sum(id => scenes.sum_by(it => it.words, id))
-    + ids.sum(id => facts.sum_by(it => it.words, id))
+  State { campaigns: _, seats: _, characters, scenes, facts, ledgers: _, tallies: _ } = self
+  characters.sum_by(it => it.words, id)
+    + scenes.sum_by(it => it.words, id)
+    + facts.sum_by(it => it.words, id)
 }
 
 // A request may break these, and then gets 409 with the message.

@@ -13,6 +13,7 @@ part privacy
 part retractions
 part rules
 part scenes
+part sizes
 part tellings
 
 import codec

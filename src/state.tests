@@ -267,6 +267,6 @@ test "whatever the rules let people tell, a fact's ledger stays under 1 MB" {
     expect row.standing.is_empty()
     var saved = List<u8>()
     bytes.write_row(row, edit saved)
-    expect saved.size < 1_000_000
+    expect saved.size < 1_000_000 and saved.size <= ledger_bytes(row)
   }
 }

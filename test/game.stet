@@ -149,10 +149,16 @@ pub fn Game.reveal_throughout(
   listeners: [Text],
 ) -> (List<Text>, List<Text>) {
   var facts = List<Text>(), scenes = List<Text>()
-  for _ in 0..fact_count { facts.push(@add("facts", `{"title":"The well is poisoned"}`)) }
+  for _ in 0..fact_count {
+    facts.push(@add("facts", `{"title":"The well is poisoned"}`))
+  }
+
   for time in 0..scene_count {
     scene = @add("scenes", json.object().put("title", "The ball").put("time", time).finish())
-    for fact in facts { @tell(@master, scene, Told { fact, from: none, to: copy listeners }) }
+    for fact in facts {
+      @tell(@master, scene, Told { fact, from: none, to: copy listeners })
+    }
+
     scenes.push(scene)
   }
 

@@ -4,6 +4,7 @@ import error
 import json { Json }
 import server/http { Request, Response, SignedIn }
 import server/verbs { Verbs }
+import /src/disk
 import /src/ids { CampaignId, FactId, SceneId }
 import /src/ledger { Rewind }
 import /src/paging { Listing, Paging }
@@ -42,16 +43,21 @@ fn rewind(
   raw: http.Body,
   body: http.Later<NewRewind>,
 ) -> Response {
-  database.write(request, caller, (state, tx) => {
-    master = state.game_master(caller, campaign)
-    refuse_query(request)
-    if not raw.bytes.is_empty() and body.read().stamp is some(seen) {
-      state.preview_rewind(master, scene).check_stamp(seen)
-    }
+  disk.write(
+    request,
+    caller,
+    cost: state => state.rewind_bytes(state.game_master(caller, campaign), scene),
+    (state, tx) => {
+      master = state.game_master(caller, campaign)
+      refuse_query(request)
+      if not raw.bytes.is_empty() and body.read().stamp is some(seen) {
+        state.preview_rewind(master, scene).check_stamp(seen)
+      }
 
-    canceled = state.rewind_scene(master, Rewind { scene, at: tx.now })
-    http.json_of(200, RewindView { canceled })
-  })
+      canceled = state.rewind_scene(master, Rewind { scene, at: tx.now })
+      http.json_of(200, RewindView { canceled })
+    },
+  )
 }
 
 data NewRetraction is Json { numbers: Numbers, stamp: Text? }
@@ -65,16 +71,21 @@ fn retract(
   fact: FactId,
   body: http.Later<NewRetraction>,
 ) -> Response {
-  database.write(request, caller, (state, tx) => {
-    master = state.game_master(caller, campaign)
-    refuse_query(request)
-    new = body.read()
-    if new.stamp is some(seen) {
-      state.preview_retraction(master, fact, new.numbers).check_stamp(seen)
-    }
+  disk.write(
+    request,
+    caller,
+    cost: state => state.retraction_bytes(state.game_master(caller, campaign), fact),
+    (state, tx) => {
+      master = state.game_master(caller, campaign)
+      refuse_query(request)
+      new = body.read()
+      if new.stamp is some(seen) {
+        state.preview_retraction(master, fact, new.numbers).check_stamp(seen)
+      }
 
-    http.json_of(200, RetractionView { canceled: state.retract(master, fact, new.numbers, tx.now) })
-  })
+      http.json_of(200, RetractionView { canceled: state.retract(master, fact, new.numbers, tx.now) })
+    },
+  )
 }
 
 data PreviewPage { items: List<PreviewLine>, next: Text?, canceled: Int, stamp: Text }

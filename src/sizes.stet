@@ -1,0 +1,37 @@
+// Roughly how many bytes the data takes on disk, and how many a change would save.
+part of state
+
+// The most that a telling takes. A ledger's key takes less.
+const telling_bytes = 120
+
+fn ledger_bytes(row: Ledger) -> Int { (row.size() + 1) * telling_bytes }
+
+// Everyone's words and tellings.
+pub fn State.stored_bytes(self) -> Int {
+  var bytes = 0
+  for id in @campaigns.all().keys() { bytes += @words_in(id) }
+  for seat in @seats.all() {
+    bytes += seat.read(it => it.tellings_entered) * telling_bytes
+  }
+
+  bytes
+}
+
+pub fn State.rewind_bytes(self, master: GameMaster, scene: SceneId) -> Int {
+  @bytes_of_ledgers_with(master, telling => telling.is_reveal_in(scene))
+}
+
+pub fn State.retraction_bytes(self, master: GameMaster, fact: FactId) -> Int {
+  @ledgers.read((master.campaign_id, fact), ledger_bytes) else 0
+}
+
+fn State.bytes_of_ledgers_with(self, master: GameMaster, is_touched: fn(Telling) -> Bool) -> Int {
+  var bytes = 0
+  for stored in @ledgers.all().under(master.campaign_id) {
+    bytes += stored.read(row => {
+      if row.standing.any(entry => is_touched(entry.telling)) { ledger_bytes(row) } else { 0 }
+    })
+  }
+
+  bytes
+}
