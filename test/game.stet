@@ -78,8 +78,10 @@ pub fn Game.tell(self, by: Person, scene: Str, told: Told) {
   _ = by.api.post("/campaigns/{@id}/scenes/{scene}/{kind}", :json(json.encode(told)))
 }
 
-pub fn Game.move_scene(self, scene: Str, time: Int) {
-  body = json.object().put("title", "The ball").put("time", time).finish()
+pub fn Game.move_scene(self, scene: Str, time: Int) { @correct(scene, "The ball", time) }
+
+pub fn Game.correct(self, scene: Str, title: Str, time: Int) {
+  body = json.object().put("title", title).put("time", time).finish()
   request = web.Request { method: "PUT", body: :json(body) }
   _ = @master.api.request("/campaigns/{@id}/scenes/{scene}", request)
 }
