@@ -156,14 +156,11 @@ A GM also has an allowance of 25,000,000 bytes of words, across all their campai
 UTF-8 bytes of campaigns' and characters' names, scenes' titles, and facts' titles and texts. A
 request that would add words past it gets 409, and deleting a campaign gives its bytes back.
 
-A rewind or a retraction is *large* if the facts that it touches have over about 4,000 tellings
-between them, since it saves all of those again. Large ones go one at a time, and once they've saved
-as much as the server holds, it compacts its data files in the background. One by itself doesn't wait
-for that. A fast run of them may, and one that has waited 30 s gets 503 and changes nothing.
-
-If the facts that are told in a scene have over 8,250 tellings between them, correcting it also
-compacts the server's data files before it replies. For a full campaign on a server with 30 MB of
-data, that's about a second in all, and more data takes longer.
+A rewind, a retraction or a move of a scene is *large* if the facts that it touches have over about
+4,000 tellings between them, since it saves all of those again. Large ones go one at a time, and once
+they've saved as much as the server holds, it compacts its data files in the background. One by itself
+doesn't wait for that. A fast run of them may, and one that has waited 30 s gets 503 and changes
+nothing. A correction that leaves the time as it is never waits for it.
 
 ## Memory
 
@@ -270,4 +267,5 @@ telling, that a new telling has its scene's time, and that a scene's standing te
   compared with a count of what was typed.
 - Making an invitation, freeing a place, the rest of keeping campaigns apart, crashes, races, campaigns that
   are filled to their quotas, and that neither one fact's tellings nor a run of rewinds,
-  retractions or corrections fills the disk.
+  retractions or corrections fills the disk. One of those by itself is timed with and without 300 MB
+  of other campaigns.

@@ -85,17 +85,6 @@ fn State.moved_ledgers(
   moved
 }
 
-// Whether moving the scene rewrites more tellings than the quotas let one ledger hold.
-pub fn State.is_costly_to_move(self, master: GameMaster, scene: SceneId) -> Bool {
-  var tellings = 0
-  for stored in @ledgers.all().under(master.campaign_id) {
-    row = stored.value()
-    if row.standing.any(entry => entry.telling.scene == scene) { tellings += row.size() }
-  }
-
-  tellings > 2_000 + 25 * 250
-}
-
 spec fn State.has_telling_in(self, key: (CampaignId, FactId), scene: SceneId) -> Bool {
   @ledgers.row(key) is some(row) and any entry in row.standing { entry.telling.scene == scene }
 }

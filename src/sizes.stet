@@ -25,6 +25,12 @@ pub fn State.retraction_bytes(self, master: GameMaster, fact: FactId) -> Int {
   @ledgers.read((master.campaign_id, fact), ledger_bytes) else 0
 }
 
+// A correction that leaves the time as it is touches no ledger.
+pub fn State.correction_bytes(self, master: GameMaster, scene: SceneId, time: StoryTime) -> Int {
+  if @scenes.get((master.campaign_id, scene))?.time == time { return 0 }
+  @bytes_of_ledgers_with(master, telling => telling.scene == scene)
+}
+
 fn State.bytes_of_ledgers_with(self, master: GameMaster, is_touched: fn(Telling) -> Bool) -> Int {
   var bytes = 0
   for stored in @ledgers.all().under(master.campaign_id) {

@@ -19,6 +19,9 @@ fn main() {
     (facts, scenes) =
       game.reveal_throughout(shape.facts, shape.scenes, game.cast[..shape.listeners])
     run_watching_disk(100, shape.clients, i => game.move_scene(scenes[i % scenes.size], -1 - i))
+
+    // Whether each of these moves the scene depends on which of the others gets in first.
+    run_watching_disk(100, shape.clients, i => game.move_scene(scenes[0], i % 2))
     run_watching_disk(100, shape.clients, i => { _ = game.retract(facts[0], [2 * i]) })
     run_watching_disk(scenes.size, shape.clients, i => { _ = game.rewind(scenes[i]) })
   }

@@ -2,6 +2,7 @@
 import json { Json }
 import server/http { Created, Reply, Request, Response, SignedIn }
 import server/verbs { Verbs }
+import /src/disk
 import /src/ids { CampaignId, FactId, SceneId }
 import /src/ledger { StoryTime }
 import /src/paging { Listing, listing, Paging }
@@ -41,35 +42,24 @@ fn correct(
   scene: SceneId,
   body: http.Later<NewScene>,
 ) -> Response {
-  response = database.write(request, caller, (state, _) => {
-    master = state.game_master(caller, campaign)
-    new = body.read()
-    corrected = Scene { title: new.title, time: new.time }
-    state.correct_scene(master, scene, corrected) catch StrandedShare(share) {
-      return refusal(share)
-    }
+  disk.write(
+    request,
+    caller,
+    cost: state => {
+      master = state.game_master(caller, campaign)
+      state.correction_bytes(master, scene, body.read().time)
+    },
+    (state, _) => {
+      master = state.game_master(caller, campaign)
+      new = body.read()
+      corrected = Scene { title: new.title, time: new.time }
+      state.correct_scene(master, scene, corrected) catch StrandedShare(share) {
+        return refusal(share)
+      }
 
-    http.json_of(200, SceneView(scene, corrected))
-  })
-
-  // The correction is saved by now, so its reply mustn't become an error.
-  if response.status == 200 {
-    reclaim_disk(caller, request, campaign, scene) catch e {
-      Log.line("couldn't compact after a correction: {e}")
-    }
-  }
-
-  response
-}
-
-// The store's own compaction falls behind changes that are larger than one full ledger. No quota
-// limits corrections, so a run of those would fill the disk.
-fn reclaim_disk(caller: SignedIn<Text>, request: Request, campaign: CampaignId, scene: SceneId) {
-  is_costly = database.read(request, state => {
-    state.is_costly_to_move(state.game_master(caller, campaign), scene)
-  })
-
-  if is_costly { database.erase_removed_data() }
+      http.json_of(200, SceneView(scene, corrected))
+    },
+  )
 }
 
 data ShareError is Json { error: Text, message: Text, fact: FactId, number: Int }
