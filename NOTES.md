@@ -1,11 +1,7 @@
 # Notes
 
 ## Open questions about the spec
-- What should a correction do if its new time would put a share before its teller knew the fact?
-  The ticket doesn't say. Rule 2 forbids leaving the share, and rule 14 forbids canceling it, so the
-  whole correction, title included, gets 409 `share_without_source`, which names one such share. The
-  game master can first take it back, give its teller another source, or move the other scene. Is
-  that what's wanted?
+None.
 
 ## Rules that must always hold
 1. My character sees a fact only from the story time they learned it, whenever that was typed in.
@@ -31,6 +27,8 @@
 16. A rewind or a retraction never goes ahead on a body or a query that it didn't wholly understand.
 17. Once I'm told that a dismissal worked, no earlier code lets anyone in.
 18. No run of rewinds, retractions or corrections takes disk out of proportion to the data.
+19. A move that would put a share before its teller knew the fact is refused whole, title and all,
+    with 409 `share_without_source`.
 
 ## Other rules
 - Scenes with the same story time are simultaneous: what's learned in one is known in all of them.

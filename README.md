@@ -13,9 +13,9 @@ what was told in it moves with it.
 
 It listens on `HOST` (127.0.0.1) and `PORT` (8080), and keeps its data in the folder `DATA` (data/).
 
-To check it, run `stet prove --thorough` and `stet test --thorough --scripts`. slow/rewinds.stet takes
-a few minutes more. Build it, and run it in an empty folder with `PROGRAM` set to the server's path,
-`PORT` to a free port, and `URL` to `http://127.0.0.1:$PORT`.
+To check it, run `stet prove --thorough` and `stet test --thorough --scripts`. slow/rewinds.stet
+takes a few minutes more. Build it, and run it in an empty folder with `PROGRAM` set to the server's
+path, `PORT` to a free port, and `URL` to `http://127.0.0.1:$PORT`.
 
 Data from before retractions is converted when it's first opened. An earlier release can't open it
 after that, so take a backup first if you may want to go back.
@@ -24,6 +24,11 @@ Anyone who can reach it can sign up, unless `SIGNUP_CODE` is set. Then `POST /jo
 in its body, as `code`, and otherwise gets 403 `signup_closed`. Logging in needs no code. The server
 doesn't start if the code has fewer than 16 characters, even if it's empty. Choose one that can't be
 guessed, since wrong tries aren't slowed down.
+
+Two accounts' names can look alike, such as `gail` and `gаil` with a Cyrillic а. So before you give
+someone a character, ask them for their account's `id`.
+
+A password can't be changed. Whoever learns a game master's can read their secrets from then on.
 
 ## A short session
 
@@ -120,7 +125,7 @@ rewind or a correction leaves only a source that was typed after that, each is s
 teller.
 
 A correction never adds a telling, cancels one or brings one back. So if the new time would put a
-standing share before its teller knew the fact, it changes nothing and gets 409
+standing share before its teller knew the fact, it changes nothing, not even the title, and gets 409
 `share_without_source`. That error also has the `fact` and the history's `number` of one such share.
 Take the share back, give its teller another source or move the other scene, and then try again.
 
@@ -136,8 +141,8 @@ whole action. With that stamp, the action goes ahead only if it would still canc
 and change the same times, and otherwise gets 409 `stale_preview`.
 
 A rewind takes an empty body, or a JSON object in UTF-8 with no field but `stamp`. Any other body
-gets 400, or 415 if it has a `Content-Encoding` such as gzip. A rewind or a retraction with any query
-parameter gets 400. These refusals change nothing.
+gets 400, or 415 if it's compressed, as with gzip. A rewind or a retraction with any query parameter
+gets 400. These refusals change nothing.
 
 A GM can run 50 campaigns. Each holds 25 players, 500 characters, 5,000 scenes and 2,000 facts of
 10,000 characters. A *telling* is a reveal or a share to one listener, and in each campaign the GM
@@ -157,10 +162,10 @@ UTF-8 bytes of campaigns' and characters' names, scenes' titles, and facts' titl
 request that would add words past it gets 409, and deleting a campaign gives its bytes back.
 
 A rewind, a retraction or a move of a scene is *large* if the facts that it touches have over about
-4,000 tellings between them, since it saves all of those again. Large ones go one at a time, and once
-they've saved as much as the server holds, it compacts its data files in the background. One by itself
-doesn't wait for that. A fast run of them may, and one that has waited 30 s gets 503 and changes
-nothing. A correction that leaves the time as it is never waits for it.
+4,000 tellings between them, since it saves all of those again. Large ones go one at a time, and
+once they've saved as much as the server holds, it compacts its data files in the background. One by
+itself doesn't wait for that. A fast run of them may, and one that has waited 30 s gets 503 and
+changes nothing. A correction that leaves the time as it is never waits for it.
 
 ## Memory
 
@@ -181,6 +186,9 @@ it's 70% full.
 
 So one determined account can still fill a small server, such as one of 256 MB. **With open sign-up,
 several accounts can still fill any server.** If strangers can reach yours, set `SIGNUP_CODE`.
+
+A full server may also refuse a large rewind with 507, which leaves its secrets revealed. Its reveals
+can then be taken back a fact at a time, with `POST /facts/:id/retractions`.
 
 ## How sure it is
 
