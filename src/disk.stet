@@ -51,8 +51,8 @@ fn Backlog.clear(edit self, compacted: Int) {
 // The status with which a large change is put off. It's never sent.
 const too_early = 425
 
-// Use this in place of `database.write` for a change that rewrites ledgers and uses no quota.
-// `cost` says how many bytes of them it would save.
+// Use this in place of `database.write` for a change that rewrites ledgers. `cost` says how many
+// bytes of them it would save.
 pub fn write(
   request: Request,
   caller: SignedIn<Text>,

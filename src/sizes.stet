@@ -25,6 +25,26 @@ pub fn State.retraction_bytes(self, master: GameMaster, fact: FactId) -> Int {
   @ledgers.read((master.campaign_id, fact), ledger_bytes) else 0
 }
 
+// The store keeps up with tellings, unless their ledger is older than the quota for each fact and
+// has more than that allows. So only such a ledger counts.
+pub fn State.reveal_bytes(self, master: GameMaster, fact: FactId) -> Int {
+  @ledgers.read((master.campaign_id, fact), oversized_bytes) else 0
+}
+
+// A fact that the teller doesn't know has to be treated as one that doesn't exist.
+pub fn State.share_bytes(self, teller: Viewpoint, fact: FactId) -> Int {
+  claim if not @knows(teller, fact) { result == 0 }
+
+  @ledgers.read((teller.campaign_id, fact), row => {
+    bytes = oversized_bytes(row)
+    if bytes > 0 and row.first_heard(teller.character, teller.time) is none { 0 } else { bytes }
+  }) else 0
+}
+
+fn oversized_bytes(row: Ledger) -> Int {
+  if row.size() > 2_000 + 25 * 250 { ledger_bytes(row) } else { 0 }
+}
+
 // A correction that leaves the time as it is touches no ledger.
 pub fn State.correction_bytes(self, master: GameMaster, scene: SceneId, time: StoryTime) -> Int {
   if @scenes.get((master.campaign_id, scene))?.time == time { return 0 }

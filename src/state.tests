@@ -270,3 +270,31 @@ test "whatever the rules let people tell, a fact's ledger stays under 1 MB" {
     expect saved.size < 1_000_000 and saved.size <= ledger_bytes(row)
   }
 }
+
+test "a telling counts as a large change only in a ledger that's past its quotas" {
+  var state = State {}, row = Ledger()
+  size = each(8_250, 8_251)
+  expect row.record(List.filled(size, Telling {
+    scene: feast.1,
+    time: 10,
+    teller: none,
+    listener: butler,
+  }))
+
+  state.ledgers.put(secret, row)
+  expected = if size == 8_250 { 0 } else { ledger_bytes(row) }
+  expect state.reveal_bytes(GameMaster { user_id: "gail", campaign_id: ravenmoor }, secret.1)
+    == expected
+
+  for (character, cost) in [(butler, expected), (ada.1, 0)] {
+    teller = Viewpoint {
+      user_id: "ann",
+      campaign_id: ravenmoor,
+      character,
+      scene: feast.1,
+      time: 10,
+    }
+
+    expect state.share_bytes(teller, secret.1) == cost
+  }
+}

@@ -2,6 +2,7 @@
 import json { Json }
 import server/http { Request, Response, SignedIn }
 import server/verbs { Verbs }
+import /src/disk
 import /src/ids { CampaignId, CharacterId, FactId, SceneId }
 import /src/paging { Listing, Paging }
 import /src/state { database, Handout, Listeners }
@@ -37,10 +38,15 @@ fn reveal_fact(
   scene: SceneId,
   new: NewReveal,
 ) -> Response {
-  database.write(request, caller, (state, _) => {
-    state.reveal_fact(state.game_master(caller, campaign), scene, new.fact, new.to)
-    http.empty(204)
-  })
+  disk.write(
+    request,
+    caller,
+    cost: state => state.reveal_bytes(state.game_master(caller, campaign), new.fact),
+    (state, _) => {
+      state.reveal_fact(state.game_master(caller, campaign), scene, new.fact, new.to)
+      http.empty(204)
+    },
+  )
 }
 
 data NewShare is Json { fact: FactId, from: CharacterId, to: Listeners }
@@ -54,8 +60,13 @@ fn share_fact(
   scene: SceneId,
   new: NewShare,
 ) -> Response {
-  database.write(request, caller, (state, _) => {
-    state.share_fact(state.viewpoint(caller, campaign, new.from, scene), new.fact, new.to)
-    http.empty(204)
-  })
+  disk.write(
+    request,
+    caller,
+    cost: state => state.share_bytes(state.viewpoint(caller, campaign, new.from, scene), new.fact),
+    (state, _) => {
+      state.share_fact(state.viewpoint(caller, campaign, new.from, scene), new.fact, new.to)
+      http.empty(204)
+    },
+  )
 }
