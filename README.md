@@ -216,8 +216,9 @@ code are only tested.
 **Proved of the functions that the routes call.** That a route reads its request rightly, calls the
 right function and sends its answer is only tested.
 - Only a campaign's people get in, only its GM acts as the GM, and a player sees and speaks as just
-  their own characters, in the current scene. These checks go by what's on record. Keeping that right
-  is only tested for joining, giving a character to a player, and setting the current scene.
+  their own characters, in the current scene. These checks go by what's on record. But for the next
+  point, keeping that right is only tested: joining, leaving, dismissing, giving a character to a
+  player, and setting the current scene.
 - The GM can dismiss anyone else who holds a place, whether or not they've left. Whoever leaves or is
   dismissed is no longer one of the campaign's people. A dismissal leaves no invitation, leaving
   doesn't change it, and a refusal changes nothing. Joining takes the code of the invitation that's
