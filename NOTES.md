@@ -55,8 +55,8 @@ None.
   the caller is checked, and a stamp is compared last.
 - The limit of 500 numbers is on the list as it's sent, repeats included. A negative number is an
   `unknown_telling`, and one that doesn't fit in 64 bits makes the list malformed.
-- Large changes wait in one line for the whole server. One that's then refused, as for a stale
-  stamp, has still had its turn, and counts toward the next compaction.
+- Large changes wait in one line for the whole server, even one that's then refused, as for a stale
+  stamp.
 - No quota or allowance stops a retraction. A server that's out of memory or disk can refuse one, as
   it can a rewind.
 - A stamp stands for what would be canceled and whose times would change, and not for the request.

@@ -163,9 +163,9 @@ request that would add words past it gets 409, and deleting a campaign gives its
 
 A rewind, a retraction or a move of a scene is *large* if the facts that it touches have over about
 4,000 tellings between them, since it saves all of those again. Large ones go one at a time, and
-once they've saved as much as the server holds, it compacts its data files in the background. One by
-itself doesn't wait for that. A fast run of them may, and one that has waited 30 s gets 503 and
-changes nothing. A correction that leaves the time as it is never waits for it.
+once they've saved half as much as the server holds, it compacts its data files in the background.
+One by itself doesn't wait for that. A fast run of them may, and one that has waited 30 s gets 503
+and changes nothing. A correction that leaves the time as it is never waits for it.
 
 ## Memory
 

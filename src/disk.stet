@@ -2,7 +2,7 @@
 //
 // A change saves the whole of each ledger that it touches, and the store's own compaction falls
 // behind a run of changes of over 1 MB. So large ones are counted here, and the store is compacted
-// once they add up to as much as it holds. Compacting then costs no more than they did.
+// once they add up to half of what it holds. Compacting then costs in proportion to what they did.
 import error
 import semaphore { Semaphore }
 import tasks
@@ -11,14 +11,14 @@ import server/saved_state
 import ./state { database, State }
 
 const small_change = 500_000
-const first_limit = 16_000_000
+const first_limit = 8_000_000
 const backlog_changed = tasks.Notify.new()
 
-// The bytes that large changes have asked to write since the last compaction began. Past `limit`
-// it's time to see about another, and past twice that they have to wait for it.
+// The bytes that large changes have saved since the last compaction began. Past `limit`
+// it's time to see about another, and one that would then go past twice that has to wait for it.
 pub type Backlog { turn: Semaphore, bytes: Int = 0, limit: Int = first_limit }
 
-pub locked port Rewrites = Backlog { handle_turn, try_add, overdue_bytes, raise_limit, clear }
+pub locked port Rewrites = Backlog { handle_turn, has_room, add, overdue_bytes, raise_limit, clear }
 
 pub fn Backlog.new() -> Backlog { Backlog { turn: Semaphore(1) } }
 
@@ -26,11 +26,11 @@ fn Backlog.handle_turn(edit self, request: semaphore.Request) -> semaphore.Respo
   @turn.handle(request)
 }
 
-fn Backlog.try_add(edit self, bytes: Int) -> Bool {
-  if @bytes > 2 * @limit { return false }
+fn Backlog.has_room(self, bytes: Int) -> Bool { @bytes <= @limit or @bytes + bytes <= 2 * @limit }
+
+fn Backlog.add(edit self, bytes: Int) {
   @bytes += bytes
   backlog_changed.wake_all()
-  true
 }
 
 fn Backlog.overdue_bytes(self) -> Int? {
@@ -68,13 +68,15 @@ pub fn write(
 
   if response.status != too_early { return response }
 
-  // They go one at a time, or those that were counted before a compaction could pile up after it.
+  // They go one at a time, or any number could find room before the first was counted.
   semaphore.with_permit_from(
     turn => Rewrites.handle_turn(turn),
     () => {
       bytes = database.read(request, cost)
-      if not backlog_changed.wait_until(forever, () => Rewrites.try_add(bytes)) { fail busy() }
-      database.write(request, caller, change)
+      if not backlog_changed.wait_until(forever, () => Rewrites.has_room(bytes)) { fail busy() }
+      answer = database.write(request, caller, change)
+      if answer.status < 400 { Rewrites.add(bytes) }
+      answer
     },
   ) catch tasks.CancelReason(_) {
     fail busy()
@@ -88,9 +90,10 @@ fn busy() -> error.Error {
 // This runs in the background, so that a large change by itself never waits for it.
 pub fn compact_when_due() {
   while backlog_changed.wait_for_item(() => Rewrites.overdue_bytes()) is :ok(bytes) {
-    stored = database.state().stored_bytes()
-    if bytes <= stored {
-      Rewrites.raise_limit(min(2 * bytes, stored))
+    allowed = database.state().stored_bytes() / 2
+    if bytes <= allowed {
+      // It rises in steps, so that it doesn't stay high once campaigns are deleted.
+      Rewrites.raise_limit(min(2 * bytes, allowed))
     } else {
       database.erase_removed_data()
       Rewrites.clear(bytes)

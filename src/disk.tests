@@ -3,18 +3,21 @@ import server/scenarios { kill, set_disk_fault, start }
 import ./helpers { body_with, Game }
 import ./main { with_server }
 
-test "large changes wait once the backlog is twice its limit, until the store is compacted" {
+test "a large change waits only if a compaction is due, and it would pass twice the limit" {
   var backlog = Backlog()
-  expect backlog.try_add(first_limit) and backlog.overdue_bytes() is none
-  expect backlog.try_add(first_limit) and backlog.overdue_bytes() == 2 * first_limit
-  expect backlog.try_add(1) and not backlog.try_add(1)
+  backlog.add(first_limit)
+  expect backlog.overdue_bytes() is none and backlog.has_room(10 * first_limit)
+  backlog.add(1)
+  expect backlog.overdue_bytes() == first_limit + 1
+  expect backlog.has_room(first_limit - 1) and not backlog.has_room(first_limit)
 
   // What was added while it compacted still counts.
-  backlog.clear(2 * first_limit)
-  expect backlog.bytes == 1 and backlog.try_add(1)
+  backlog.add(5)
+  backlog.clear(first_limit + 1)
+  expect backlog.bytes == 5
 }
 
-// Its rewind is just large enough to be counted, even if its stamp then turns out to be stale.
+// Moving or rewinding it is just large enough to be counted.
 fn add_crowded_scene(game: Game) -> Text {
   scene = game.add_scene("The feast", 10)
   crowd = List.filled_by(70, _ => game.add_character("Extra"))
@@ -28,25 +31,42 @@ fn add_crowded_scene(game: Game) -> Text {
   scene
 }
 
-test "while the store can't be compacted only large changes are held up, and nothing is lost"
+test "a small change doesn't wait behind large ones, which give up if their turn is too late"
     with scenarios {
   set_time_limit(5m)
   with_server(() => {
     game = Game("gail")
     (crowded, quiet) = (add_crowded_scene(game), game.add_scene("Later", 20))
-    stale = body_with("stamp", "stale")
 
-    set_disk_fault(:full)
-    statuses = tasks.map_index(70, _ => game.rewind(crowded, stale).status())
-    expect Set.of(statuses) == Set.of([409, 503])
-    expect game.rewind(quiet, stale).status() == 409
+    set_disk_fault(:slow(300ms))
+    statuses = tasks.map_index(71, i => {
+      if i < 70 { return game.correct(crowded, "The feast", 100 + i).status() }
+      _ = tasks.sleep(2s)
+      began = Clock.monotonic()
+      status = game.rewind(quiet).status()
+      expect Clock.monotonic() - began < 5s
+      status
+    })
 
+    expect Set.of(statuses) == Set.of([200, 503]) and statuses[70] == 200
     set_disk_fault(:ok)
-    scenarios.wait(2m)
-    expect game.rewind(crowded).int_at("canceled.size") == 3
     kill()
     start([])
-    expect game.preview_rewind(crowded).int_at("canceled") == 0
+    expect statuses[game.preview_rewind(crowded).int_at("items.0.knew_from") - 100] == 200
+  })
+}
+
+test "a full disk refuses a run of large changes, and they go on once there's room" with scenarios {
+  set_time_limit(5m)
+  with_server(() => {
+    game = Game("gail")
+    crowded = add_crowded_scene(game)
+    for (fault, status) in [(scenarios.DiskFault.full, 507), (scenarios.DiskFault.ok, 200)] {
+      set_disk_fault(fault)
+      scenarios.wait(2m)
+      statuses = tasks.map_index(40, i => game.correct(crowded, "The feast", 100 + i).status())
+      expect statuses == List.filled(40, status)
+    }
   })
 }
 

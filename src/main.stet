@@ -27,10 +27,10 @@
 // - A rewind, a retraction or a correction is half done. Each is one change to the store.
 // - One fact's ledger grows so large that rewriting it fills the disk. A quota in rules.stet stops
 //   that, and state.tests measures the largest ledger that it allows.
-// - A run of rewinds, retractions or corrections fills the disk. They go through `disk.write`, which
-//   keeps the store compacted, and test/disk.stet watches the data folder.
-// - One of those is slow because of what other campaigns hold. Compacting is done in the background,
-//   and test/neighbors.stet compares their times.
+// - A run of rewinds, retractions or corrections fills the disk. Whatever rewrites ledgers goes
+//   through `disk.write`, which keeps the store compacted. test/disk.stet watches the data folder.
+// - One of those is slow because of what other campaigns hold. The store is compacted in the
+//   background, and test/neighbors.stet compares their times.
 // - A game master's words pass their allowance, or count against someone else's. rules.stet tests
 //   every change, by totals that the indexes keep, and rules.tests compares those with what's
 //   typed.

@@ -83,7 +83,9 @@ fn retract(
         state.preview_retraction(master, fact, new.numbers).check_stamp(seen)
       }
 
-      http.json_of(200, RetractionView { canceled: state.retract(master, fact, new.numbers, tx.now) })
+      http.json_of(200, RetractionView {
+        canceled: state.retract(master, fact, new.numbers, tx.now),
+      })
     },
   )
 }
