@@ -54,7 +54,11 @@ fn write_until_refused(master: Person, text: Str) -> Int {
 
 // On a small server, a stranger writes all that they can. Another game then has to go on.
 fn one_wordy_stranger() {
-  server = start([exec.EnvVar { name: "STET_MEMORY", value: "256M" }])
+  server = start([
+    exec.EnvVar { name: "STET_MEMORY", value: "256M" },
+    exec.EnvVar { name: "DATA", value: "small" },
+  ])
+
   (game, stranger) = (Game(sign_up("hal"), []), sign_up("mal"))
   for count in [10_000, 10_000, 10_000, 1] {
     status = write_until_refused(stranger, "🦇".repeat(count))
