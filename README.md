@@ -119,6 +119,11 @@ Names and titles are sorted without regard to case, and in every alphabet an acc
 just after its plain one: Eve, Émile, Fay. That leaves out letters that Unicode doesn't split into a
 plain letter and a mark, such as Ł, Ø and Æ, which come after Z.
 
+Names and titles have 1 to 200 characters. Facts and characters' names can't be edited, and scenes,
+facts and characters are deleted only with their campaign.
+
+For a share in a flashback, the GM makes that scene current, or enters the share for the player.
+
 A handout names the source that the character heard first, and in a tie the one typed first. So at
 one story time, two handouts can name each other: if two characters told each other a fact, and a
 rewind or a correction leaves only a source that was typed after that, each is shown as the other's
@@ -162,7 +167,8 @@ UTF-8 bytes of campaigns' and characters' names, scenes' titles, and facts' titl
 request that would add words past it gets 409, and deleting a campaign gives its bytes back.
 
 A rewind, a retraction or a move of a scene is *large* if the facts that it touches have over about
-4,000 tellings between them, since it saves all of those again. Large ones go one at a time, and
+4,000 tellings between them, since it saves all of those again. Large ones wait in one line for
+the whole server, even one that's then refused, as for a stale stamp, and
 once they've saved half as much as the server holds, it compacts its data files in the background.
 One by itself doesn't wait for that. A fast run of them may, and one that has waited 30 s gets 503
 and changes nothing. A correction that leaves the time as it is never waits for it.
@@ -180,7 +186,8 @@ use, every campaign gets 507 for a write that adds data. One account can still t
 | Its tellings as a player, for each campaign of someone else's that it plays in | 0.4 MB |
 
 On top of that, the reply to a write that has an `idempotency-key` is kept for a day, even once its
-campaign is deleted, and doesn't count toward the allowance. An account can have 100,000 of those.
+campaign is deleted, and doesn't count toward the allowance. Repeating the request with its key gets
+that reply again, even one that has a fact's words. An account can have 100,000 of those.
 Long ones, such as a fact's 40 KB, are kept until memory is half full, and those under 2 KB until
 it's 70% full.
 
