@@ -2,7 +2,7 @@
 import json
 import tasks
 import server/scenarios { Reply, TestClient, kill, start }
-import ./helpers { body_with, Game, Hero, Player, sign_up }
+import ./helpers { all_pages, body_with, Game, Hero, Player, sign_up }
 import ./main { with_server }
 
 with scenarios
@@ -18,16 +18,6 @@ fn write_fact(game: Game, text: Str) -> Reply {
 
 fn write_long_facts(game: Game, count: Int) {
   for _ in 0..count { expect write_fact(game, "x".repeat(9_999)).status() == 201 }
-}
-
-fn count_facts(game: Game) -> Int {
-  var count = 0, cursor = ""
-  loop {
-    page = game.master.get("{game.path}/facts?limit=200&from={cursor}")
-    count += page.int_at("items.size")
-    if page.json_at("next") == "null" { return count }
-    cursor = page.text_at("next")
-  }
 }
 
 fn expect_over_allowance(reply: Reply) {
@@ -56,7 +46,7 @@ test "a game master has 25,000,000 bytes of words, and can play on when they're 
 
     // That makes 24,990,004 bytes, and each é takes two.
     expect_over_allowance(write_fact(b, "é".repeat(4_998)))
-    expect count_facts(b) == 499
+    expect all_pages(gail, "{b.path}/facts", 200).sum(page => page.int_at("items.size")) == 499
 
     // Any one of these takes all that's left, so only one can be saved.
     statuses = tasks.map_index(3, _ => write_fact(b, "x".repeat(9_995)).status())

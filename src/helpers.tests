@@ -15,6 +15,22 @@ pub fn log_in(name: Str) -> TestClient {
 
 pub fn body_with(field: Str, value: Str) -> Text { json.object().put(field, value).finish() }
 
+// Follows a list's cursors to its end.
+pub fn all_pages(client: TestClient, path: Str, limit: Int) -> List<Reply> {
+  var pages = List<Reply>(), cursor = ""
+  loop {
+    page = client.get("{path}?limit={limit}&from={cursor}")
+    pages.push(page)
+    if page.json_at("next") == "null" { return pages }
+    cursor = page.text_at("next")
+  }
+}
+
+// One field of each item in a reply's list.
+pub fn column(reply: Reply, field: Str, list: Str = "items") -> List<Text> {
+  List.filled_by(reply.int_at("{list}.size"), i => reply.text_at("{list}.{i}.{field}"))
+}
+
 pub data Player { client: TestClient, id: Text }
 
 // They aren't in any campaign yet.
@@ -160,6 +176,14 @@ pub fn Game.preview_retraction(self, fact: Str, numbers: [Int]) -> Reply {
 
 pub fn Game.preview_rewind(self, scene: Str, query: Str = "") -> Reply {
   @master.get("{@path}/scenes/{scene}/rewind-preview?{query}")
+}
+
+// Each is like "Duke, Ada: 10 to null".
+pub fn preview_lines(page: Reply) -> List<Text> {
+  List.filled_by(page.int_at("items.size"), i => {
+    (title, name) = (page.text_at("items.{i}.title"), page.text_at("items.{i}.name"))
+    "{title}, {name}: {page.int_at("items.{i}.knew_from")} to {page.json_at("items.{i}.knows_from")}"
+  })
 }
 
 // What the history says has become of each of the fact's tellings.

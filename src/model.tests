@@ -2,7 +2,7 @@
 import json { Json }
 import uuid { Uuid }
 import server/scenarios { kill, start }
-import ./helpers { counts_by_fact, Game, Hero, Party }
+import ./helpers { all_pages, counts_by_fact, Party }
 import ./ids { CharacterId, FactId, SceneId }
 import ./ledger { Choice, Ledger, Telling }
 import ./loss { Loss, Setback }
@@ -145,17 +145,10 @@ fn Model.loss_since(self, before: Model, secret: Secret) -> Loss {
 
 data SceneShown { id: Text, time: Int }
 data HandoutShown { fact: Text, learned_in: SceneShown, told_by: Text? }
-data HandoutPage is Json { items: List<HandoutShown>, next: Text? }
+data HandoutPage is Json { items: List<HandoutShown> }
 
-// Reads them one to a page, so that every cursor is followed.
-fn all_handouts(game: Game, hero: Hero) -> List<HandoutShown> {
-  var handouts = List<HandoutShown>(), cursor = ""
-  loop {
-    reply = hero.player.client.get("{game.handouts_path(hero)}?limit=1&from={cursor}")
-    page = json.decode<HandoutPage>(reply.body) catch _ { panic("that isn't a page of handouts") }
-    handouts.append(page.items)
-    cursor = page.next else return handouts
-  }
+fn handouts_in(page: scenarios.Reply) -> List<HandoutShown> {
+  json.decode<HandoutPage>(page.body).items catch _ { panic("that isn't a page of handouts") }
 }
 
 // In `gossip`, the scene is played, and each pair tries a share.
@@ -237,7 +230,9 @@ test "the server agrees with the model" (steps: [Step; 24]) with scenarios {
           told_by: told.from.map(teller => copy heroes[Int(teller)].id),
         })
 
-        shown = all_handouts(game, heroes[Int(who)])
+        // They're read one to a page, so that every cursor is followed.
+        hero = heroes[Int(who)]
+        shown = all_pages(hero.player.client, game.handouts_path(hero), 1).flat_map(handouts_in)
         expect shown.size == expected.size and expected.all(handout => shown.has(handout))
         expect shown.map(handout => handout.learned_in.time).is_sorted()
       }

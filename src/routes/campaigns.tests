@@ -1,5 +1,5 @@
 import server/scenarios { anonymous, kill, start }
-import /src/helpers { Game, sign_up }
+import /src/helpers { all_pages, column, Game, sign_up }
 import /src/main { with_server }
 
 with scenarios
@@ -71,21 +71,9 @@ test "people, characters and facts are listed in one alphabet, whatever their ca
       ("/characters", "items", "name", "Bram, de Vere, Éowyn, Zed"),
       ("/facts", "items", "title", "Bram, de Vere, Éowyn, Zed"),
     ] {
-      reply = game.master.get("{game.path}{path}")
-      names = List.filled_by(reply.int_at("{list}.size"), i => reply.text_at("{list}.{i}.{field}"))
-      expect names.join(", ") == expected
+      expect column(game.master.get("{game.path}{path}"), field, list).join(", ") == expected
     }
   })
-}
-
-fn names_in_pages(game: Game, list: Str, field: Str, limit: Int) -> List<Text> {
-  var names = List<Text>(), cursor = ""
-  loop {
-    page = game.master.get("{game.path}/{list}?limit={limit}&from={cursor}")
-    for i in 0..page.int_at("items.size") { names.push(page.text_at("items.{i}.{field}")) }
-    if page.json_at("next") == "null" { return names }
-    cursor = page.text_at("next")
-  }
 }
 
 test "an accented letter is listed after its plain one, in Greek and Cyrillic as in Latin" {
@@ -102,8 +90,11 @@ test "an accented letter is listed after its plain one, in Greek and Cyrillic as
     }
 
     for limit in [50, 1] {
-      expect names_in_pages(game, "characters", "name", limit).join(" ") == in_order
-      expect names_in_pages(game, "facts", "title", limit).join(" ") == in_order
+      for (list, field) in [("characters", "name"), ("facts", "title")] {
+        pages = all_pages(game.master, "{game.path}/{list}", limit)
+        expect pages.flat_map(page => column(page, field)).join(" ") == in_order
+      }
+
       kill()
       start([])
     }

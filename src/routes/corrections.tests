@@ -1,7 +1,7 @@
 import json
 import tasks
 import server/scenarios { Reply, anonymous, kill, start }
-import /src/helpers { body_with, Game, Hero, new_player, unused_id }
+import /src/helpers { body_with, column, Game, Hero, new_player, preview_lines, unused_id }
 import /src/main { with_server }
 
 with scenarios
@@ -20,11 +20,11 @@ data Tale {
 
 fn Tale.new() -> Tale {
   game = Game("gail")
-  ann = game.add_player("ann")
+  (ann, bo) = (game.add_player("ann"), game.add_player("bo"))
   tale = Tale {
     game,
     ada: Hero { id: game.add_character("Ada", ann), player: ann },
-    bram: game.add_hero("bo"),
+    bram: Hero { id: game.add_character("Bram", bo), player: bo },
     cleo: game.add_hero("cy"),
     scenes: Map.of([10, 20, 30, 40], time => ("S{time}", game.add_scene("S{time}", time))),
     duke: game.add_fact("Duke"),
@@ -56,17 +56,6 @@ fn Tale.everything(self) -> List<Text> {
   previews + [@scene_list().body, @history(@duke).body, @history(@well).body]
 }
 
-fn titles(list: Reply) -> List<Text> {
-  List.filled_by(list.int_at("items.size"), i => list.text_at("items.{i}.title"))
-}
-
-fn setbacks(preview: Reply) -> List<Text> {
-  List.filled_by(preview.int_at("items.size"), i => {
-    times = ["knew_from", "knows_from"].map(field => preview.json_at("items.{i}.{field}"))
-    "{preview.text_at("items.{i}.character")}: {times.join(" to ")}"
-  })
-}
-
 test "a corrected title shows in handouts and the history, and can be sent again" {
   with_server(() => {
     tale = Tale()
@@ -85,11 +74,11 @@ test "what was told in a scene counts from its new time, and that outlasts a cra
   with_server(() => {
     tale = Tale()
     Tale { game, ada, cleo, well, .. } = tale
-    expect titles(game.handouts(ada)) == ["Duke"]
+    expect column(game.handouts(ada), "title") == ["Duke"]
     tale.move_scene("S40", 5)
     for _ in 0..2 {
-      expect titles(tale.scene_list()) == ["S40", "S10", "S20", "S30"]
-      expect titles(game.handouts(ada)) == ["Well", "Duke"]
+      expect column(tale.scene_list(), "title") == ["S40", "S10", "S20", "S30"]
+      expect column(game.handouts(ada), "title") == ["Well", "Duke"]
       expect game.share(tale.scene("S30"), well, ada, cleo).status() == 204
       kill()
       start([])
@@ -108,7 +97,7 @@ test "the current scene stays current when it moves" {
     expect handouts.json_at("items.0.learned_in") == moved
     expect handouts.json_at("items.0.told_by") == "null"
     preview = game.preview_retraction(duke, [0])
-    expect preview.int_at("canceled") == 2 and setbacks(preview) == ["{ada.id}: 10 to null"]
+    expect preview.int_at("canceled") == 2 and preview_lines(preview) == ["Duke, Ada: 10 to null"]
   })
 }
 
@@ -137,9 +126,9 @@ test "moving a scene and moving it back leaves everything as it was" {
 test "a stamp outlasts a new title, and a move that makes no difference to it" {
   with_server(() => {
     tale = Tale()
-    Tale { game, ada, bram, duke, .. } = tale
+    Tale { game, duke, .. } = tale
     preview = game.preview_retraction(duke, [0])
-    expect setbacks(preview) == ["{ada.id}: 10 to null", "{bram.id}: 20 to 30"]
+    expect preview_lines(preview) == ["Duke, Ada: 10 to null", "Duke, Bram: 20 to 30"]
     expect game.correct(tale.scene("S20"), "The ball", 20).status() == 200
     tale.move_scene("S40", 5)
     expect game.retract(duke, [0], preview.text_at("stamp")).int_at("canceled") == 2
@@ -149,13 +138,13 @@ test "a stamp outlasts a new title, and a move that makes no difference to it" {
 test "a stamp is stale once a move changes a time that its preview showed" {
   with_server(() => {
     tale = Tale()
-    Tale { game, ada, bram, duke, .. } = tale
+    Tale { game, duke, .. } = tale
     stamp = game.preview_retraction(duke, [0]).text_at("stamp")
     tale.move_scene("S20", 25)
     refused = game.retract(duke, [0], stamp)
     expect refused.status() == 409 and refused.text_at("error") == "stale_preview"
-    expect setbacks(game.preview_retraction(duke, [0]))
-      == ["{ada.id}: 10 to null", "{bram.id}: 25 to 30"]
+    expect preview_lines(game.preview_retraction(duke, [0]))
+      == ["Duke, Ada: 10 to null", "Duke, Bram: 25 to 30"]
   })
 }
 
@@ -167,7 +156,7 @@ test "a rewound telling stays rewound, and shows its scene's new time" {
     tale.move_scene("S40", 5)
     expect game.fates(well) == ["rewound"]
     expect tale.history(well).int_at("items.0.scene.time") == 5
-    expect titles(game.handouts(ada)) == ["Duke"]
+    expect column(game.handouts(ada), "title") == ["Duke"]
   })
 }
 
@@ -192,7 +181,7 @@ test "a malformed correction, or one of another campaign's scene, changes nothin
     }
 
     expect tale.everything() == before
-    expect titles(game.master.get("{sequel.path}/scenes")) == ["Elsewhere"]
+    expect column(game.master.get("{sequel.path}/scenes"), "title") == ["Elsewhere"]
   })
 }
 
@@ -263,10 +252,10 @@ test "whatever fails, a scene and its tellings move together, and do if it was a
     before = tale.everything()
 
     reply = simulate(() => game.correct(s40, "A flashback", 5))
-    if titles(tale.scene_list())[0] == "A flashback" {
+    if column(tale.scene_list(), "title")[0] == "A flashback" {
       preview = game.preview_rewind(s40)
       expect [0, 1, 2].map(i => preview.int_at("items.{i}.knew_from")) == [5, 5, 5]
-      expect titles(game.handouts(cleo)).sorted() == ["Duke", "Well"]
+      expect column(game.handouts(cleo), "title").sorted() == ["Duke", "Well"]
     } else {
       expect tale.everything() == before and reply.end is not :status(200)
     }

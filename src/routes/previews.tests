@@ -1,22 +1,15 @@
-import server/scenarios { Reply }
-import /src/helpers { Game, Hero, new_player, Story, unused_id }
+import server/scenarios
+import /src/helpers { column, Game, Hero, new_player, preview_lines, Story, unused_id }
 import /src/main { with_server }
 
 with scenarios
-
-fn lines(page: Reply) -> List<Text> {
-  List.filled_by(page.int_at("items.size"), i => {
-    (title, name) = (page.text_at("items.{i}.title"), page.text_at("items.{i}.name"))
-    "{title}, {name}: {page.int_at("items.{i}.knew_from")} to {page.json_at("items.{i}.knows_from")}"
-  })
-}
 
 test "a retraction's preview lists whose times would change, and changes nothing" {
   with_server(() => {
     Story { game, ada, s10, duke, .. } = Story()
     preview = game.preview_retraction(duke, [0])
     expect preview.int_at("canceled") == 3 and preview.json_at("next") == "null"
-    expect lines(preview)
+    expect preview_lines(preview)
       == ["Duke, Ada: 10 to null", "Duke, Bram: 20 to 30", "Duke, Dov: 20 to 40"]
     expect preview.text_at("items.0.fact") == duke
       and preview.text_at("items.0.character") == ada.id
@@ -31,11 +24,11 @@ test "someone who keeps their time from another source isn't listed" {
   with_server(() => {
     Story { game, bram, s20, duke, .. } = Story()
     later = game.preview_retraction(duke, [4])
-    expect later.int_at("canceled") == 1 and lines(later).is_empty()
+    expect later.int_at("canceled") == 1 and preview_lines(later).is_empty()
 
     game.reveal_to(s20, duke, bram)
     tied = game.preview_retraction(duke, [2])
-    expect tied.int_at("canceled") == 1 and lines(tied).is_empty()
+    expect tied.int_at("canceled") == 1 and preview_lines(tied).is_empty()
   })
 }
 
@@ -43,10 +36,10 @@ test "a rewind's preview comes in pages, which each have the whole count and sta
   with_server(() => {
     Story { game, s10, s20, duke, .. } = Story()
     harmless = game.preview_rewind(s20)
-    expect harmless.int_at("canceled") == 0 and lines(harmless).is_empty()
+    expect harmless.int_at("canceled") == 0 and preview_lines(harmless).is_empty()
 
     whole = game.preview_rewind(s10)
-    expect lines(whole) == [
+    expect preview_lines(whole) == [
       "Duke, Ada: 10 to null",
       "Duke, Bram: 20 to null",
       "Duke, Cleo: 10 to null",
@@ -57,7 +50,8 @@ test "a rewind's preview comes in pages, which each have the whole count and sta
     first = game.preview_rewind(s10, "limit=2")
     second = game.preview_rewind(s10, "limit=2&from={first.text_at("next")}")
     third = game.preview_rewind(s10, "limit=2&from={second.text_at("next")}")
-    expect lines(first) + lines(second) + lines(third) == lines(whole)
+    expect preview_lines(first) + preview_lines(second) + preview_lines(third)
+      == preview_lines(whole)
     expect third.json_at("next") == "null"
       and game.preview_rewind(s10, "limit=5").body == whole.body
     for page in [first, second, third] {
@@ -69,10 +63,6 @@ test "a rewind's preview comes in pages, which each have the whole count and sta
       expect game.preview_rewind(s10, "from={cursor}").status() == 400
     }
   })
-}
-
-fn ids_in(list: Reply) -> List<Text> {
-  List.filled_by(list.int_at("items.size"), i => list.text_at("items.{i}.id"))
 }
 
 test "a preview has the order of the lists of facts and characters, even among equal names" {
@@ -87,8 +77,8 @@ test "a preview has the order of the lists of facts and characters, even among e
     }
 
     var cursor = ""
-    for fact in ids_in(game.master.get("{game.path}/facts")) {
-      for character in ids_in(game.master.get("{game.path}/characters")) {
+    for fact in column(game.master.get("{game.path}/facts"), "id") {
+      for character in column(game.master.get("{game.path}/characters"), "id") {
         page = game.preview_rewind(scene, "limit=1&from={cursor}")
         expect page.text_at("items.0.fact") == fact
           and page.text_at("items.0.character") == character
@@ -109,7 +99,7 @@ test "play between two pages changes the stamp, but skips and repeats no line" {
     earlier = game.add_scene("S5", 5)
     for hero in [ada, cleo] { game.reveal_to(earlier, duke, hero) }
     rest = game.preview_rewind(s10, "from={first.text_at("next")}")
-    expect lines(rest) == ["Well, Ada: 10 to null"]
+    expect preview_lines(rest) == ["Well, Ada: 10 to null"]
       and rest.text_at("stamp") != first.text_at("stamp")
   })
 }
