@@ -1,16 +1,11 @@
 // A game master fills their allowance of words on the running server.
 import json
 import tasks
-import server/scenarios { Reply, TestClient, kill, start }
-import ./helpers { all_pages, body_with, Game, Hero, Player, sign_up }
+import server/scenarios { Reply, kill, start }
+import ./helpers { all_pages, Game, sign_up, start_campaign }
 import ./main { with_server }
 
 with scenarios
-
-fn start_campaign(master: TestClient, name: Str) -> Game {
-  id = master.post("/campaigns", body_with("name", name)).text_at("id")
-  Game { master, path: "/campaigns/{id}" }
-}
 
 fn write_fact(game: Game, text: Str) -> Reply {
   game.master.post("{game.path}/facts", json.object().put("title", "t").put("text", text).finish())
@@ -36,7 +31,7 @@ test "a game master has 25,000,000 bytes of words, and can play on when they're 
   with_server(() => {
     gail = sign_up("gail")
     a = start_campaign(gail, "A")
-    hero = Hero { id: a.add_character("C"), player: Player { client: gail, id: "" } }
+    character = a.add_character("C")
     scene = a.add_scene("S", 1)
     a.play(scene)
     fact = write_fact(a, "x".repeat(9_999)).text_at("id")
@@ -57,8 +52,8 @@ test "a game master has 25,000,000 bytes of words, and can play on when they're 
     start([])
     expect_no_more_words(a)
 
-    a.reveal_to(scene, fact, hero)
-    expect a.known_since(hero, fact) == 1
+    a.reveal_to(scene, fact, [character])
+    expect a.known_since(character, fact) == 1
     expect a.rewind(scene).status() == 200
     ann = a.add_player("ann").client
     expect write_fact(start_campaign(ann, "Ann's own"), "x".repeat(9_999)).status() == 201

@@ -1,6 +1,5 @@
-import json
 import server/scenarios { kill, set_disk_fault, start }
-import ./helpers { body_with, Game }
+import ./helpers { Game }
 import ./main { with_server }
 
 test "a large change waits only if a compaction is due, and it would pass twice the limit" {
@@ -20,12 +19,10 @@ test "a large change waits only if a compaction is due, and it would pass twice 
 // Moving or rewinding it is just large enough to be counted.
 fn add_crowded_scene(game: Game) -> Text {
   scene = game.add_scene("The feast", 10)
-  crowd = List.filled_by(70, _ => game.add_character("Extra"))
+  crowd = game.add_extras(70)
   for _ in 0..3 {
-    body = json.object().put("fact", game.add_fact("Duke")).put("to", crowd).finish()
-    for _ in 0..20 {
-      expect game.master.post("{game.path}/scenes/{scene}/reveals", body).status() == 204
-    }
+    fact = game.add_fact("Duke")
+    for _ in 0..20 { game.reveal_to(scene, fact, crowd) }
   }
 
   scene

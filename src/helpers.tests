@@ -43,24 +43,53 @@ pub fn new_player(name: Str) -> Player {
 pub data Game { master: TestClient, path: Text }
 
 pub fn Game.new(master_name: Str) -> Game {
-  master = sign_up(master_name)
-  id = master.post("/campaigns", body_with("name", "{master_name}'s campaign")).text_at("id")
+  start_campaign(sign_up(master_name), "{master_name}'s campaign")
+}
+
+pub fn start_campaign(master: TestClient, name: Str) -> Game {
+  id = master.post("/campaigns", body_with("name", name)).text_at("id")
   Game { master, path: "/campaigns/{id}" }
 }
 
 // Returns the body that accepts it.
 pub fn Game.invitation(self) -> Text { @master.post("{@path}/invitation", "").body }
 
+// This and the next two return the status.
+pub fn Game.join(self, player: Player, invitation: Str) -> Int {
+  player.client.post("{@path}/players", invitation).status()
+}
+
+pub fn Game.leave(self, player: Player) -> Int {
+  player.client.delete("{@path}/players/{player.id}").status()
+}
+
+pub fn Game.dismiss(self, player: Player) -> Int {
+  @master.delete("{@path}/players/{player.id}").status()
+}
+
 pub fn Game.add_player(self, name: Str) -> Player {
   player = new_player(name)
-  expect player.client.post("{@path}/players", @invitation()).status() == 204
+  expect @join(player, @invitation()) == 204
   player
 }
 
-// Returns the character's id.
-pub fn Game.add_character(self, name: Str, player: Player? = none) -> Text {
+// `client` acts as it: the player that it began with, or else the game master.
+pub data Character { id: Text, client: TestClient }
+
+pub fn Game.add_character(self, name: Str, player: Player? = none) -> Character {
   body = json.object().put("name", name).put("player", player?.id).finish()
-  @master.post("{@path}/characters", body).text_at("id")
+  id = @master.post("{@path}/characters", body).text_at("id")
+  Character { id, client: player?.client else @master }
+}
+
+pub fn Game.add_extras(self, count: Size) -> List<Character> {
+  List.filled_by(count, _ => @add_character("Extra"))
+}
+
+// Returns the status.
+pub fn Game.assign(self, character: Character, player: Player?) -> Int {
+  body = json.object().put("player", player?.id).finish()
+  @master.put("{@path}/characters/{character.id}/player", body).status()
 }
 
 // Returns the scene's id.
@@ -86,20 +115,14 @@ pub fn Game.add_fact(self, title: Str) -> Text {
 
 pub const unused_id: Text = "00000000-0000-4000-8000-000000000000"
 
-// A player's character.
-pub data Hero { id: Text, player: Player }
-
-pub fn Game.add_hero(self, name: Str) -> Hero {
-  player = @add_player(name)
-  Hero { id: @add_character("{name}'s hero", player), player }
-}
-
 // Three heroes, a secret that none of them knows, and scenes at 6, 12 and 18. It's now dawn.
 pub data Party {
   game: Game,
-  ada: Hero,
-  bram: Hero,
-  cleo: Hero,
+  bo: Player,
+  cy: Player,
+  ada: Character,
+  bram: Character,
+  cleo: Character,
   secret: Text,
   dawn: Text,
   noon: Text,
@@ -110,11 +133,14 @@ pub fn Party.new(name: Str) -> Party {
   game = Game(name)
   dawn = game.add_scene("{name}'s dawn", 6)
   game.play(dawn)
+  players = ["ann", "bo", "cy"].map(player => game.add_player("{name}-{player}"))
   Party {
     game,
-    ada: game.add_hero("{name}-ada"),
-    bram: game.add_hero("{name}-bram"),
-    cleo: game.add_hero("{name}-cleo"),
+    bo: players[1],
+    cy: players[2],
+    ada: game.add_character("{name}'s Ada", players[0]),
+    bram: game.add_character("{name}'s Bram", players[1]),
+    cleo: game.add_character("{name}'s Cleo", players[2]),
     secret: game.add_fact("{name}'s secret"),
     dawn,
     noon: game.add_scene("{name}'s noon", 12),
@@ -122,17 +148,21 @@ pub fn Party.new(name: Str) -> Party {
   }
 }
 
-pub fn Game.reveal_to(self, scene: Str, fact: Str, listener: Hero) {
-  expect @try_reveal(scene, fact, listener).status() == 204
+pub fn Game.reveal_to(self, scene: Str, fact: Str, to: [Character]) {
+  expect @try_reveal(scene, fact, to).status() == 204
 }
 
-pub fn Game.try_reveal(self, scene: Str, fact: Str, listener: Hero) -> Reply {
-  body = json.object().put("fact", fact).put("to", [listener.id]).finish()
-  @master.post("{@path}/scenes/{scene}/reveals", body)
+pub fn Game.try_reveal(self, scene: Str, fact: Str, to: [Character]) -> Reply {
+  @reveal_as(@master, scene, fact, to)
 }
 
-pub fn Game.share(self, scene: Str, fact: Str, teller: Hero, listener: Hero) -> Reply {
-  @share_as(teller.player.client, scene, fact, teller, listener)
+pub fn Game.reveal_as(self, client: TestClient, scene: Str, fact: Str, to: [Character]) -> Reply {
+  body = json.object().put("fact", fact).put("to", to.map(it => it.id)).finish()
+  client.post("{@path}/scenes/{scene}/reveals", body)
+}
+
+pub fn Game.share(self, scene: Str, fact: Str, teller: Character, to: [Character]) -> Reply {
+  @share_as(teller.client, scene, fact, teller, to)
 }
 
 pub fn Game.share_as(
@@ -140,16 +170,17 @@ pub fn Game.share_as(
   client: TestClient,
   scene: Str,
   fact: Str,
-  teller: Hero,
-  listener: Hero,
+  teller: Character,
+  to: [Character],
 ) -> Reply {
-  body = json.object().put("fact", fact).put("from", teller.id).put("to", [listener.id]).finish()
+  body =
+    json.object().put("fact", fact).put("from", teller.id).put("to", to.map(it => it.id)).finish()
   client.post("{@path}/scenes/{scene}/shares", body)
 }
 
 // The game master enters it, so it can be in any scene.
-pub fn Game.enter_share(self, scene: Str, fact: Str, teller: Hero, listener: Hero) {
-  expect @share_as(@master, scene, fact, teller, listener).status() == 204
+pub fn Game.enter_share(self, scene: Str, fact: Str, teller: Character, to: [Character]) {
+  expect @share_as(@master, scene, fact, teller, to).status() == 204
 }
 
 pub fn Game.rewind(self, scene: Str, body: Str = "") -> Reply {
@@ -200,13 +231,17 @@ pub fn Game.fates(self, fact: Str) -> List<Text> {
   })
 }
 
-pub fn Game.handouts_path(self, hero: Hero) -> Text { "{@path}/characters/{hero.id}/handouts" }
+pub fn Game.handouts_path(self, character: Character) -> Text {
+  "{@path}/characters/{character.id}/handouts"
+}
 
-pub fn Game.handouts(self, hero: Hero) -> Reply { hero.player.client.get(@handouts_path(hero)) }
+pub fn Game.handouts(self, character: Character) -> Reply {
+  character.client.get(@handouts_path(character))
+}
 
-// The story time at which the hero learned the fact, as their player is shown it now.
-pub fn Game.known_since(self, hero: Hero, fact: Str) -> Int? {
-  reply = @handouts(hero)
+// The story time at which the character learned the fact, as their player is shown it now.
+pub fn Game.known_since(self, character: Character, fact: Str) -> Int? {
+  reply = @handouts(character)
   for i in 0..reply.int_at("items.size") {
     if reply.text_at("items.{i}.fact") == fact { return reply.int_at("items.{i}.learned_in.time") }
   }
@@ -218,10 +253,10 @@ pub fn Game.known_since(self, hero: Hero, fact: Str) -> Int? {
 // knows about the well from 10, and the duke has six tellings.
 pub data Story {
   game: Game,
-  ada: Hero,
-  bram: Hero,
-  cleo: Hero,
-  dov: Hero,
+  ada: Character,
+  bram: Character,
+  cleo: Character,
+  dov: Character,
   s10: Text,
   s20: Text,
   s30: Text,
@@ -233,23 +268,19 @@ pub data Story {
 pub fn Story.new() -> Story {
   game = Game("gail")
   ann = game.add_player("ann")
-  heroes = ["Ada", "Bram", "Cleo", "Dov"].map(name => Hero {
-    id: game.add_character(name, ann),
-    player: ann,
-  })
-
+  heroes = ["Ada", "Bram", "Cleo", "Dov"].map(name => game.add_character(name, ann))
   scenes = [10, 20, 30, 40].map(time => game.add_scene("S{time}", time))
   (ada, bram, cleo, dov) = (heroes[0], heroes[1], heroes[2], heroes[3])
   (s10, s20, s30, s40) = (scenes[0], scenes[1], scenes[2], scenes[3])
   (well, duke) = (game.add_fact("Well"), game.add_fact("Duke"))
   game.play(s40)
-  game.reveal_to(s10, well, ada)
+  game.reveal_to(s10, well, [ada])
 
-  game.reveal_to(s10, duke, ada)           // 0
-  game.reveal_to(s10, duke, cleo)          // 1
-  game.enter_share(s20, duke, ada, bram)   // 2
-  game.enter_share(s20, duke, bram, dov)   // 3
-  game.enter_share(s30, duke, cleo, bram)  // 4
-  game.enter_share(s40, duke, bram, dov)   // 5
+  game.reveal_to(s10, duke, [ada])           // 0
+  game.reveal_to(s10, duke, [cleo])          // 1
+  game.enter_share(s20, duke, ada, [bram])   // 2
+  game.enter_share(s20, duke, bram, [dov])   // 3
+  game.enter_share(s30, duke, cleo, [bram])  // 4
+  game.enter_share(s40, duke, bram, [dov])   // 5
   Story { game, ada, bram, cleo, dov, s10, s20, s30, s40, duke, well }
 }

@@ -26,25 +26,22 @@ test "whatever fails, an acknowledged campaign is kept and a retry doesn't save 
 }
 
 fn set_up_customer(name: Str) -> Customer {
-  Party { game, ada, cleo, secret, dawn, .. } = Party(name)
-  for hero in [ada, cleo] { game.reveal_to(dawn, secret, hero) }
-  expect game.share(dawn, secret, ada, cleo).status() == 204
-  expect game.share(dawn, secret, cleo, ada).status() == 204
+  Party { game, cy, ada, cleo, secret, dawn, .. } = Party(name)
+  game.reveal_to(dawn, secret, [ada, cleo])
+  expect game.share(dawn, secret, ada, [cleo]).status() == 204
+  expect game.share(dawn, secret, cleo, [ada]).status() == 204
   expect game.retract(secret, [2, 3]).status() == 200
-  expect game.share(dawn, secret, ada, cleo).status() == 204
+  expect game.share(dawn, secret, ada, [cleo]).status() == 204
   paged = "limit=1&from={secret}.{ada.id}"
   expect game.master.get("{game.path}/facts/{secret}/retraction-preview?numbers=0&{paged}").status()
     == 200
   expect game.preview_rewind(dawn, paged).status() == 200
-  (player, dismissed, spare) = (ada.player, cleo.player, log_in(name))
+  spare = log_in(name)
   Customer {
-    people: [game.master, player.client],
+    people: [game.master, ada.client],
     leavers: [
       (spare, spare.new_request("POST", "/logout", "")),
-      (
-        dismissed.client,
-        game.master.new_request("DELETE", "{game.path}/players/{dismissed.id}", ""),
-      ),
+      (cy.client, game.master.new_request("DELETE", "{game.path}/players/{cy.id}", "")),
     ],
   }
 }

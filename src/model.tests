@@ -163,7 +163,7 @@ type Step =
 test "the server agrees with the model" (steps: [Step; 24]) with scenarios {
   set_time_limit(5m)
   with_server(() => {
-    Party { game, ada, bram, cleo, secret: duke, dawn, noon, dusk } = Party("gail")
+    Party { game, ada, bram, cleo, secret: duke, dawn, noon, dusk, .. } = Party("gail")
     heroes = [ada, bram, cleo]
     scenes = [dawn, noon, game.add_scene("Lunch", 12), dusk]
     facts = [duke, game.add_fact("The well is poisoned")]
@@ -172,7 +172,7 @@ test "the server agrees with the model" (steps: [Step; 24]) with scenarios {
     for step in steps {
       match step {
         :tell(when, secret, to) => {
-          game.reveal_to(scenes[Int(when)], facts[Int(secret)], heroes[Int(to)])
+          game.reveal_to(scenes[Int(when)], facts[Int(secret)], [heroes[Int(to)]])
           model.log.push(Told { secret, when, from: none, to })
         }
         :gossip(when, secret, pairs) => {
@@ -187,8 +187,9 @@ test "the server agrees with the model" (steps: [Step; 24]) with scenarios {
               404
             }
 
-            reply =
-              game.share(scenes[Int(when)], facts[Int(secret)], heroes[Int(from)], heroes[Int(to)])
+            reply = game.share(scenes[Int(when)], facts[Int(secret)], heroes[Int(from)], [
+              heroes[Int(to)],
+            ])
             expect reply.status() == status
             if status == 204 { model.log.push(Told { secret, when, from, to }) }
           }
@@ -232,7 +233,7 @@ test "the server agrees with the model" (steps: [Step; 24]) with scenarios {
 
         // They're read one to a page, so that every cursor is followed.
         hero = heroes[Int(who)]
-        shown = all_pages(hero.player.client, game.handouts_path(hero), 1).flat_map(handouts_in)
+        shown = all_pages(hero.client, game.handouts_path(hero), 1).flat_map(handouts_in)
         expect shown.size == expected.size and expected.all(handout => shown.has(handout))
         expect shown.map(handout => handout.learned_in.time).is_sorted()
       }

@@ -13,21 +13,21 @@ fn expect_hidden_from_bram(secret_step: concurrent fn(Party, Str) -> Reply) {
     party = Party("gail")
     Party { game, ada, bram, cleo, secret, dawn, .. } = party
     rumor = game.add_fact("A rumor")
-    for fact in [rumor, game.add_fact("Another rumor")] { game.reveal_to(dawn, fact, bram) }
-    game.reveal_to(dawn, secret, ada)
+    for fact in [rumor, game.add_fact("Another rumor")] { game.reveal_to(dawn, fact, [bram]) }
+    game.reveal_to(dawn, secret, [ada])
 
     _ = worlds.secretly(
       owner: game.master,
-      outsiders: [bram.player.client],
+      outsiders: [bram.client],
       () => secret_step(party, rumor),
     )
 
     for fact in [secret, rumor] {
-      _ = game.share(dawn, fact, bram, cleo)
-      _ = bram.player.client.post("{game.path}/facts/{fact}/retractions", `{"numbers":[1]}`)
+      _ = game.share(dawn, fact, bram, [cleo])
+      _ = bram.client.post("{game.path}/facts/{fact}/retractions", `{"numbers":[1]}`)
     }
 
-    _ = bram.player.client.delete("{game.path}/players/{cleo.player.id}")
+    _ = bram.client.delete("{game.path}/players/{party.cy.id}")
     worlds.also_get([
       "{game.handouts_path(bram)}?limit=1",
       "{game.handouts_path(bram)}?limit=2",
@@ -48,26 +48,28 @@ test "a player can't tell that a fact was written" {
 
 test "a player can't tell what their character will learn later" {
   set_time_limit(120s)
-  expect_hidden_from_bram((party, _) => party.game.try_reveal(party.dusk, party.secret, party.bram))
+  expect_hidden_from_bram((party, _) => party.game.try_reveal(party.dusk, party.secret, [
+    party.bram,
+  ]))
 }
 
 test "a player can't tell that others shared a fact" {
   set_time_limit(120s)
-  expect_hidden_from_bram(
-    (party, _) => party.game.share(party.dawn, party.secret, party.ada, party.cleo)
-  )
+  expect_hidden_from_bram((party, _) => party.game.share(party.dawn, party.secret, party.ada, [
+    party.cleo,
+  ]))
 }
 
 test "a player can't tell that their listener already knew" {
   set_time_limit(120s)
-  expect_hidden_from_bram((party, rumor) => party.game.try_reveal(party.dawn, rumor, party.cleo))
+  expect_hidden_from_bram((party, rumor) => party.game.try_reveal(party.dawn, rumor, [party.cleo]))
 }
 
 test "a rewound reveal leaves a player no trace" {
   set_time_limit(120s)
   expect_hidden_from_bram((party, _) => {
     flashback = party.game.add_scene("A flashback", 0)
-    party.game.reveal_to(flashback, party.secret, party.bram)
+    party.game.reveal_to(flashback, party.secret, [party.bram])
     party.game.rewind(flashback)
   })
 }
@@ -78,9 +80,9 @@ test "a player can't tell that a chain among other characters was rewound" {
     Party { game, ada, cleo, secret, dawn, .. } = party
     flashback = game.add_scene("A flashback", 0)
     for fact in [secret, rumor] {
-      game.reveal_to(flashback, fact, cleo)
-      expect game.share(dawn, fact, cleo, ada).status() == 204
-      expect game.share(dawn, fact, ada, cleo).status() == 204
+      game.reveal_to(flashback, fact, [cleo])
+      expect game.share(dawn, fact, cleo, [ada]).status() == 204
+      expect game.share(dawn, fact, ada, [cleo]).status() == 204
     }
 
     game.rewind(flashback)
@@ -94,9 +96,9 @@ test "a player can't tell that a second source of what they know was rewound" {
   expect_hidden_from_bram((party, rumor) => {
     Party { game, ada, bram, .. } = party
     aside = game.add_scene("An aside", time)
-    game.reveal_to(aside, rumor, ada)
-    expect game.share_as(game.master, aside, rumor, ada, bram).status() == 204
-    game.reveal_to(aside, rumor, bram)
+    game.reveal_to(aside, rumor, [ada])
+    expect game.share_as(game.master, aside, rumor, ada, [bram]).status() == 204
+    game.reveal_to(aside, rumor, [bram])
     game.rewind(aside)
   })
 }
@@ -104,7 +106,7 @@ test "a player can't tell that a second source of what they know was rewound" {
 test "a reveal that was taken back leaves a player no trace" {
   set_time_limit(120s)
   expect_hidden_from_bram((party, _) => {
-    party.game.reveal_to(party.dawn, party.secret, party.bram)
+    party.game.reveal_to(party.dawn, party.secret, [party.bram])
     reply = party.game.retract(party.secret, [1])
     expect reply.status() == 200
     reply
@@ -115,8 +117,8 @@ test "a player can't tell that a scene was corrected, if all that it told is hid
   set_time_limit(120s)
   expect_hidden_from_bram((party, rumor) => {
     Party { game, ada, cleo, secret, dusk, .. } = party
-    game.reveal_to(dusk, rumor, cleo)
-    game.enter_share(dusk, secret, ada, cleo)
+    game.reveal_to(dusk, rumor, [cleo])
+    game.enter_share(dusk, secret, ada, [cleo])
     expect game.correct(dusk, "Too soon", 5).status() == 409
     reply = game.correct(dusk, "The betrayal", 6)
     expect reply.status() == 200
@@ -130,23 +132,23 @@ test "a player can't tell a telling that was taken back from one that was rewoun
   two_worlds.run(with_server, worlds => {
     Party { game, ada, bram, cleo, secret, dawn, noon, .. } = Party("gail")
     slip = game.add_scene("A slip", 0)
-    game.reveal_to(slip, secret, bram)
-    game.reveal_to(noon, secret, bram)
+    game.reveal_to(slip, secret, [bram])
+    game.reveal_to(noon, secret, [bram])
     expect game.known_since(bram, secret) == 0
-    expect game.share(dawn, secret, bram, cleo).status() == 204
+    expect game.share(dawn, secret, bram, [cleo]).status() == 204
 
     _ = worlds.secretly_either(
       owner: game.master,
-      outsiders: [bram.player.client, cleo.player.client],
+      outsiders: [bram.client, cleo.client],
       () => game.retract(secret, [0]),
       () => game.rewind(slip),
     )
 
-    expect game.share(dawn, secret, bram, ada).status() == 404
+    expect game.share(dawn, secret, bram, [ada]).status() == 404
     game.play(noon)
     expect [bram, cleo].map(hero => game.known_since(hero, secret)) == [12, none]
     for hero in [bram, cleo] {
-      _ = hero.player.client.post("{game.path}/facts/{secret}/retractions", `{"numbers":[0]}`)
+      _ = hero.client.post("{game.path}/facts/{secret}/retractions", `{"numbers":[0]}`)
     }
 
     worlds.also_get(["{game.path}/facts/{secret}/history"])

@@ -1,5 +1,5 @@
 import server/scenarios { anonymous, kill, start }
-import /src/helpers { all_pages, column, Game, sign_up }
+import /src/helpers { all_pages, column, Game, new_player, sign_up }
 import /src/main { with_server }
 
 with scenarios
@@ -20,13 +20,13 @@ test "a campaign is listed for its people, and is missing for anyone else" {
 test "joining takes the game master's latest invitation" {
   with_server(() => {
     game = Game("gail")
-    eve = sign_up("eve")
-    expect eve.post("{game.path}/players", `{"code":""}`).status() == 404
+    eve = new_player("eve")
+    expect game.join(eve, `{"code":""}`) == 404
 
     (earlier, latest) = (game.invitation(), game.invitation())
-    expect eve.post("{game.path}/players", earlier).status() == 404
-    expect eve.post("{game.path}/players", latest).status() == 204
-    expect eve.post("{game.path}/invitation", "").status() == 403
+    expect game.join(eve, earlier) == 404
+    expect game.join(eve, latest) == 204
+    expect eve.client.post("{game.path}/invitation", "").status() == 403
   })
 }
 
@@ -36,15 +36,15 @@ test "a player can leave or be dismissed, and once dismissed needs a new invitat
     (ann, bo) = (game.add_player("ann"), game.add_player("bo"))
     old_invitation = game.invitation()
     expect ann.client.delete("{game.path}/players/{bo.id}").status() == 403
-    expect ann.client.delete("{game.path}/players/{ann.id}").status() == 204
-    expect game.master.delete("{game.path}/players/{bo.id}").status() == 204
+    expect game.leave(ann) == 204
+    expect game.dismiss(bo) == 204
     expect bo.client.get(game.path).status() == 404
     expect ann.client.get("/campaigns").int_at("items.size") == 0
 
     gail_id = game.master.get(game.path).text_at("people.0.id")
     expect game.master.delete("{game.path}/players/{gail_id}").status() == 409
-    expect bo.client.post("{game.path}/players", old_invitation).status() == 404
-    expect bo.client.post("{game.path}/players", game.invitation()).status() == 204
+    expect game.join(bo, old_invitation) == 404
+    expect game.join(bo, game.invitation()) == 204
     expect bo.client.get(game.path).status() == 200
   })
 }

@@ -22,7 +22,7 @@ test "the longest names can be paged through" {
   with_server(() => {
     game = Game("gail")
     name = each("\u{1D160}", "ᾂ").repeat(200)
-    added = List.filled_by(2, _ => game.add_character(name)).sorted()
+    added = List.filled_by(2, _ => game.add_character(name).id).sorted()
     first = game.master.get("{game.path}/characters?limit=1")
     last = game.master.get("{game.path}/characters?limit=1&from={first.text_at("next")}")
     expect [first, last].map(page => page.text_at("items.0.id")) == added
@@ -33,12 +33,13 @@ test "only the game master adds or assigns a character, and only to a player of 
   with_server(() => {
     game = Game("gail")
     (ann, outsider) = (game.add_player("ann"), Game("hal").add_player("eve"))
-    path = "{game.path}/characters/{game.add_character("Ada")}/player"
+    ada = game.add_character("Ada")
+    path = "{game.path}/characters/{ada.id}/player"
     expect ann.client.post("{game.path}/characters", `{"name":"Bram"}`).status() == 403
     expect game.master.post("{game.path}/characters", `{"name":" "}`).status() == 400
     expect ann.client.put(path, body_with("player", ann.id)).status() == 403
-    expect game.master.put(path, body_with("player", outsider.id)).status() == 400
-    expect game.master.put(path, body_with("player", ann.id)).status() == 204
+    expect game.assign(ada, outsider) == 400
+    expect game.assign(ada, ann) == 204
     expect ann.client.get("{game.path}/characters").text_at("items.0.player") == ann.id
   })
 }
@@ -48,7 +49,7 @@ test "a player who leaves gives up their characters, and nobody else's" {
     game = Game("gail")
     (ann, bo) = (game.add_player("ann"), game.add_player("bo"))
     _ = (game.add_character("Ada", ann), game.add_character("Bram", bo))
-    expect ann.client.delete("{game.path}/players/{ann.id}").status() == 204
+    expect game.leave(ann) == 204
 
     listed = game.master.get("{game.path}/characters")
     expect listed.json_at("items.0.player") == "null" and listed.text_at("items.1.player") == bo.id

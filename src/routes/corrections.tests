@@ -1,7 +1,9 @@
 import json
 import tasks
 import server/scenarios { Reply, anonymous, kill, start }
-import /src/helpers { body_with, column, Game, Hero, new_player, preview_lines, unused_id }
+import /src/helpers {
+  column, Game, Character, new_player, preview_lines, start_campaign, unused_id,
+}
 import /src/main { with_server }
 
 with scenarios
@@ -10,9 +12,9 @@ with scenarios
 // tellings.
 data Tale {
   game: Game,
-  ada: Hero,
-  bram: Hero,
-  cleo: Hero,
+  ada: Character,
+  bram: Character,
+  cleo: Character,
   scenes: Map<Text, Text>,
   duke: Text,
   well: Text,
@@ -23,20 +25,20 @@ fn Tale.new() -> Tale {
   (ann, bo) = (game.add_player("ann"), game.add_player("bo"))
   tale = Tale {
     game,
-    ada: Hero { id: game.add_character("Ada", ann), player: ann },
-    bram: Hero { id: game.add_character("Bram", bo), player: bo },
-    cleo: game.add_hero("cy"),
+    ada: game.add_character("Ada", ann),
+    bram: game.add_character("Bram", bo),
+    cleo: game.add_character("Cleo", game.add_player("cy")),
     scenes: Map.of([10, 20, 30, 40], time => ("S{time}", game.add_scene("S{time}", time))),
     duke: game.add_fact("Duke"),
     well: game.add_fact("Well"),
   }
 
   game.play(tale.scene("S30"))
-  game.reveal_to(tale.scene("S40"), tale.well, tale.ada)
+  game.reveal_to(tale.scene("S40"), tale.well, [tale.ada])
 
-  game.reveal_to(tale.scene("S10"), tale.duke, tale.ada)               // 0
-  game.enter_share(tale.scene("S20"), tale.duke, tale.ada, tale.bram)  // 1
-  game.reveal_to(tale.scene("S30"), tale.duke, tale.bram)              // 2
+  game.reveal_to(tale.scene("S10"), tale.duke, [tale.ada])               // 0
+  game.enter_share(tale.scene("S20"), tale.duke, tale.ada, [tale.bram])  // 1
+  game.reveal_to(tale.scene("S30"), tale.duke, [tale.bram])              // 2
   tale
 }
 
@@ -79,7 +81,7 @@ test "what was told in a scene counts from its new time, and that outlasts a cra
     for _ in 0..2 {
       expect column(tale.scene_list(), "title") == ["S40", "S10", "S20", "S30"]
       expect column(game.handouts(ada), "title") == ["Well", "Duke"]
-      expect game.share(tale.scene("S30"), well, ada, cleo).status() == 204
+      expect game.share(tale.scene("S30"), well, ada, [cleo]).status() == 204
       kill()
       start([])
     }
@@ -92,7 +94,7 @@ test "the current scene stays current when it moves" {
     Tale { game, ada, bram, duke, .. } = tale
     tale.move_scene("S30", 15)
     moved = json.object().put("id", tale.scene("S30")).put("title", "S30").put("time", 15).finish()
-    expect ada.player.client.get(game.path).json_at("current_scene") == moved
+    expect ada.client.get(game.path).json_at("current_scene") == moved
     handouts = game.handouts(bram)
     expect handouts.json_at("items.0.learned_in") == moved
     expect handouts.json_at("items.0.told_by") == "null"
@@ -173,8 +175,7 @@ test "a malformed correction, or one of another campaign's scene, changes nothin
       expect game.master.put("{game.path}/scenes/{s40}", body).status() == 400
     }
 
-    sequel_id = game.master.post("/campaigns", body_with("name", "The sequel")).text_at("id")
-    sequel = Game { master: game.master, path: "/campaigns/{sequel_id}" }
+    sequel = start_campaign(game.master, "The sequel")
     for scene in [sequel.add_scene("Elsewhere", 10), unused_id] {
       expect game.correct(scene, "Then", 5).status() == 404
       expect game.correct(scene, "", 5).status() == 400
@@ -189,7 +190,7 @@ test "anyone but the game master is refused a correction as they are a rewind" {
   with_server(() => {
     tale = Tale()
     (path, s40, before) = (tale.game.path, tale.scene("S40"), tale.everything())
-    others = [(tale.ada.player.client, 403), (new_player("eve").client, 404), (anonymous(), 401)]
+    others = [(tale.ada.client, 403), (new_player("eve").client, 404), (anonymous(), 401)]
     for (client, status) in others {
       usual = client.post("{path}/scenes/{s40}/rewind", "")
       for scene in [s40, unused_id] {
@@ -209,7 +210,7 @@ test "a move that would put a share before its source is refused, until the shar
     tale = Tale()
     Tale { game, cleo, duke, well, .. } = tale
     (title, time) = each(("S10", 21), ("S20", 9))
-    game.reveal_to(tale.scene(title), well, cleo)  // This could move, but mustn't by itself.
+    game.reveal_to(tale.scene(title), well, [cleo])  // This could move, but mustn't by itself.
     before = tale.everything()
 
     refused = game.correct(tale.scene(title), "Another title", time)
@@ -232,7 +233,7 @@ test "corrections and a share that race never leave the share before its source"
     statuses = simulate(only: [], () => tasks.map_index(3, i => match i {
       0 => game.correct(tale.scene("S40"), "S40", 25).status()
       1 => game.correct(tale.scene("S30"), "S30", 20).status()
-      else => game.share(tale.scene("S30"), well, ada, cleo).status()
+      else => game.share(tale.scene("S30"), well, ada, [cleo]).status()
     }))
 
     known = [ada, cleo].map(hero => game.known_since(hero, well))
@@ -247,8 +248,8 @@ test "whatever fails, a scene and its tellings move together, and do if it was a
     tale = Tale()
     Tale { game, ada, cleo, duke, well, .. } = tale
     s40 = tale.scene("S40")
-    game.reveal_to(s40, duke, cleo)
-    game.enter_share(s40, well, ada, cleo)
+    game.reveal_to(s40, duke, [cleo])
+    game.enter_share(s40, well, ada, [cleo])
     before = tale.everything()
 
     reply = simulate(() => game.correct(s40, "A flashback", 5))

@@ -7,12 +7,12 @@ with scenarios
 
 test "a rewind undoes a chain, and leaves what was learned independently" {
   with_server(() => {
-    Party { game, ada, bram, cleo, secret, dawn, noon, dusk } = Party("gail")
-    game.reveal_to(dawn, secret, ada)
-    game.reveal_to(dusk, secret, bram)
+    Party { game, ada, bram, cleo, secret, dawn, noon, dusk, .. } = Party("gail")
+    game.reveal_to(dawn, secret, [ada])
+    game.reveal_to(dusk, secret, [bram])
     game.play(noon)
-    expect game.share(noon, secret, ada, bram).status() == 204
-    expect game.share(noon, secret, bram, cleo).status() == 204
+    expect game.share(noon, secret, ada, [bram]).status() == 204
+    expect game.share(noon, secret, bram, [cleo]).status() == 204
 
     expect game.rewind(dawn).int_at("canceled.0.tellings") == 3
     expect game.known_since(bram, secret) is none
@@ -24,15 +24,15 @@ test "a rewind undoes a chain, and leaves what was learned independently" {
 
 test "of two sources at one story time, the one typed first is named until it's canceled" {
   with_server(() => {
-    Party { game, ada, bram, cleo, secret, dawn, noon, dusk } = Party("gail")
+    Party { game, ada, bram, cleo, secret, dawn, noon, dusk, .. } = Party("gail")
     lunch = game.add_scene("Lunch", 12)
-    game.reveal_to(dawn, secret, ada)
+    game.reveal_to(dawn, secret, [ada])
     game.play(noon)
-    expect game.share(noon, secret, ada, bram).status() == 204
-    game.reveal_to(lunch, secret, bram)
+    expect game.share(noon, secret, ada, [bram]).status() == 204
+    game.reveal_to(lunch, secret, [bram])
 
     // This rewind leaves both sources, but moves the reveal ahead of the share in the ledger.
-    game.reveal_to(dusk, secret, cleo)
+    game.reveal_to(dusk, secret, [cleo])
     expect game.rewind(dusk).int_at("canceled.0.tellings") == 1
     shared = game.handouts(bram)
     expect shared.text_at("items.0.learned_in.id") == noon
@@ -48,11 +48,11 @@ test "of two sources at one story time, the one typed first is named until it's 
 test "the history keeps what was rewound, beside the scene's replay" {
   with_server(() => {
     Party { game, ada, bram, secret, dawn, noon, .. } = Party("gail")
-    game.reveal_to(dawn, secret, ada)
+    game.reveal_to(dawn, secret, [ada])
     game.play(noon)
-    expect game.share(noon, secret, ada, bram).status() == 204
+    expect game.share(noon, secret, ada, [bram]).status() == 204
     expect game.rewind(dawn).status() == 200
-    game.reveal_to(dawn, secret, ada)
+    game.reveal_to(dawn, secret, [ada])
     expect [ada, bram].map(hero => game.known_since(hero, secret)) == [6, none]
 
     path = "{game.path}/facts/{secret}/history?limit=2"
@@ -73,10 +73,10 @@ test "the history keeps what was rewound, beside the scene's replay" {
 test "only the game master rewinds or reads the history" {
   with_server(() => {
     Party { game, ada, secret, dawn, .. } = Party("gail")
-    game.reveal_to(dawn, secret, ada)
-    expect ada.player.client.post("{game.path}/scenes/{dawn}/rewind", "").status() == 403
+    game.reveal_to(dawn, secret, [ada])
+    expect ada.client.post("{game.path}/scenes/{dawn}/rewind", "").status() == 403
     for fact in [secret, unused_id] {
-      expect ada.player.client.get("{game.path}/facts/{fact}/history").status() == 403
+      expect ada.client.get("{game.path}/facts/{fact}/history").status() == 403
     }
 
     expect game.rewind(unused_id).status() == 404
@@ -86,10 +86,10 @@ test "only the game master rewinds or reads the history" {
 test "shares that race with a rewind don't outlive it" {
   with_server(() => {
     Party { game, ada, bram, cleo, secret, dawn, .. } = Party("gail")
-    game.reveal_to(dawn, secret, ada)
+    game.reveal_to(dawn, secret, [ada])
     statuses = simulate(only: [], () => tasks.map_index(3, i => match i {
-      0 => game.share(dawn, secret, ada, bram).status()
-      1 => game.share(dawn, secret, bram, cleo).status()
+      0 => game.share(dawn, secret, ada, [bram]).status()
+      1 => game.share(dawn, secret, bram, [cleo]).status()
       else => game.rewind(dawn).status()
     }))
 
@@ -103,8 +103,8 @@ test "whatever fails, a rewind is all or nothing, and is kept if it was acknowle
     Party { game, ada, bram, secret, dawn, .. } = Party("gail")
     facts = [secret, game.add_fact("Another secret")]
     for fact in facts {
-      game.reveal_to(dawn, fact, ada)
-      expect game.share(dawn, fact, ada, bram).status() == 204
+      game.reveal_to(dawn, fact, [ada])
+      expect game.share(dawn, fact, ada, [bram]).status() == 204
     }
 
     reply = simulate(() => game.rewind(dawn))

@@ -1,5 +1,5 @@
 import server/scenarios
-import /src/helpers { column, Game, Hero, new_player, preview_lines, Story, unused_id }
+import /src/helpers { column, Game, new_player, preview_lines, Story, unused_id }
 import /src/main { with_server }
 
 with scenarios
@@ -26,7 +26,7 @@ test "someone who keeps their time from another source isn't listed" {
     later = game.preview_retraction(duke, [4])
     expect later.int_at("canceled") == 1 and preview_lines(later).is_empty()
 
-    game.reveal_to(s20, duke, bram)
+    game.reveal_to(s20, duke, [bram])
     tied = game.preview_retraction(duke, [2])
     expect tied.int_at("canceled") == 1 and preview_lines(tied).is_empty()
   })
@@ -68,13 +68,10 @@ test "a rewind's preview comes in pages, which each have the whole count and sta
 test "a preview has the order of the lists of facts and characters, even among equal names" {
   with_server(() => {
     game = Game("gail")
-    (scene, ann) = (game.add_scene("Dawn", 6), game.add_player("ann"))
+    scene = game.add_scene("Dawn", 6)
     names = ["Zed", "eve", "Éa", "Eve", "eve"]
-    heroes = names.map(name => Hero { id: game.add_character(name, ann), player: ann })
-    for title in names {
-      fact = game.add_fact(title)
-      for hero in heroes { game.reveal_to(scene, fact, hero) }
-    }
+    cast = names.map(name => game.add_character(name))
+    for title in names { game.reveal_to(scene, game.add_fact(title), cast) }
 
     var cursor = ""
     for fact in column(game.master.get("{game.path}/facts"), "id") {
@@ -97,7 +94,7 @@ test "play between two pages changes the stamp, but skips and repeats no line" {
 
     // Ada's line goes, and so do Bram's and Cleo's, at which the cursor points.
     earlier = game.add_scene("S5", 5)
-    for hero in [ada, cleo] { game.reveal_to(earlier, duke, hero) }
+    game.reveal_to(earlier, duke, [ada, cleo])
     rest = game.preview_rewind(s10, "from={first.text_at("next")}")
     expect preview_lines(rest) == ["Well, Ada: 10 to null"]
       and rest.text_at("stamp") != first.text_at("stamp")
@@ -131,7 +128,7 @@ test "a preview refuses what its action would" {
 test "anyone but the game master is refused a preview as they are a history" {
   with_server(() => {
     Story { game, ada, s10, duke, .. } = Story()
-    for (client, status) in [(ada.player.client, 403), (new_player("eve").client, 404)] {
+    for (client, status) in [(ada.client, 403), (new_player("eve").client, 404)] {
       usual = client.get("{game.path}/facts/{duke}/history")
       paths = [s10, unused_id].map(scene => "scenes/{scene}/rewind-preview")
         + [duke, unused_id].flat_map(fact => {

@@ -15,7 +15,7 @@ test "taking back a reveal cancels what depended on it, and that outlasts a cras
       expect game.fates(duke) == ["chosen", "stands", "dependent", "dependent", "stands", "stands"]
       left = game.handouts(ada)
       expect left.int_at("items.size") == 1 and left.text_at("items.0.fact") == well
-      refused = game.share(s40, duke, ada, cleo)
+      refused = game.share(s40, duke, ada, [cleo])
       expect refused.status() == 404 and refused.text_at("error") == "unknown_fact"
       kept = game.handouts(bram)
       expect kept.text_at("items.0.learned_in.id") == s30
@@ -40,7 +40,7 @@ test "the history says when a telling was taken back" {
 test "a circle doesn't keep itself standing, and a repeated number counts once" {
   with_server(() => {
     Story { game, ada, bram, cleo, dov, s20, duke, .. } = Story()
-    game.enter_share(s20, duke, dov, bram)
+    game.enter_share(s20, duke, dov, [bram])
     expect game.retract(duke, [2, 4, 2]).int_at("canceled") == 5
     expect game.fates(duke)
       == ["stands", "stands", "chosen", "dependent", "chosen", "dependent", "dependent"]
@@ -51,7 +51,7 @@ test "a circle doesn't keep itself standing, and a repeated number counts once" 
 test "the game master can take back a share that a player entered" {
   with_server(() => {
     Story { game, ada, dov, s40, well, .. } = Story()
-    expect game.share(s40, well, ada, dov).status() == 204
+    expect game.share(s40, well, ada, [dov]).status() == 204
     expect game.retract(well, [1]).int_at("canceled") == 1
     expect [ada, dov].map(hero => game.known_since(hero, well)) == [10, none]
   })
@@ -92,7 +92,7 @@ test "one bad number refuses the whole retraction" {
 test "anyone but the game master is refused a retraction as they are a history" {
   with_server(() => {
     Story { game, ada, duke, .. } = Story()
-    for (client, status) in [(ada.player.client, 403), (new_player("eve").client, 404)] {
+    for (client, status) in [(ada.client, 403), (new_player("eve").client, 404)] {
       usual = client.get("{game.path}/facts/{duke}/history")
       for fact in [duke, unused_id] {
         for body in [`{"numbers":[0]}`, `{"numbers":[6]}`, `{"numbers":[]}`] {
@@ -119,7 +119,7 @@ test "a later rewind leaves what was taken back as it was, and nothing brings it
       expect after.json_at("items.{i}") == before.json_at("items.{i}")
     }
 
-    game.reveal_to(s10, duke, ada)
+    game.reveal_to(s10, duke, [ada])
     expect [ada, bram].map(hero => game.known_since(hero, duke)) == [10, none]
   })
 }
@@ -128,8 +128,8 @@ test "shares and a second retraction that race with a retraction don't outlive i
   with_server(() => {
     Story { game, ada, bram, dov, s40, well, .. } = Story()
     statuses = simulate(only: [], () => tasks.map_index(4, i => match i {
-      0 => game.share(s40, well, ada, bram).status()
-      1 => game.share(s40, well, bram, dov).status()
+      0 => game.share(s40, well, ada, [bram]).status()
+      1 => game.share(s40, well, bram, [dov]).status()
       else => game.retract(well, [0]).status()
     }))
 

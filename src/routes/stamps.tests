@@ -3,7 +3,7 @@ import gzip
 import json
 import tasks
 import server/scenarios { Reply, kill, start }
-import /src/helpers { body_with, counts_by_fact, Game, Hero, Party, Story, unused_id }
+import /src/helpers { body_with, counts_by_fact, Game, Character, Party, Story, unused_id }
 import /src/main { with_server }
 
 with scenarios
@@ -31,8 +31,8 @@ test "a stamp outlasts a restart, and play that makes no difference to it" {
   with_server(() => {
     Story { game, bram, cleo, s20, s40, duke, well, .. } = Story()
     stamp = game.preview_retraction(duke, [0]).text_at("stamp")
-    game.reveal_to(s20, well, bram)
-    game.reveal_to(s40, duke, cleo)
+    game.reveal_to(s20, well, [bram])
+    game.reveal_to(s40, duke, [cleo])
     kill()
     start([])
     expect game.retract(duke, [0], stamp).int_at("canceled") == 3
@@ -43,10 +43,10 @@ test "a stamp outlasts a change that only reorders the ledger, and a new charact
   with_server(() => {
     Story { game, dov, s10, s40, duke, .. } = Story()
     stamp = game.preview_rewind(s10).text_at("stamp")
-    game.reveal_to(s40, duke, dov)
+    game.reveal_to(s40, duke, [dov])
     expect game.retract(duke, [6]).int_at("canceled") == 1
     _ = game.add_character("Aaron")
-    game.reveal_to(s40, game.add_fact("Abbey"), dov)
+    game.reveal_to(s40, game.add_fact("Abbey"), [dov])
     expect game.rewind(s10, body_with("stamp", stamp)).status() == 200
   })
 }
@@ -55,7 +55,7 @@ test "a stamp is stale once another telling would go, even if nobody else would 
   with_server(() => {
     Story { game, ada, cleo, s10, s40, duke, .. } = Story()
     (seen, seen_rewind) = (game.preview_retraction(duke, [0]), game.preview_rewind(s10))
-    expect game.share(s40, duke, ada, cleo).status() == 204
+    expect game.share(s40, duke, ada, [cleo]).status() == 204
     expect is_stale(game.retract(duke, [0], seen.text_at("stamp")))
     expect is_stale(game.rewind(s10, body_with("stamp", seen_rewind.text_at("stamp"))))
     expect game.fates(duke) == List.filled(7, "stands")
@@ -70,7 +70,7 @@ test "a stamp is stale once a time would differ, even if the same tellings would
   with_server(() => {
     Story { game, ada, s40, duke, .. } = Story()
     stamp = game.preview_retraction(duke, [0]).text_at("stamp")
-    game.reveal_to(s40, duke, ada)
+    game.reveal_to(s40, duke, [ada])
     fresh = game.preview_retraction(duke, [0])
     expect fresh.int_at("canceled") == 3 and fresh.int_at("items.0.knows_from") == 40
     expect is_stale(game.retract(duke, [0], stamp))
@@ -85,7 +85,7 @@ test "a stamp fits any action that would do the same, but not one that only look
     expect is_stale(game.retract(duke, [5], four.text_at("stamp")))
 
     twin = game.add_fact("Well")
-    game.reveal_to(s10, twin, ada)
+    game.reveal_to(s10, twin, [ada])
     expect is_stale(game.retract(twin, [0], game.preview_retraction(well, [0]).text_at("stamp")))
 
     stamp = game.preview_retraction(duke, [0]).text_at("stamp")
@@ -103,7 +103,7 @@ test "the other refusals come before a stale stamp's" {
     expect game.retract(unused_id, [0], "nonsense").status() == 404
     expect game.rewind(unused_id, `{"stamp":"nonsense"}`).status() == 404
     for body in [`{"stamp":"nonsense"}`, `{"stamp":5}`] {
-      expect ada.player.client.post("{game.path}/scenes/{s10}/rewind", body).status() == 403
+      expect ada.client.post("{game.path}/scenes/{s10}/rewind", body).status() == 403
     }
   })
 }
@@ -135,7 +135,7 @@ test "a share that races with a stamped action is never canceled unseen" {
     preview = if is_rewind { game.preview_rewind(s10) } else { game.preview_retraction(well, [0]) }
     stamp = preview.text_at("stamp")
     statuses = simulate(only: [], () => tasks.map_index(2, i => match i {
-      0 => game.share(s40, well, ada, bram).status()
+      0 => game.share(s40, well, ada, [bram]).status()
       _ if is_rewind => game.rewind(s10, body_with("stamp", stamp)).status()
       else => game.retract(well, [0], stamp).status()
     }))
@@ -147,15 +147,15 @@ test "a share that races with a stamped action is never canceled unseen" {
 }
 
 // Gail has previewed the rewind of Ada's reveal, and Ada has told Bram since.
-data Overtaken { game: Game, ada: Hero, scene: Text, fact: Text, stale: Text }
+data Overtaken { game: Game, ada: Character, scene: Text, fact: Text, stale: Text }
 
 fn Overtaken.new() -> Overtaken {
   Party { game, ada, bram, secret, dawn, noon, .. } = Party("gail")
-  game.reveal_to(dawn, secret, ada)
+  game.reveal_to(dawn, secret, [ada])
   game.play(noon)
   preview = game.preview_rewind(dawn)
   expect preview.int_at("canceled") == 1
-  expect game.share(noon, secret, ada, bram).status() == 204
+  expect game.share(noon, secret, ada, [bram]).status() == 204
   Overtaken { game, ada, scene: dawn, fact: secret, stale: preview.text_at("stamp") }
 }
 
@@ -198,7 +198,7 @@ test "a rewind and a retraction refuse a query, once the caller is checked" {
     expect game.master.post("{rewind}?stamp={stale}", "").status() == 400
     expect game.master.post("{retraction}?stamp={stale}", `{"numbers":[0]}`).status() == 400
 
-    ann = ada.player.client
+    ann = ada.client
     expect ann.post("{rewind}?stamp={stale}", "").status() == 403
     expect ann.post("{retraction}?stamp={stale}", `{"numbers":[0]}`).status() == 403
     expect ann.post(rewind, body_with("Stamp", stale)).status() == 403
