@@ -98,6 +98,8 @@ pub fn Game.add_scene(self, title: Str, time: Int) -> Text {
   @master.post("{@path}/scenes", body).text_at("id")
 }
 
+pub fn Game.scenes(self) -> Reply { @master.get("{@path}/scenes") }
+
 pub fn Game.correct(self, scene: Str, title: Str, time: Int) -> Reply {
   body = json.object().put("title", title).put("time", time).finish()
   @master.put("{@path}/scenes/{scene}", body)
@@ -114,39 +116,6 @@ pub fn Game.add_fact(self, title: Str) -> Text {
 }
 
 pub const unused_id: Text = "00000000-0000-4000-8000-000000000000"
-
-// Three heroes, a secret that none of them knows, and scenes at 6, 12 and 18. It's now dawn.
-pub data Party {
-  game: Game,
-  bo: Player,
-  cy: Player,
-  ada: Character,
-  bram: Character,
-  cleo: Character,
-  secret: Text,
-  dawn: Text,
-  noon: Text,
-  dusk: Text,
-}
-
-pub fn Party.new(name: Str) -> Party {
-  game = Game(name)
-  dawn = game.add_scene("{name}'s dawn", 6)
-  game.play(dawn)
-  players = ["ann", "bo", "cy"].map(player => game.add_player("{name}-{player}"))
-  Party {
-    game,
-    bo: players[1],
-    cy: players[2],
-    ada: game.add_character("{name}'s Ada", players[0]),
-    bram: game.add_character("{name}'s Bram", players[1]),
-    cleo: game.add_character("{name}'s Cleo", players[2]),
-    secret: game.add_fact("{name}'s secret"),
-    dawn,
-    noon: game.add_scene("{name}'s noon", 12),
-    dusk: game.add_scene("{name}'s dusk", 18),
-  }
-}
 
 pub fn Game.reveal_to(self, scene: Str, fact: Str, to: [Character]) {
   expect @try_reveal(scene, fact, to).status() == 204
@@ -217,9 +186,13 @@ pub fn preview_lines(page: Reply) -> List<Text> {
   })
 }
 
+pub fn Game.history(self, fact: Str) -> Reply {
+  @master.get("{@path}/facts/{fact}/history?limit=200")
+}
+
 // What the history says has become of each of the fact's tellings.
 pub fn Game.fates(self, fact: Str) -> List<Text> {
-  history = @master.get("{@path}/facts/{fact}/history?limit=200")
+  history = @history(fact)
   List.filled_by(history.int_at("items.size"), i => {
     is_rewound = history.json_at("items.{i}.rewound") != "null"
     if history.json_at("items.{i}.retracted") == "null" {
@@ -247,40 +220,4 @@ pub fn Game.known_since(self, character: Character, fact: Str) -> Int? {
   }
 
   none
-}
-
-// Four heroes, whom Ann plays, and scenes at 10, 20, 30 and 40, of which the last is current. Ada
-// knows about the well from 10, and the duke has six tellings.
-pub data Story {
-  game: Game,
-  ada: Character,
-  bram: Character,
-  cleo: Character,
-  dov: Character,
-  s10: Text,
-  s20: Text,
-  s30: Text,
-  s40: Text,
-  duke: Text,
-  well: Text,
-}
-
-pub fn Story.new() -> Story {
-  game = Game("gail")
-  ann = game.add_player("ann")
-  heroes = ["Ada", "Bram", "Cleo", "Dov"].map(name => game.add_character(name, ann))
-  scenes = [10, 20, 30, 40].map(time => game.add_scene("S{time}", time))
-  (ada, bram, cleo, dov) = (heroes[0], heroes[1], heroes[2], heroes[3])
-  (s10, s20, s30, s40) = (scenes[0], scenes[1], scenes[2], scenes[3])
-  (well, duke) = (game.add_fact("Well"), game.add_fact("Duke"))
-  game.play(s40)
-  game.reveal_to(s10, well, [ada])
-
-  game.reveal_to(s10, duke, [ada])           // 0
-  game.reveal_to(s10, duke, [cleo])          // 1
-  game.enter_share(s20, duke, ada, [bram])   // 2
-  game.enter_share(s20, duke, bram, [dov])   // 3
-  game.enter_share(s30, duke, cleo, [bram])  // 4
-  game.enter_share(s40, duke, bram, [dov])   // 5
-  Story { game, ada, bram, cleo, dov, s10, s20, s30, s40, duke, well }
 }

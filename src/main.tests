@@ -4,7 +4,8 @@ import server/access_test { Customer }
 import server/request_search
 import server/scenarios { Reply, TestClient, anonymous }
 import server/two_worlds
-import ./helpers { log_in, Party, sign_up }
+import ./helpers { log_in, sign_up }
+import ./party { Party }
 
 pub fn with_server(scenario: fn()) { scenarios.run(main, scenario) }
 
@@ -26,17 +27,17 @@ test "whatever fails, an acknowledged campaign is kept and a retry doesn't save 
 }
 
 fn set_up_customer(name: Str) -> Customer {
-  Party { game, cy, ada, cleo, secret, dawn, .. } = Party(name)
-  game.reveal_to(dawn, secret, [ada, cleo])
-  expect game.share(dawn, secret, ada, [cleo]).status() == 204
-  expect game.share(dawn, secret, cleo, [ada]).status() == 204
-  expect game.retract(secret, [2, 3]).status() == 200
-  expect game.share(dawn, secret, ada, [cleo]).status() == 204
-  paged = "limit=1&from={secret}.{ada.id}"
-  expect game.master.get("{game.path}/facts/{secret}/retraction-preview?numbers=0&{paged}").status()
+  Party { game, cy, ada, cleo, s10, duke, .. } = Party("{name}-")
+  game.reveal_to(s10, duke, [ada, cleo])
+  expect game.share(s10, duke, ada, [cleo]).status() == 204
+  expect game.share(s10, duke, cleo, [ada]).status() == 204
+  expect game.retract(duke, [2, 3]).status() == 200
+  expect game.share(s10, duke, ada, [cleo]).status() == 204
+  paged = "limit=1&from={duke}.{ada.id}"
+  expect game.master.get("{game.path}/facts/{duke}/retraction-preview?numbers=0&{paged}").status()
     == 200
-  expect game.preview_rewind(dawn, paged).status() == 200
-  spare = log_in(name)
+  expect game.preview_rewind(s10, paged).status() == 200
+  spare = log_in("{name}-gail")
   Customer {
     people: [game.master, ada.client],
     leavers: [

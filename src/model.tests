@@ -2,11 +2,12 @@
 import json { Json }
 import uuid { Uuid }
 import server/scenarios { kill, start }
-import ./helpers { all_pages, counts_by_fact, Party }
+import ./helpers { all_pages, counts_by_fact }
 import ./ids { CharacterId, FactId, SceneId }
 import ./ledger { Choice, Ledger, Telling }
 import ./loss { Loss, Setback }
 import ./main { with_server }
+import ./party { Party }
 
 pub type Who = ada | bram | cleo
 pub type Secret = duke | well
@@ -163,10 +164,10 @@ type Step =
 test "the server agrees with the model" (steps: [Step; 24]) with scenarios {
   set_time_limit(5m)
   with_server(() => {
-    Party { game, ada, bram, cleo, secret: duke, dawn, noon, dusk, .. } = Party("gail")
-    heroes = [ada, bram, cleo]
-    scenes = [dawn, noon, game.add_scene("Lunch", 12), dusk]
-    facts = [duke, game.add_fact("The well is poisoned")]
+    Party { game, ada, bram, cleo, duke, well, .. } = Party()
+    (heroes, facts) = ([ada, bram, cleo], [duke, well])
+    scenes = When.all.map(when => game.add_scene(when.name, when.first_time))
+    game.play(scenes[Int(When.dawn)])
     var model = Model {}, now = When.dawn
 
     for step in steps {
@@ -240,7 +241,7 @@ test "the server agrees with the model" (steps: [Step; 24]) with scenarios {
     }
 
     for secret in Secret.all {
-      history = game.master.get("{game.path}/facts/{facts[Int(secret)]}/history?limit=200")
+      history = game.history(facts[Int(secret)])
       log = model.log.filter(told => told.secret == secret)
       expect game.fates(facts[Int(secret)]) == log.map(told => "{told.fate}")
       for i, told in log {

@@ -2,19 +2,19 @@
 // mustn't learn. That player then tries every route, and has to be sent the same bytes in both.
 import server/scenarios { Reply }
 import server/two_worlds
-import ./helpers { body_with, Party }
+import ./helpers { body_with }
 import ./main { with_server }
+import ./party { Party }
 
 with scenarios
 
-// Ada knows the secret, and Bram knows two rumors, so that his handouts have a second page.
+// Ada knows about the duke, and Bram knows two rumors, so that his handouts have a second page.
 fn expect_hidden_from_bram(secret_step: concurrent fn(Party, Str) -> Reply) {
   two_worlds.run(with_server, worlds => {
-    party = Party("gail")
-    Party { game, ada, bram, cleo, secret, dawn, .. } = party
-    rumor = game.add_fact("A rumor")
-    for fact in [rumor, game.add_fact("Another rumor")] { game.reveal_to(dawn, fact, [bram]) }
-    game.reveal_to(dawn, secret, [ada])
+    party = Party()
+    Party { game, ada, bram, cleo, s10, duke, well: rumor, .. } = party
+    for fact in [rumor, game.add_fact("Another rumor")] { game.reveal_to(s10, fact, [bram]) }
+    game.reveal_to(s10, duke, [ada])
 
     _ = worlds.secretly(
       owner: game.master,
@@ -22,8 +22,8 @@ fn expect_hidden_from_bram(secret_step: concurrent fn(Party, Str) -> Reply) {
       () => secret_step(party, rumor),
     )
 
-    for fact in [secret, rumor] {
-      _ = game.share(dawn, fact, bram, [cleo])
+    for fact in [duke, rumor] {
+      _ = game.share(s10, fact, bram, [cleo])
       _ = bram.client.post("{game.path}/facts/{fact}/retractions", `{"numbers":[1]}`)
     }
 
@@ -31,10 +31,10 @@ fn expect_hidden_from_bram(secret_step: concurrent fn(Party, Str) -> Reply) {
     worlds.also_get([
       "{game.handouts_path(bram)}?limit=1",
       "{game.handouts_path(bram)}?limit=2",
-      "{game.handouts_path(bram)}?scene={party.dusk}",
-      "{game.path}/facts/{secret}/history",
+      "{game.handouts_path(bram)}?scene={party.s30}",
+      "{game.path}/facts/{duke}/history",
       "{game.path}/facts/{rumor}/history",
-      "{game.path}/facts/{secret}/retraction-preview?numbers=1",
+      "{game.path}/facts/{duke}/retraction-preview?numbers=1",
     ])
   })
 }
@@ -48,28 +48,26 @@ test "a player can't tell that a fact was written" {
 
 test "a player can't tell what their character will learn later" {
   set_time_limit(120s)
-  expect_hidden_from_bram((party, _) => party.game.try_reveal(party.dusk, party.secret, [
-    party.bram,
-  ]))
+  expect_hidden_from_bram((party, _) => party.game.try_reveal(party.s30, party.duke, [party.bram]))
 }
 
 test "a player can't tell that others shared a fact" {
   set_time_limit(120s)
-  expect_hidden_from_bram((party, _) => party.game.share(party.dawn, party.secret, party.ada, [
+  expect_hidden_from_bram((party, _) => party.game.share(party.s10, party.duke, party.ada, [
     party.cleo,
   ]))
 }
 
 test "a player can't tell that their listener already knew" {
   set_time_limit(120s)
-  expect_hidden_from_bram((party, rumor) => party.game.try_reveal(party.dawn, rumor, [party.cleo]))
+  expect_hidden_from_bram((party, rumor) => party.game.try_reveal(party.s10, rumor, [party.cleo]))
 }
 
 test "a rewound reveal leaves a player no trace" {
   set_time_limit(120s)
   expect_hidden_from_bram((party, _) => {
     flashback = party.game.add_scene("A flashback", 0)
-    party.game.reveal_to(flashback, party.secret, [party.bram])
+    party.game.reveal_to(flashback, party.duke, [party.bram])
     party.game.rewind(flashback)
   })
 }
@@ -77,12 +75,12 @@ test "a rewound reveal leaves a player no trace" {
 test "a player can't tell that a chain among other characters was rewound" {
   set_time_limit(120s)
   expect_hidden_from_bram((party, rumor) => {
-    Party { game, ada, cleo, secret, dawn, .. } = party
+    Party { game, ada, cleo, s10, duke, .. } = party
     flashback = game.add_scene("A flashback", 0)
-    for fact in [secret, rumor] {
+    for fact in [duke, rumor] {
       game.reveal_to(flashback, fact, [cleo])
-      expect game.share(dawn, fact, cleo, [ada]).status() == 204
-      expect game.share(dawn, fact, ada, [cleo]).status() == 204
+      expect game.share(s10, fact, cleo, [ada]).status() == 204
+      expect game.share(s10, fact, ada, [cleo]).status() == 204
     }
 
     game.rewind(flashback)
@@ -92,7 +90,7 @@ test "a player can't tell that a chain among other characters was rewound" {
 // The rewound source is earlier than Bram's own, at the same time, or later.
 test "a player can't tell that a second source of what they know was rewound" {
   set_time_limit(120s)
-  time = each(0, 6, 12)
+  time = each(0, 10, 20)
   expect_hidden_from_bram((party, rumor) => {
     Party { game, ada, bram, .. } = party
     aside = game.add_scene("An aside", time)
@@ -106,8 +104,8 @@ test "a player can't tell that a second source of what they know was rewound" {
 test "a reveal that was taken back leaves a player no trace" {
   set_time_limit(120s)
   expect_hidden_from_bram((party, _) => {
-    party.game.reveal_to(party.dawn, party.secret, [party.bram])
-    reply = party.game.retract(party.secret, [1])
+    party.game.reveal_to(party.s10, party.duke, [party.bram])
+    reply = party.game.retract(party.duke, [1])
     expect reply.status() == 200
     reply
   })
@@ -116,41 +114,41 @@ test "a reveal that was taken back leaves a player no trace" {
 test "a player can't tell that a scene was corrected, if all that it told is hidden from them" {
   set_time_limit(120s)
   expect_hidden_from_bram((party, rumor) => {
-    Party { game, ada, cleo, secret, dusk, .. } = party
-    game.reveal_to(dusk, rumor, [cleo])
-    game.enter_share(dusk, secret, ada, [cleo])
-    expect game.correct(dusk, "Too soon", 5).status() == 409
-    reply = game.correct(dusk, "The betrayal", 6)
+    Party { game, ada, cleo, s30, duke, .. } = party
+    game.reveal_to(s30, rumor, [cleo])
+    game.enter_share(s30, duke, ada, [cleo])
+    expect game.correct(s30, "Too soon", 9).status() == 409
+    reply = game.correct(s30, "The betrayal", 10)
     expect reply.status() == 200
     reply
   })
 }
 
-// Bram has read the secret and passed it on. He keeps it from noon, by a second source.
+// Bram has read about the duke and passed it on. He keeps it from S20, by a second source.
 test "a player can't tell a telling that was taken back from one that was rewound" {
   set_time_limit(120s)
   two_worlds.run(with_server, worlds => {
-    Party { game, ada, bram, cleo, secret, dawn, noon, .. } = Party("gail")
+    Party { game, ada, bram, cleo, s10, s20, duke, .. } = Party()
     slip = game.add_scene("A slip", 0)
-    game.reveal_to(slip, secret, [bram])
-    game.reveal_to(noon, secret, [bram])
-    expect game.known_since(bram, secret) == 0
-    expect game.share(dawn, secret, bram, [cleo]).status() == 204
+    game.reveal_to(slip, duke, [bram])
+    game.reveal_to(s20, duke, [bram])
+    expect game.known_since(bram, duke) == 0
+    expect game.share(s10, duke, bram, [cleo]).status() == 204
 
     _ = worlds.secretly_either(
       owner: game.master,
       outsiders: [bram.client, cleo.client],
-      () => game.retract(secret, [0]),
+      () => game.retract(duke, [0]),
       () => game.rewind(slip),
     )
 
-    expect game.share(dawn, secret, bram, [ada]).status() == 404
-    game.play(noon)
-    expect [bram, cleo].map(hero => game.known_since(hero, secret)) == [12, none]
-    for hero in [bram, cleo] {
-      _ = hero.client.post("{game.path}/facts/{secret}/retractions", `{"numbers":[0]}`)
+    expect game.share(s10, duke, bram, [ada]).status() == 404
+    game.play(s20)
+    expect [bram, cleo].map(who => game.known_since(who, duke)) == [20, none]
+    for who in [bram, cleo] {
+      _ = who.client.post("{game.path}/facts/{duke}/retractions", `{"numbers":[0]}`)
     }
 
-    worlds.also_get(["{game.path}/facts/{secret}/history"])
+    worlds.also_get(["{game.path}/facts/{duke}/history"])
   })
 }

@@ -1,12 +1,13 @@
 import server/scenarios
-import /src/helpers { column, Game, new_player, preview_lines, Story, unused_id }
+import /src/helpers { column, Game, new_player, preview_lines, unused_id }
 import /src/main { with_server }
+import /src/party { Party }
 
 with scenarios
 
 test "a retraction's preview lists whose times would change, and changes nothing" {
   with_server(() => {
-    Story { game, ada, s10, duke, .. } = Story()
+    Party { game, ada, s10, duke, .. } = Party.after_gossip()
     preview = game.preview_retraction(duke, [0])
     expect preview.int_at("canceled") == 3 and preview.json_at("next") == "null"
     expect preview_lines(preview)
@@ -22,7 +23,7 @@ test "a retraction's preview lists whose times would change, and changes nothing
 
 test "someone who keeps their time from another source isn't listed" {
   with_server(() => {
-    Story { game, bram, s20, duke, .. } = Story()
+    Party { game, bram, s20, duke, .. } = Party.after_gossip()
     later = game.preview_retraction(duke, [4])
     expect later.int_at("canceled") == 1 and preview_lines(later).is_empty()
 
@@ -34,7 +35,7 @@ test "someone who keeps their time from another source isn't listed" {
 
 test "a rewind's preview comes in pages, which each have the whole count and stamp" {
   with_server(() => {
-    Story { game, s10, s20, duke, .. } = Story()
+    Party { game, s10, s20, duke, .. } = Party.after_gossip()
     harmless = game.preview_rewind(s20)
     expect harmless.int_at("canceled") == 0 and preview_lines(harmless).is_empty()
 
@@ -89,7 +90,7 @@ test "a preview has the order of the lists of facts and characters, even among e
 
 test "play between two pages changes the stamp, but skips and repeats no line" {
   with_server(() => {
-    Story { game, ada, cleo, s10, duke, .. } = Story()
+    Party { game, ada, cleo, s10, duke, .. } = Party.after_gossip()
     first = game.preview_rewind(s10, "limit=2")
 
     // Ada's line goes, and so do Bram's and Cleo's, at which the cursor points.
@@ -103,7 +104,7 @@ test "play between two pages changes the stamp, but skips and repeats no line" {
 
 test "a preview refuses what its action would" {
   with_server(() => {
-    Story { game, duke, .. } = Story()
+    Party { game, duke, .. } = Party.after_gossip()
     expect game.retract(duke, [4]).status() == 200
     refused: List<List<Int>> = [[0, 4], [0, 6], [4, 6], [-1], [], List.filled(501, 0)]
     for fact in [duke, unused_id] {
@@ -127,7 +128,7 @@ test "a preview refuses what its action would" {
 
 test "anyone but the game master is refused a preview as they are a history" {
   with_server(() => {
-    Story { game, ada, s10, duke, .. } = Story()
+    Party { game, ada, s10, duke, .. } = Party.after_gossip()
     for (client, status) in [(ada.client, 403), (new_player("eve").client, 404)] {
       usual = client.get("{game.path}/facts/{duke}/history")
       paths = [s10, unused_id].map(scene => "scenes/{scene}/rewind-preview")

@@ -1,14 +1,14 @@
 import tasks
 import server/scenarios { kill, start }
-import /src/helpers { counts_by_fact, new_player, Story, unused_id }
+import /src/helpers { counts_by_fact, new_player, unused_id }
 import /src/main { with_server }
+import /src/party { Party }
 
 with scenarios
 
 test "taking back a reveal cancels what depended on it, and that outlasts a crash" {
   with_server(() => {
-    story = Story()
-    Story { game, ada, bram, cleo, dov, s30, s40, duke, well, .. } = story
+    Party { game, ada, bram, cleo, dov, s30, s40, duke, well, .. } = Party.after_gossip()
     expect game.retract(duke, [0]).body == `{"canceled":3}`
 
     for _ in 0..2 {
@@ -29,37 +29,37 @@ test "taking back a reveal cancels what depended on it, and that outlasts a cras
 
 test "the history says when a telling was taken back" {
   with_server(() => {
-    Story { game, duke, .. } = Story()
+    Party { game, duke, .. } = Party.after_gossip()
     scenarios.wait(1h)
     expect game.retract(duke, [5]).status() == 200
-    history = game.master.get("{game.path}/facts/{duke}/history")
+    history = game.history(duke)
     expect history.text_at("items.5.retracted.at").starts_with("2027-03-01T10:0")
   })
 }
 
 test "a circle doesn't keep itself standing, and a repeated number counts once" {
   with_server(() => {
-    Story { game, ada, bram, cleo, dov, s20, duke, .. } = Story()
+    Party { game, ada, bram, cleo, dov, s20, duke, .. } = Party.after_gossip()
     game.enter_share(s20, duke, dov, [bram])
     expect game.retract(duke, [2, 4, 2]).int_at("canceled") == 5
     expect game.fates(duke)
       == ["stands", "stands", "chosen", "dependent", "chosen", "dependent", "dependent"]
-    expect [ada, bram, cleo, dov].map(hero => game.known_since(hero, duke)) == [10, none, 10, none]
+    expect [ada, bram, cleo, dov].map(who => game.known_since(who, duke)) == [10, none, 10, none]
   })
 }
 
 test "the game master can take back a share that a player entered" {
   with_server(() => {
-    Story { game, ada, dov, s40, well, .. } = Story()
+    Party { game, ada, dov, s40, well, .. } = Party.after_gossip()
     expect game.share(s40, well, ada, [dov]).status() == 204
     expect game.retract(well, [1]).int_at("canceled") == 1
-    expect [ada, dov].map(hero => game.known_since(hero, well)) == [10, none]
+    expect [ada, dov].map(who => game.known_since(who, well)) == [10, none]
   })
 }
 
 test "one bad number refuses the whole retraction" {
   with_server(() => {
-    Story { game, s10, duke, well, .. } = Story()
+    Party { game, s10, duke, well, .. } = Party.after_gossip()
     expect game.retract(duke, [4]).status() == 200
     refusals: List<(List<Int>, Int, Text)> = [
       ([0, 4], 409, "already_canceled"),
@@ -91,7 +91,7 @@ test "one bad number refuses the whole retraction" {
 
 test "anyone but the game master is refused a retraction as they are a history" {
   with_server(() => {
-    Story { game, ada, duke, .. } = Story()
+    Party { game, ada, duke, .. } = Party.after_gossip()
     for (client, status) in [(ada.client, 403), (new_player("eve").client, 404)] {
       usual = client.get("{game.path}/facts/{duke}/history")
       for fact in [duke, unused_id] {
@@ -106,27 +106,26 @@ test "anyone but the game master is refused a retraction as they are a history" 
 
 test "a later rewind leaves what was taken back as it was, and nothing brings it back" {
   with_server(() => {
-    Story { game, ada, bram, s10, duke, well, .. } = Story()
+    Party { game, ada, bram, s10, duke, well, .. } = Party.after_gossip()
     expect game.retract(duke, [0]).status() == 200
-    path = "{game.path}/facts/{duke}/history"
-    before = game.master.get(path)
+    before = game.history(duke)
 
     scenarios.wait(1m)
     expect counts_by_fact(game.rewind(s10)) == [(copy duke, 3), (copy well, 1)].sorted()
     expect game.fates(duke) == ["chosen", "rewound", "dependent", "dependent", "rewound", "rewound"]
-    after = game.master.get(path)
+    after = game.history(duke)
     for i in [0, 2, 3] {
       expect after.json_at("items.{i}") == before.json_at("items.{i}")
     }
 
     game.reveal_to(s10, duke, [ada])
-    expect [ada, bram].map(hero => game.known_since(hero, duke)) == [10, none]
+    expect [ada, bram].map(who => game.known_since(who, duke)) == [10, none]
   })
 }
 
 test "shares and a second retraction that race with a retraction don't outlive it" {
   with_server(() => {
-    Story { game, ada, bram, dov, s40, well, .. } = Story()
+    Party { game, ada, bram, dov, s40, well, .. } = Party.after_gossip()
     statuses = simulate(only: [], () => tasks.map_index(4, i => match i {
       0 => game.share(s40, well, ada, [bram]).status()
       1 => game.share(s40, well, bram, [dov]).status()
@@ -135,13 +134,13 @@ test "shares and a second retraction that race with a retraction don't outlive i
 
     expect statuses[..2] is [204, 204] | [204, 404] | [404, 404]
     expect statuses[2..].sorted() == [200, 409]
-    expect [ada, bram, dov].all(hero => game.known_since(hero, well) is none)
+    expect [ada, bram, dov].all(who => game.known_since(who, well) is none)
   })
 }
 
 test "whatever fails, a retraction is all or nothing, and is kept if it was acknowledged" {
   with_server(() => {
-    Story { game, duke, .. } = Story()
+    Party { game, duke, .. } = Party.after_gossip()
     reply = simulate(() => game.retract(duke, [0, 5]))
     fates = game.fates(duke)
     expect fates == ["chosen", "stands", "dependent", "dependent", "stands", "chosen"]

@@ -3,8 +3,9 @@ import gzip
 import json
 import tasks
 import server/scenarios { Reply, kill, start }
-import /src/helpers { body_with, counts_by_fact, Game, Character, Party, Story, unused_id }
+import /src/helpers { body_with, counts_by_fact, unused_id }
 import /src/main { with_server }
+import /src/party { Party }
 
 with scenarios
 
@@ -14,7 +15,7 @@ fn is_stale(reply: Reply) -> Bool {
 
 test "a rewind goes ahead with its preview's stamp, and with no other" {
   with_server(() => {
-    Story { game, s10, s20, duke, well, .. } = Story()
+    Party { game, s10, s20, duke, well, .. } = Party.after_gossip()
     stamp = game.preview_rewind(s10).text_at("stamp")
     for wrong in ["nonsense", "", game.preview_rewind(s20).text_at("stamp")] {
       expect is_stale(game.rewind(s10, body_with("stamp", wrong)))
@@ -29,7 +30,7 @@ test "a rewind goes ahead with its preview's stamp, and with no other" {
 
 test "a stamp outlasts a restart, and play that makes no difference to it" {
   with_server(() => {
-    Story { game, bram, cleo, s20, s40, duke, well, .. } = Story()
+    Party { game, bram, cleo, s20, s40, duke, well, .. } = Party.after_gossip()
     stamp = game.preview_retraction(duke, [0]).text_at("stamp")
     game.reveal_to(s20, well, [bram])
     game.reveal_to(s40, duke, [cleo])
@@ -41,7 +42,7 @@ test "a stamp outlasts a restart, and play that makes no difference to it" {
 
 test "a stamp outlasts a change that only reorders the ledger, and a new character and fact" {
   with_server(() => {
-    Story { game, dov, s10, s40, duke, .. } = Story()
+    Party { game, dov, s10, s40, duke, .. } = Party.after_gossip()
     stamp = game.preview_rewind(s10).text_at("stamp")
     game.reveal_to(s40, duke, [dov])
     expect game.retract(duke, [6]).int_at("canceled") == 1
@@ -53,7 +54,7 @@ test "a stamp outlasts a change that only reorders the ledger, and a new charact
 
 test "a stamp is stale once another telling would go, even if nobody else would forget" {
   with_server(() => {
-    Story { game, ada, cleo, s10, s40, duke, .. } = Story()
+    Party { game, ada, cleo, s10, s40, duke, .. } = Party.after_gossip()
     (seen, seen_rewind) = (game.preview_retraction(duke, [0]), game.preview_rewind(s10))
     expect game.share(s40, duke, ada, [cleo]).status() == 204
     expect is_stale(game.retract(duke, [0], seen.text_at("stamp")))
@@ -68,7 +69,7 @@ test "a stamp is stale once another telling would go, even if nobody else would 
 
 test "a stamp is stale once a time would differ, even if the same tellings would go" {
   with_server(() => {
-    Story { game, ada, s40, duke, .. } = Story()
+    Party { game, ada, s40, duke, .. } = Party.after_gossip()
     stamp = game.preview_retraction(duke, [0]).text_at("stamp")
     game.reveal_to(s40, duke, [ada])
     fresh = game.preview_retraction(duke, [0])
@@ -79,7 +80,7 @@ test "a stamp is stale once a time would differ, even if the same tellings would
 
 test "a stamp fits any action that would do the same, but not one that only looks alike" {
   with_server(() => {
-    Story { game, ada, s10, duke, well, .. } = Story()
+    Party { game, ada, s10, duke, well, .. } = Party.after_gossip()
     (four, five) = (game.preview_retraction(duke, [4]), game.preview_retraction(duke, [5]))
     expect four.json_at("items") == five.json_at("items") and five.int_at("canceled") == 1
     expect is_stale(game.retract(duke, [5], four.text_at("stamp")))
@@ -95,7 +96,7 @@ test "a stamp fits any action that would do the same, but not one that only look
 
 test "the other refusals come before a stale stamp's" {
   with_server(() => {
-    Story { game, ada, s10, duke, .. } = Story()
+    Party { game, ada, s10, duke, .. } = Party.after_gossip()
     expect game.retract(duke, [4]).status() == 200
     expect game.retract(duke, [0, 4], "nonsense").text_at("error") == "already_canceled"
     expect game.retract(duke, [6], "nonsense").text_at("error") == "unknown_telling"
@@ -110,7 +111,7 @@ test "the other refusals come before a stale stamp's" {
 
 test "a rewind needs no stamp, but ignores nothing that it's sent" {
   with_server(() => {
-    Story { game, s10, s20, duke, .. } = Story()
+    Party { game, s10, s20, duke, .. } = Party.after_gossip()
     for body in ["", `{}`, `{"stamp":null}`] {
       expect game.rewind(s20, body).body == `{"canceled":[]}`
     }
@@ -130,7 +131,7 @@ test "a rewind needs no stamp, but ignores nothing that it's sent" {
 
 test "a share that races with a stamped action is never canceled unseen" {
   with_server(() => {
-    Story { game, ada, bram, s10, s40, well, .. } = Story()
+    Party { game, ada, bram, s10, s40, well, .. } = Party.after_gossip()
     is_rewind = each(false, true)
     preview = if is_rewind { game.preview_rewind(s10) } else { game.preview_retraction(well, [0]) }
     stamp = preview.text_at("stamp")
@@ -146,24 +147,24 @@ test "a share that races with a stamped action is never canceled unseen" {
   })
 }
 
-// Gail has previewed the rewind of Ada's reveal, and Ada has told Bram since.
-data Overtaken { game: Game, ada: Character, scene: Text, fact: Text, stale: Text }
-
-fn Overtaken.new() -> Overtaken {
-  Party { game, ada, bram, secret, dawn, noon, .. } = Party("gail")
-  game.reveal_to(dawn, secret, [ada])
-  game.play(noon)
-  preview = game.preview_rewind(dawn)
+// Gail has previewed the rewind of Ada's reveal, and Ada has told Bram since. Returns the party,
+// and that preview's stamp.
+fn overtake_preview() -> (Party, Text) {
+  party = Party()
+  Party { game, ada, bram, s10, s20, duke, .. } = party
+  game.reveal_to(s10, duke, [ada])
+  game.play(s20)
+  preview = game.preview_rewind(s10)
   expect preview.int_at("canceled") == 1
-  expect game.share(noon, secret, ada, [bram]).status() == 204
-  Overtaken { game, ada, scene: dawn, fact: secret, stale: preview.text_at("stamp") }
+  expect game.share(s20, duke, ada, [bram]).status() == 204
+  (party, preview.text_at("stamp"))
 }
 
-fn Overtaken.rewind_path(self) -> Text { "{@game.path}/scenes/{@scene}/rewind" }
+fn Party.rewind_path(self) -> Text { "{@game.path}/scenes/{@s10}/rewind" }
 
-fn Overtaken.retraction_path(self) -> Text { "{@game.path}/facts/{@fact}/retractions" }
+fn Party.retraction_path(self) -> Text { "{@game.path}/facts/{@duke}/retractions" }
 
-fn Overtaken.is_untouched(self) -> Bool { @game.fates(@fact) == ["stands", "stands"] }
+fn Party.is_untouched(self) -> Bool { @game.fates(@duke) == ["stands", "stands"] }
 
 fn utf16(text: Str) -> List<u8> {
   var bytes: List<u8> = [0xff, 0xfe]
@@ -173,28 +174,28 @@ fn utf16(text: Str) -> List<u8> {
 
 test "a rewind refuses a body that isn't just a stamp in plain JSON" {
   with_server(() => {
-    story = Overtaken()
-    Overtaken { game, scene, stale, .. } = story
+    (party, stale) = overtake_preview()
+    Party { game, s10, .. } = party
     plain = body_with("stamp", stale)
     with_note = json.object().put("stamp", stale).put("note", "oops").finish()
     for body in [body_with("Stamp", stale), with_note, "[{plain}]", json.quote(plain), stale] {
-      expect game.rewind(scene, body).status() == 400
+      expect game.rewind(s10, body).status() == 400
     }
 
-    path = story.rewind_path()
+    path = party.rewind_path()
     expect game.master.call_with_bytes("POST", path, utf16(plain)).status() == 400
     zipping = game.master.with_header("content-encoding", "gzip")
     expect zipping.call_with_bytes("POST", path, gzip.compress(plain)).status() == 415
-    expect is_stale(game.rewind(scene, plain))
-    expect story.is_untouched()
+    expect is_stale(game.rewind(s10, plain))
+    expect party.is_untouched()
   })
 }
 
 test "a rewind and a retraction refuse a query, once the caller is checked" {
   with_server(() => {
-    story = Overtaken()
-    Overtaken { game, ada, stale, .. } = story
-    (rewind, retraction) = (story.rewind_path(), story.retraction_path())
+    (party, stale) = overtake_preview()
+    Party { game, ada, .. } = party
+    (rewind, retraction) = (party.rewind_path(), party.retraction_path())
     expect game.master.post("{rewind}?stamp={stale}", "").status() == 400
     expect game.master.post("{retraction}?stamp={stale}", `{"numbers":[0]}`).status() == 400
 
@@ -202,16 +203,16 @@ test "a rewind and a retraction refuse a query, once the caller is checked" {
     expect ann.post("{rewind}?stamp={stale}", "").status() == 403
     expect ann.post("{retraction}?stamp={stale}", `{"numbers":[0]}`).status() == 403
     expect ann.post(rewind, body_with("Stamp", stale)).status() == 403
-    expect story.is_untouched()
+    expect party.is_untouched()
   })
 }
 
 test "a rewind goes ahead with no stamp, or with a new one" {
   with_server(() => {
-    Overtaken { game, scene, fact, .. } = Overtaken()
-    fresh = body_with("stamp", game.preview_rewind(scene).text_at("stamp"))
+    Party { game, s10, duke, .. } = Party.after_one_share()
+    fresh = body_with("stamp", game.preview_rewind(s10).text_at("stamp"))
     body = each("", `{}`, `{"stamp":null}`, fresh)
-    expect counts_by_fact(game.rewind(scene, body)) == [(copy fact, 2)]
+    expect counts_by_fact(game.rewind(s10, body)) == [(copy duke, 2)]
   })
 }
 
@@ -237,21 +238,21 @@ fn FieldName.spelling(self) -> Text {
   }
 }
 
-fn Overtaken.value(self, action: Action, value: FieldValue) -> Text {
+fn Party.value(self, stale: Str, action: Action, value: FieldValue) -> Text {
   match value {
     :null => "null"
-    :stale => json.quote(@stale)
+    :stale => json.quote(stale)
     :number => "5"
-    :nested => body_with("stamp", @stale)
-    :fresh if action is :rewind => @game.preview_rewind(@scene).json_at("stamp")
-    :fresh => @game.preview_retraction(@fact, [0]).json_at("stamp")
+    :nested => body_with("stamp", stale)
+    :fresh if action is :rewind => @game.preview_rewind(@s10).json_at("stamp")
+    :fresh => @game.preview_retraction(@duke, [0]).json_at("stamp")
   }
 }
 
-fn Overtaken.send(self, action: Action, attempt: Attempt) -> Reply {
+fn Party.send(self, stale: Str, action: Action, attempt: Attempt) -> Reply {
   var members = attempt.fields
     .filter_map(field => field)
-    .map(((name, value)) => "{json.quote(name.spelling())}:{@value(action, value)}")
+    .map(((name, value)) => "{json.quote(name.spelling())}:{@value(stale, action, value)}")
   if action is :retraction { members.push(`"numbers":[0]`) }
   object = "\{{members.join(",")}}"
   text = match attempt.layout else :object {
@@ -264,7 +265,7 @@ fn Overtaken.send(self, action: Action, attempt: Attempt) -> Reply {
 
   var path = if action is :rewind { @rewind_path() } else { @retraction_path() }
   if attempt.query is some((name, value)) {
-    path.add("?{name.spelling().percent_encode()}={@value(action, value).percent_encode()}")
+    path.add("?{name.spelling().percent_encode()}={@value(stale, action, value).percent_encode()}")
   }
 
   match attempt.encoding else :utf8 {
@@ -293,13 +294,13 @@ test "a rewind or a retraction goes ahead only on a request that it wholly under
   attempts: [Attempt; 12],
 ) {
   with_server(() => {
-    story = Overtaken()
+    (party, stale) = overtake_preview()
 
     // The first that goes ahead ends the story, so those come last.
     for attempt in attempts.sorted_by(attempt => attempt.right_status() == 200) {
       status = attempt.right_status()
-      expect story.send(action, attempt).status() == status
-      expect story.is_untouched() == (status != 200)
+      expect party.send(stale, action, attempt).status() == status
+      expect party.is_untouched() == (status != 200)
       if status == 200 { break }
     }
   })
