@@ -1,6 +1,7 @@
 import server/scenarios { kill, set_disk_fault, start }
-import ./helpers { Game }
+import ./helpers { body_with, counts_by_fact, Game }
 import ./main { with_server }
+import ./party { Party }
 
 test "a large change waits only if a compaction is due, and it would pass twice the limit" {
   var backlog = Backlog()
@@ -26,6 +27,32 @@ fn add_crowded_scene(game: Game) -> Text {
   }
 
   scene
+}
+
+test "a large change is refused just as a small one is" with scenarios {
+  set_time_limit(5m)
+  with_server(() => {
+    Party { game, ann, s10, .. } = Party.after_one_share()
+    crowd = game.add_extras(450)
+    for i in 0..10 { game.reveal_to(s10, game.add_fact("Rumor {i}"), crowd) }
+
+    path = "{game.path}/scenes/{s10}/rewind"
+    by_player = ann.client.post(path, "")
+    expect by_player.status() == 403 and by_player.text_at("error") == "game_master_only"
+    expect game.master.post("{path}?stamp=x", "").status() == 400
+    stale = game.rewind(s10, `{"stamp":"x"}`)
+    expect stale.status() == 409 and stale.text_at("error") == "stale_preview"
+
+    scenes = game.scenes().body
+    moved = game.correct(s10, "Later", 21)
+    expect moved.status() == 409 and moved.text_at("error") == "share_without_source"
+    expect game.scenes().body == scenes
+
+    preview = game.preview_rewind(s10)
+    expect preview.int_at("canceled") == 4_502
+    rewound = game.rewind(s10, body_with("stamp", preview.text_at("stamp")))
+    expect counts_by_fact(rewound).sum(((_, count)) => count) == 4_502
+  })
 }
 
 test "a small change doesn't wait behind large ones, which give up if their turn is too late"

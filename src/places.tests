@@ -1,8 +1,9 @@
 // Who holds one of a campaign's 25 places, as people come and go on the running server.
 import tasks
 import server/scenarios { kill, start }
-import ./helpers { Game, new_player, Player }
+import ./helpers { column, Game, new_player, Player }
 import ./main { with_server }
+import ./party { Party }
 
 with scenarios
 
@@ -97,6 +98,23 @@ test "dismissing a player who has just left withdraws the invitation, and keeps 
     expect game.join(ann, game.invitation()) == 204
     expect game.assign(ada, ann) == 204
     expect [1, 2].map(_ => game.share(scene, fact, ada, [bram]).status()) == [204, 409]
+  })
+}
+
+test "a player who has left can be dismissed again and again, and their shares stand" {
+  with_server(() => {
+    Party { game, ann, ada, bram, duke, .. } = Party.after_one_share()
+    bob = new_player("bob")
+    expect game.leave(ann) == 204
+    for _ in 0..2 {
+      invitation = game.invitation()
+      expect game.dismiss(ann) == 204
+      expect game.join(bob, invitation) == 404
+    }
+
+    expect game.fates(duke) == ["stands", "stands"]
+    handouts = game.master.get(game.handouts_path(bram))
+    expect column(handouts, "title") == ["Duke"] and column(handouts, "told_by") == [ada.id]
   })
 }
 

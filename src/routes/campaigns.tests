@@ -30,6 +30,26 @@ test "joining takes the game master's latest invitation" {
   })
 }
 
+test "an invitation changes nothing for someone who's already in" {
+  with_server(() => {
+    game = Game("gail")
+    ann = game.add_player("ann")
+    (ada, scene) = (game.add_character("Ada", ann), game.add_scene("S10", 10))
+    game.play(scene)
+    game.reveal_to(scene, game.add_fact("Duke"), [ada])
+
+    invitation = game.invitation()
+    for client in [game.master, ann.client] {
+      expect client.post("{game.path}/players", invitation).status() == 204
+    }
+
+    campaign = game.master.get(game.path)
+    expect column(campaign, "name", list: "people") == ["ann", "gail"]
+    expect column(campaign, "role", list: "people") == ["player", "game_master"]
+    expect column(game.handouts(ada), "title") == ["Duke"]
+  })
+}
+
 test "a player can leave or be dismissed, and once dismissed needs a new invitation" {
   with_server(() => {
     game = Game("gail")

@@ -1,5 +1,5 @@
 import server/scenarios
-import /src/helpers { body_with, Game }
+import /src/helpers { body_with, column, Game }
 import /src/main { with_server }
 
 with scenarios
@@ -14,6 +14,23 @@ test "characters are listed by name, a page at a time" {
     expect first.text_at("items.0.name") == "Ada" and first.text_at("items.1.name") == "Bram"
     last = ann.get("{game.path}/characters?from={first.text_at("next")}")
     expect last.text_at("items.0.name") == "Cleo" and last.json_at("next") == "null"
+  })
+}
+
+test "a page has 50 items, unless a limit of 1 to 200 is asked for" {
+  with_server(() => {
+    game = Game("gail")
+    for name in ["Ada", "Bram"] { _ = game.add_character(name) }
+    for i in 0..49 { _ = game.add_character("x{i.zero_pad(2)}") }
+
+    path = "{game.path}/characters"
+    first = game.master.get(path)
+    expect first.int_at("items.size") == 50
+    last = game.master.get("{path}?from={first.text_at("next")}")
+    expect column(last, "name") == ["x48"] and last.json_at("next") == "null"
+    for (limit, status) in [(0, 400), (201, 400), (200, 200)] {
+      expect game.master.get("{path}?limit={limit}").status() == status
+    }
   })
 }
 

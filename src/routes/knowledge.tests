@@ -106,6 +106,19 @@ test "a reveal that's refused tells nobody" {
   })
 }
 
+test "a fact needs no text, but a reveal or a share needs a listener" {
+  with_server(() => {
+    Party { game, ada, s10, s20, duke, .. } = Party.after_one_share()
+    written = game.master.post("{game.path}/facts", `{"title":"Well"}`)
+    expect written.text_at("text") == ""
+
+    well = written.text_at("id")
+    expect game.try_reveal(s10, well, []).status() == 400
+    expect game.fates(well).is_empty()
+    expect game.share(s20, duke, ada, []).status() == 400
+  })
+}
+
 test "a fact can be shared from the story time that it was learned, and no sooner" {
   with_server(() => {
     Party { game, ada, bram, s10, s20, duke, .. } = Party()

@@ -89,6 +89,25 @@ test "one bad number refuses the whole retraction" {
   })
 }
 
+test "a number that doesn't fit in 64 bits makes a retraction or its preview malformed" {
+  with_server(() => {
+    Party { game, duke, .. } = Party.after_one_share()
+    path = "{game.path}/facts/{duke}"
+    for (number, code) in [
+      ("9223372036854775807", "unknown_telling"),
+      ("9223372036854775808", "bad_request"),
+    ] {
+      real = game.master.post("{path}/retractions", `{"numbers":[` + number + `]}`)
+      preview = game.master.get("{path}/retraction-preview?numbers={number}")
+      for reply in [real, preview] {
+        expect reply.status() == 400 and reply.text_at("error") == code
+      }
+    }
+
+    expect game.fates(duke) == ["stands", "stands"]
+  })
+}
+
 test "anyone but the game master is refused a retraction as they are a history" {
   with_server(() => {
     Party { game, ada, duke, .. } = Party.after_gossip()

@@ -207,6 +207,17 @@ test "a rewind and a retraction refuse a query, once the caller is checked" {
   })
 }
 
+test "a question mark with nothing after it isn't a query" {
+  with_server(() => {
+    party = Party.after_one_share()
+    Party { game, duke, .. } = party
+    retracted = game.master.post("{party.retraction_path()}?", `{"numbers":[1]}`)
+    expect retracted.status() == 200 and retracted.int_at("canceled") == 1
+    rewound = game.master.post("{party.rewind_path()}?", "")
+    expect rewound.status() == 200 and counts_by_fact(rewound) == [(copy duke, 1)]
+  })
+}
+
 test "a rewind goes ahead with no stamp, or with a new one" {
   with_server(() => {
     Party { game, s10, duke, .. } = Party.after_one_share()
