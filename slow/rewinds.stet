@@ -2,7 +2,7 @@
 // a few minutes, so the gate runs the shorter test/disk.stet. README.md says how to run it.
 import exec
 import json { Json }
-import ../test/game { Game, Made, run_watching_disk, sign_up, start }
+import ../test/game { Game, run_watching_disk, sign_up, start }
 
 data Rewind { scene: Text }
 data Line { rewound: Rewind? }
@@ -23,10 +23,8 @@ fn count_rewound(game: Game, fact: Str) -> Int {
 fn main() {
   var server = start()
   for clients in [1, 4] {
-    master = sign_up("gail{clients}")
-    game = Game { master, id: master.api.post_json<Made>("/campaigns", `{"name":"Ravenmoor"}`).id }
-    ada = game.add("characters", `{"name":"Ada"}`)
-    (facts, scenes) = game.reveal_throughout(12, 2_000, [ada])
+    game = Game(sign_up("gail{clients}"), characters: 1)
+    (facts, scenes) = game.reveal_throughout(12, 2_000, game.cast)
     run_watching_disk(scenes.size, clients, i => {
       if game.rewind(scenes[i]) != 12 { panic("a rewind didn't cancel 12 tellings") }
     })

@@ -15,7 +15,7 @@ fn main() {
   server = start()
   master = sign_up("gail")
   for shape in Shape.all {
-    game = Game(master, [])
+    game = Game(master, characters: 500)
     (facts, scenes) =
       game.reveal_throughout(shape.facts, shape.scenes, game.cast[..shape.listeners])
     run_watching_disk(100, shape.clients, i => game.move_scene(scenes[i % scenes.size], -1 - i))

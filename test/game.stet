@@ -7,10 +7,8 @@ import settings
 import tasks
 import web
 
-pub const characters = 500
-
 data Joined is Json { id: Text, token: Text }
-pub data Made is Json { id: Text }
+data Made is Json { id: Text }
 data Invitation is Json { code: Text }
 pub data Told is Json { fact: Text, from: Text?, to: List<Text> }
 data Undone { tellings: Int }
@@ -20,7 +18,7 @@ pub data Previewed is Json { items: List<json.RawJson>, canceled: Int, stamp: Te
 pub data Page is Json { items: List<json.RawJson>, next: Text? }
 
 pub data Person { id: Text, api: web.Client }
-pub data Game { master: Person, id: Text, cast: List<Text> = [] }
+pub data Game { master: Person, id: Text, cast: List<Text> }
 
 // Starts the server, and waits until it says that it's ready.
 pub fn start(variables: List<exec.EnvVar> = []) -> exec.Child {
@@ -40,20 +38,36 @@ pub fn sign_up(name: Str) -> Person {
   Person { id: joined.id, api }
 }
 
-pub fn Game.new(master: Person, party: [Person]) -> Game {
+// Starts a campaign with those players, and a cast of that many characters.
+pub fn Game.new(master: Person, party: [Person] = [], characters: Size = 0) -> Game {
   id = master.api.post_json<Made>("/campaigns", `{"name":"Ravenmoor"}`).id
   invitation = master.api.post_json<Invitation>("/campaigns/{id}/invitation", `{}`)
   for player in party {
     _ = player.api.post("/campaigns/{id}/players", :json(json.encode(invitation)))
   }
 
-  var game = Game { master, id }
+  var game = Game { master, id, cast: [] }
   for _ in 0..characters { game.cast.push(game.add("characters", `{"name":"Extra"}`)) }
   game
 }
 
 pub fn Game.add(self, kind: Str, body: Text) -> Text {
   @master.api.post_json<Made>("/campaigns/{@id}/{kind}", body).id
+}
+
+// This and the next may be refused, and return the status.
+pub fn Game.try_add(self, kind: Str, body: Text) -> Int {
+  @master.status_of("/campaigns/{@id}/{kind}", body)
+}
+
+pub fn Game.try_reveal(self, scene: Str, told: Told) -> Int {
+  @master.status_of("/campaigns/{@id}/scenes/{scene}/reveals", json.encode(told))
+}
+
+fn Person.status_of(self, path: Url, body: Text) -> Int {
+  sent = @api.send(path, web.Request { method: "POST", body: :json(body) })
+  :response(reply) = sent else panic("a request got no reply")
+  reply.status
 }
 
 pub fn Game.play_new_scene(self) -> Text {

@@ -5,20 +5,21 @@ import exec
 import json { Json }
 import unix
 import web
-import ./game { characters, check_disk_use, Game, Made, Person, Previewed, sign_up, start, Told }
+import ./game { check_disk_use, Game, Person, Previewed, sign_up, start, Told }
 
 const players = 25
+const characters = 500
 const scenes = 5_000
 const facts = 2_000
 const word_allowance = 25_000_000
-const player_allowance = 3_000
-const master_allowance = 25_000
+const player_quota = 3_000
+const master_quota = 25_000
 const player_per_fact = 250
 const master_per_fact = 2_000
 const earliest_time = -999_999_999_999_999
 const full_ledger = master_per_fact + players * player_per_fact
-const reveals_per_fact = master_allowance / facts
-const shares_per_fact = players * player_allowance / facts
+const reveals_per_fact = master_quota / facts
+const shares_per_fact = players * player_quota / facts
 
 data Setback { knew_from: Int }
 data Setbacks is Json { items: List<Setback> }
@@ -42,13 +43,11 @@ fn measure(what: Str, expected: Int, work: fn() -> Int fails error.Error) {
 
 // Writes facts with this text in a new campaign, until one is refused. Returns the status.
 fn write_until_refused(master: Person, text: Str) -> Int {
-  id = master.api.post_json<Made>("/campaigns", `{"name":"Ravenmoor"}`).id
+  game = Game(master)
   body = json.object().put("title", "Bats").put("text", text).finish()
-  request = web.Request { method: "POST", body: :json(body) }
   loop {
-    sent = master.api.send("/campaigns/{id}/facts", request)
-    :response(reply) = sent else panic("a fact got no reply")
-    if reply.status != 201 { return reply.status }
+    status = game.try_add("facts", body)
+    if status != 201 { return status }
   }
 }
 
@@ -59,7 +58,7 @@ fn one_wordy_stranger() {
     exec.EnvVar { name: "DATA", value: "small" },
   ])
 
-  (game, stranger) = (Game(sign_up("hal"), []), sign_up("mal"))
+  (game, stranger) = (Game(sign_up("hal"), [], characters), sign_up("mal"))
   for count in [10_000, 10_000, 10_000, 1] {
     status = write_until_refused(stranger, "🦇".repeat(count))
     if status != 409 {
@@ -79,12 +78,10 @@ fn one_busy_fact(game: Game) {
   scene = game.play_new_scene()
   for (times, count) in [(49, characters - 1), (characters - 1, 1)] {
     told = Told { fact, from: none, to: copy game.cast[..count] }
-    request = web.Request { method: "POST", body: :json(json.encode(told)) }
     for _ in 0..times {
-      sent = game.master.api.send("/campaigns/{game.id}/scenes/{scene}/reveals", request)
-      :response(reply) = sent else panic("a reveal got no reply")
-      if reply.status == 409 { break }
-      if reply.status != 204 { panic("a reveal got {reply.status}") }
+      status = game.try_reveal(scene, told)
+      if status == 409 { break }
+      if status != 204 { panic("a reveal got {status}") }
       check_disk_use()
     }
   }
@@ -111,10 +108,8 @@ fn one_long_chain(game: Game) {
   measure("previewing that", 1_997, () => game.preview_retraction<Previewed>(fact, last).canceled)
   measure("taking it back", 1_997, () => game.retract(fact, last))
 
-  request = web.Request { method: "POST", body: :json(json.encode(to_first)) }
-  sent = game.master.api.send("/campaigns/{game.id}/scenes/{scene}/reveals", request)
-  :response(reply) = sent else panic("a reveal got no reply")
-  if reply.status != 409 { panic("a reveal past the quota got {reply.status}") }
+  status = game.try_reveal(scene, to_first)
+  if status != 409 { panic("a reveal past the quota got {status}") }
 }
 
 // Everyone tells a new fact as often as they may. Its chain is typed in backward, which is the
@@ -145,7 +140,7 @@ fn add_deep_fact(game: Game, party: [Person], first: Str, second: Str) -> Text {
 fn few_deep_facts(game: Game, party: [Person]) {
   (first, second) = (game.play_new_scene(), game.play_new_scene())
   var deep = List<Text>()
-  for _ in 0..player_allowance / player_per_fact {
+  for _ in 0..player_quota / player_per_fact {
     deep.push(add_deep_fact(game, party, first, second))
   }
 
@@ -210,11 +205,11 @@ fn main() {
   var server = start(), party = List<Person>()
   master = sign_up("gail")
   for i in 0..players { party.push(sign_up("player{i}")) }
-  one_busy_fact(Game(master, []))
-  one_long_chain(Game(master, []))
-  few_deep_facts(Game(master, party), party)
+  one_busy_fact(Game(master, [], characters))
+  one_long_chain(Game(master, [], characters))
+  few_deep_facts(Game(master, party, characters), party)
 
-  game = Game(master, party)
+  game = Game(master, party, characters)
   scene = many_long_facts(game, party)
   measure_move(game, "moving every fact's tellings", scene, earliest_time)
   _ = exec.stop(server, :kill, 0s)
@@ -228,7 +223,7 @@ fn main() {
   stamp = game.preview_rewind(scene).stamp
   measure("rewinding every fact", tellings, () => game.rewind(scene, stamp))
 
-  full = Game(sign_up("ivy"), party)
+  full = Game(sign_up("ivy"), party, characters)
   _ = many_long_facts(full, party)
   _ = full.master.api.request("/campaigns/{full.id}", web.Request { method: "DELETE" })
 

@@ -4,7 +4,7 @@ import error
 import exec
 import json
 import tasks
-import ./game { Game, Made, Person, sign_up, start }
+import ./game { Game, Person, sign_up, start }
 
 // The middle one of five tries, so that a busy machine's hiccup doesn't count.
 fn usual_time(work: fn(Int) fails error.Error) -> Duration {
@@ -19,7 +19,7 @@ fn usual_time(work: fn(Int) fails error.Error) -> Duration {
 }
 
 fn time_requests(master: Person) -> Map<Text, Duration> {
-  game = Game(master, [])
+  game = Game(master, characters: 500)
   (_, scenes) = game.reveal_throughout(50, 1, game.cast[..496])
   var times = Map<Text, Duration>()
   times["a new title"] = usual_time(i => game.correct(scenes[0], "The ball {i}", 0))
@@ -28,7 +28,7 @@ fn time_requests(master: Person) -> Map<Text, Duration> {
 
   // In one a rewind has a few tellings to save again, and in the other about 25,000.
   for fact_count in [1, 50] {
-    story = Game(master, [])
+    story = Game(master, characters: 500)
     (facts, parts) = story.reveal_throughout(fact_count, 5, story.cast[..99])
     times["a retraction among {fact_count}"] = usual_time(i => { _ = story.retract(facts[0], [i]) })
     times["a rewind of {fact_count}"] = usual_time(i => { _ = story.rewind(parts[i]) })
@@ -38,8 +38,7 @@ fn time_requests(master: Person) -> Map<Text, Duration> {
 }
 
 fn store_long_facts(name: Str) {
-  master = sign_up(name)
-  game = Game { master, id: master.api.post_json<Made>("/campaigns", `{"name":"Ravenmoor"}`).id }
+  game = Game(sign_up(name))
   body = json.object().put("title", "Bats").put("text", "🦇".repeat(10_000)).finish()
   for _ in 0..620 { _ = game.add("facts", body) }
 }
