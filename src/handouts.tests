@@ -3,6 +3,7 @@
 //
 // secrecy.tests does this through every route, which is too slow for more than a few stories.
 import ./model { Hour, Model, Secret, Told, When, Who }
+import ./samples { ravenmoor }
 
 // Some reveals of one fact, some tries at sharing it, and perhaps a move, a retraction or a rewind.
 data Episode {

@@ -1,3 +1,5 @@
+import bytes
+import codec
 import uuid { Uuid }
 
 fn character(n: Int) -> CharacterId { CharacterId(Uuid { high: 0, low: u64(n) }) }
@@ -173,4 +175,17 @@ test "a canceled share doesn't stop a move, or come back when a source moves bef
   ledger.rewind_at(10)
   ledger.move_scene(scene(30), each(5, 40))
   expect ledger.standing.map(entry => entry.number) == [2] and ledger.canceled.size == 2
+}
+
+test "a telling that an earlier release canceled is read as rewound" {
+  saved = codec.from_hex(
+    "8274254f35a102501dbff4820401766b84e277d8c650e570eb6200000a621fffffffffffffffff1fffffffffffffffff"
+      + "6200000382ad4270eb1e00809828176506621fffffffffffffffff1fffffffffffffffff60"
+  ) else panic("that's hex")
+
+  (feast, butler) = (SceneId(uuid.nil), CharacterId(uuid.max_value))
+  telling = Telling { scene: feast, time: 10, teller: ada, listener: butler }
+  rewind = Rewind { scene: SceneId(uuid.max_value), at: Moment.from_seconds(1_800_000_000) }
+  expect bytes.read_row<Ledger>(saved)?.canceled
+    == [Canceled { entry: Entry { number: 3, telling }, cause: :rewound(rewind) }]
 }

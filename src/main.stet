@@ -26,14 +26,14 @@
 //   tests every change.
 // - A rewind, a retraction or a correction is half done. Each is one change to the store.
 // - One fact's ledger grows so large that rewriting it fills the disk. A quota in rules.stet stops
-//   that, and state.tests measures the largest ledger that it allows.
+//   that, and sizes.tests measures the largest ledger that it allows.
 // - A run of rewinds, retractions or corrections fills the disk. Whatever rewrites ledgers goes
 //   through `disk.write`, which keeps the store compacted. test/disk.stet watches the data folder.
 // - One of those is slow because of what other campaigns hold. The store is compacted in the
 //   background, and test/neighbors.stet compares their times.
-// - A game master's words pass their allowance, or count against someone else's. rules.stet tests
-//   every change, by totals that the indexes keep, and rules.tests compares those with what's
-//   typed.
+// - A game master's words pass their allowance, or count against someone else's. allowance.stet
+//   tests every change, by totals that the indexes keep, and allowance.tests compares those with
+//   what's typed.
 // - Leaving and coming back renews a quota, or costs someone who has had a character their place.
 //   Every route has to prove `State.renews_no_quota`.
 // - An earlier code lets someone in after a dismissal. The claims of `State.unseat_player` and

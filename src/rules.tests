@@ -1,123 +1,195 @@
-// Two game masters start out close to their allowance of words, or past it as an earlier release
-// may have left them, and then take drawn steps. The bytes are counted here as they're typed.
-import uuid
+// These tests break each rule in `State.rules` on purpose. The routes never do, so nothing else
+// would notice if a rule were weakened or removed.
+import ./samples { ada, butler, feast, ravenmoor, secret, tx_for }
 
-const allowance = 25_000_000
-
-type Master = gail | hal
-
-// Each game master's saga has nearly all of their words.
-type Slot = saga | sequel | one_shot
-
-table Word | letters: Str | utf8_bytes: Int {
-  plain    | "x"          | 1
-  accented | "é"          | 2
-  spaced   | " İ "        | 4
-  emoji    | "🦇🦇"       | 8
+fn is_allowed(user_id: Str, make_edit: fn(edit State)) -> Bool {
+  broken_rule(user_id, make_edit) is none
 }
 
-type Deed =
-  | start(Word)
-  | character(Word)
-  | scene(Word)
-  | fact(Word, Word?)
-  | retitle(Word)
-  | play
-  | retract
-  | rewind
-  | delete
+// Returns the first rule that `user_id` breaks by this edit to a campaign that Gail runs for Ann.
+// The feast has been rewound once, and played again.
+fn broken_rule(user_id: Str, make_edit: fn(edit State)) -> Text? {
+  var before = State {}
+  before.campaigns.put(ravenmoor, Campaign {
+    name: "Ravenmoor",
+    game_master: "gail",
+    current_scene: feast.1,
+  })
 
-type Room = Int where -10 <= it <= 40
-
-fn nth_id(n: Int) -> uuid.Uuid { uuid.Uuid { high: 2, low: u64(n) } }
-
-fn master_of(who: Master, slot: Slot) -> GameMaster {
-  GameMaster { user_id: who.name, campaign_id: CampaignId(nth_id(Int(who) * 10 + Int(slot))) }
+  for name in ["gail", "ann"] { before.add_seat(name) }
+  before.characters.put(ada, Character { name: "Ada", player: "ann" })
+  before.scenes.put(feast, Scene { title: "The feast", time: 10 })
+  before.ledgers.put(secret, Ledger())
+  before.tell(feast.1, none, butler)
+  before.rewind_feast()
+  for listener in [ada.1, butler] { before.tell(feast.1, none, listener) }
+  var after = copy before, tx = tx_for(user_id)
+  make_edit(edit after)
+  saved_state.run_rules(before, after, edit tx)
+  tx.broken_rule.map(name => "{name}")
 }
 
-// Both of them sit at every campaign.
-fn State.open_campaign(edit self, master: GameMaster, name: Name) {
-  @campaigns.insert(master.campaign_id, Campaign { name, game_master: master.user_id })
-  for who in Master.all {
-    @seats.put((master.campaign_id, who.name), Seat { name: who.name })
-  }
+test "only its game master changes a campaign" {
+  expect is_allowed("gail", state => state.campaigns.remove(ravenmoor))
+  expect not is_allowed("ann", state => state.campaigns.remove(ravenmoor))
+
+  taken_over = Campaign { name: "Ravenmoor", game_master: "ann" }
+  expect not is_allowed(each("ann", "gail"), state => state.campaigns.put(ravenmoor, taken_over))
 }
 
-fn State.write_saga(edit self, master: GameMaster, total: Int) {
-  @open_campaign(master, "S")
-  @add_character(master, ada.1, Character { name: "C", player: none })
-  @add_scene(master, feast.1, Scene { title: "F", time: 10 })
+fn State.add_seat(edit self, name: Str) { @seats.put((ravenmoor, name), Seat { name }) }
 
-  // The three names have taken 3 bytes, and the secret's title takes at least 1.
-  (count, rest) = ((total - 4) / 40_000, (total - 4) % 40_000)
-  long = Fact { title: "Bats", text: "🦇".repeat(9_999) }
-  for i in 0..count { @add_fact(master, FactId(nth_id(i)), long) }
-  @add_fact(master, secret.1, Fact { title: "t".repeat(1 + rest % 4), text: "🦇".repeat(rest / 4) })
+test "only the game master changes another's seat" {
+  expect is_allowed(each("gail", "ann"), state => state.seats.remove((ravenmoor, "ann")))
+  expect not is_allowed("ann", state => state.add_seat("eve"))
+  expect not is_allowed("ann", state => state.seats.remove((ravenmoor, "gail")))
 }
 
-// Returns the bytes that it adds, or none if the campaign isn't ready for it.
-fn State.act(edit self, master: GameMaster, deed: Deed, id: uuid.Uuid) -> Int? {
-  if @campaigns.has(master.campaign_id) == (deed is :start(_)) { return none }
-  if deed is :retitle(_) | :play | :retract | :rewind
-      and not @facts.has((master.campaign_id, secret.1)) {
-    return none
-  }
-
-  match deed {
-    :start(name) => @open_campaign(master, name.letters)
-    :character(name) => {
-      @add_character(master, CharacterId(id), Character { name: name.letters, player: "hal" })
-    }
-    :scene(title) => @add_scene(master, SceneId(id), Scene { title: title.letters, time: 0 })
-    :fact(title, text) => {
-      @add_fact(master, FactId(id), Fact { title: title.letters, text: text?.letters else "" })
-    }
-    :retitle(title) => {
-      was = @stored_scene(master.campaign_id, feast.1)
-      @correct_scene(master, feast.1, Scene { title: title.letters, time: was.time + 1 })
-      return title.utf8_bytes - was.title.size
-    }
-    :play => {
-      @invite(master, "{id}")
-      @assign_character(master, ada.1, "hal")
-      @set_current_scene(master, feast.1)
-      @reveal_fact(master, feast.1, secret.1, [ada.1])
-    }
-    :retract => {
-      first = try @ledgers.get((master.campaign_id, secret.1))?.standing.first()
-      _ = @retract(master, secret.1, [first.number], Moment.epoch())
-    }
-    :rewind => _ = @rewind_scene(master, Rewind { scene: feast.1, at: Moment.epoch() })
-    :delete => @delete_campaign(master)
-  }
-
-  match deed {
-    :start(word) | :character(word) | :scene(word) => word.utf8_bytes
-    :fact(title, text) => title.utf8_bytes + (text?.utf8_bytes else 0)
-    else => 0
-  }
+// Returns whether Gail may add that many rows, but not one more.
+fn has_room_for(count: Int, add_row: fn(edit State, uuid.Uuid)) -> Bool {
+  [count, count + 1].map(size => is_allowed("gail", state => {
+    for i in 0..size { add_row(edit state, uuid.Uuid { high: 1, low: u64(i) }) }
+  })) == [true, false]
 }
 
-test "a change is refused just when it adds words past its own game master's allowance" (
-  rooms: [Room; 2],
-  steps: [(Master, Slot, Deed); 40],
+test "a game master has 50 campaigns, and each has 25 players" {
+  another = Campaign { name: "Another", game_master: "gail" }
+  expect has_room_for(49, (state, id) => state.campaigns.put(CampaignId(id), another))
+  expect has_room_for(24, (state, id) => state.add_seat("{id}"))
+}
+
+fn State.give_ada_to(edit self, player: Text?) {
+  @characters.put(ada, Character { name: "Ada", player })
+}
+
+test "a player can give up a character, and change nothing else of one" {
+  expect is_allowed("ann", state => state.give_ada_to(none))
+  expect is_allowed("gail", state => state.give_ada_to("bo"))
+  expect not is_allowed("bo", state => state.give_ada_to(none))
+  expect not is_allowed(each("ann", "bo"), state => state.give_ada_to("bo"))
+}
+
+test "a campaign has 500 characters" {
+  extra = Character { name: "Extra", player: none }
+  expect has_room_for(499, (state, id) => state.characters.put((ravenmoor, CharacterId(id)), extra))
+}
+
+test "only the game master writes a scene, which lasts as long as its campaign" {
+  key = (ravenmoor, SceneId(uuid.max_value))
+  scene = Scene { title: "The feast", time: 20 }
+  expect is_allowed("gail", state => state.scenes.put(key, scene))
+  expect not is_allowed("ann", state => state.scenes.put(key, scene))
+  expect not is_allowed("gail", state => state.scenes.remove(feast))
+
+  renamed = Scene { title: "The ball", time: 10 }
+  expect is_allowed("gail", state => state.scenes.put(feast, renamed))
+  expect not is_allowed("ann", state => state.scenes.put(feast, renamed))
+}
+
+test "a scene moves only together with its tellings" {
+  later = Scene { title: "The feast", time: 20 }
+  expect broken_rule("gail", state => state.scenes.put(feast, later))
+    == "a scene's tellings move with it"
+  expect is_allowed("gail", state => {
+    state.scenes.put(feast, later)
+    expect state.ledgers.update(secret, row => row.move_scene(feast.1, 20) catch _ {
+      panic("it has no shares")
+    })
+  })
+}
+
+test "a campaign has 5,000 scenes" {
+  extra = Scene { title: "Extra", time: 0 }
+  expect has_room_for(4_999, (state, id) => state.scenes.put((ravenmoor, SceneId(id)), extra))
+}
+
+test "only the game master writes facts, and a campaign has 2,000" {
+  fact = Fact { title: "Extra", text: "" }
+  expect not is_allowed("ann", state => state.facts.put((ravenmoor, FactId(uuid.nil)), fact))
+  expect has_room_for(2_000, (state, id) => state.facts.put((ravenmoor, FactId(id)), fact))
+}
+
+fn State.tell(
+  edit self,
+  scene: SceneId,
+  teller: CharacterId?,
+  listener: CharacterId,
+  time: StoryTime = 10,
 ) {
-  var state = State {}, typed = [[0; 3]; 2]
-  for who in Master.all {
-    typed[Int(who)][Int(Slot.saga)] = allowance - rooms[Int(who)]
-    state.write_saga(master_of(who, :saga), allowance - rooms[Int(who)])
-  }
+  telling = Telling { scene, time, teller, listener }
+  expect @ledgers.update(secret, row => { expect row.record([telling]) })
+}
 
-  for i, (who, slot, deed) in steps {
-    var after = copy state, tx = tx_for(who.name)
-    added = after.act(master_of(who, slot), deed, nth_id(1_000 + i)) else continue
-    saved_state.run_rules(state, after, edit tx)
-    is_refused = tx.broken_rule is not none
-    expect is_refused == (added > 0 and typed[Int(who)].sum() + added > allowance)
-    if is_refused { continue }
+fn State.rewind_feast(edit self, at: Moment = Moment.epoch()) {
+  expect @ledgers.update(secret, row => row.cancel(:reveals_in(feast.1), at))
+}
 
-    state = after
-    edit in_slot = typed[Int(who)][Int(slot)]
-    in_slot = if deed is :delete { 0 } else { in_slot + added }
+fn State.take_back(edit self, number: Int) {
+  expect @ledgers.update(secret, row => row.cancel(:numbered(Set.of([number])), Moment.epoch()))
+}
+
+test "a player only adds their own characters' shares, in the current scene" {
+  expect is_allowed("gail", state => state.tell(feast.1, none, butler))
+  expect is_allowed("ann", state => state.tell(feast.1, ada.1, butler))
+
+  rule = "a player only adds their own characters' shares, in the current scene"
+  expect broken_rule("ann", state => state.tell(feast.1, none, butler)) == rule
+  expect broken_rule("ann", state => state.tell(feast.1, butler, ada.1)) == rule
+  expect broken_rule("ann", state => state.tell(SceneId(uuid.max_value), ada.1, butler)) == rule
+  expect broken_rule("ann", state => state.ledgers.put(secret, Ledger())) == rule
+  expect broken_rule("ann", state => state.rewind_feast()) == rule
+  expect broken_rule("ann", state => state.take_back(2)) == rule
+  expect is_allowed("gail", state => state.take_back(2))
+}
+
+// Replaces the ledger with one of a reveal that was rewound at that moment, if any, and then some
+// more reveals.
+fn State.retype_ledger(edit self, rewound_at: Moment?, more: Int) {
+  @ledgers.put(secret, Ledger())
+  @tell(feast.1, none, butler)
+  if rewound_at is some(at) { @rewind_feast(at) }
+  for _ in 0..more { @tell(feast.1, none, butler) }
+}
+
+test "even the game master can't take back a rewind, or drop a telling" {
+  expect is_allowed("gail", state => state.rewind_feast())
+
+  (rule, epoch) = ("what's canceled stays canceled", Moment.epoch())
+  expect broken_rule("gail", state => state.retype_ledger(none, 2)) == rule
+  expect broken_rule("gail", state => state.retype_ledger(epoch + 1s, 2)) == rule
+  expect broken_rule("gail", state => state.retype_ledger(epoch, 1)) == rule
+  expect broken_rule("gail", state => state.ledgers.remove(secret)) == rule
+}
+
+test "a telling's time is its scene's, whoever enters it" {
+  rule = "a telling's time is its scene's"
+  expect broken_rule("gail", state => state.tell(feast.1, none, butler, each(9, 11))) == rule
+  expect broken_rule("gail", state => state.tell(SceneId(uuid.max_value), none, butler)) == rule
+  expect broken_rule("ann", state => state.tell(feast.1, ada.1, butler, 11)) == rule
+}
+
+test "a player can enter 3,000 tellings, and the game master 25,000" {
+  for (name, quota) in [("ann", 3_000), ("gail", 25_000)] {
+    for count in [quota, quota + 1] {
+      seat = Seat { name, tellings_entered: count }
+      expect is_allowed(name, state => state.seats.put((ravenmoor, name), seat)) == (count == quota)
+    }
   }
+}
+
+test "only the game master changes another's tally" {
+  tally = (ravenmoor, secret.1, "ann")
+  expect is_allowed(each("gail", "ann"), state => state.tallies.put(tally, 1))
+  expect not is_allowed("bo", state => state.tallies.put(tally, 1))
+}
+
+test "deleting a campaign leaves none of its rows" {
+  expect is_allowed("gail", state => {
+    state.facts.put(secret, Fact { title: "The duke is a vampire", text: "" })
+    state.tallies.put((ravenmoor, secret.1, "ann"), 1)
+    state.delete_campaign(GameMaster { user_id: "gail", campaign_id: ravenmoor })
+    State { campaigns, seats, characters, scenes, facts, ledgers, tallies } = state
+    expect campaigns.size() + seats.size() + characters.size() == 0
+    expect scenes.size() + facts.size() + ledgers.size() + tallies.size() == 0
+  })
 }

@@ -1,6 +1,7 @@
 // The stored data. The tables are private, so routes reach them only through this module's parts,
 // which check who is asking.
 part access
+part allowance
 part campaigns
 part characters
 part corrections
@@ -59,6 +60,7 @@ pub State is saved_state.Stored {
 
   fn rules(before: State, after: State, edit tx: Tx) {
     guard_authority(before, after, edit tx)
+    guard_allowance(before, after, edit tx)
     guard_quotas(before, after, edit tx)
 
     // These bind the game master too.
