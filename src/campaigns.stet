@@ -12,7 +12,7 @@ data CampaignIndexes { game_master: store.Index<Text> }
 
 CampaignIndexes is store.Indexes<CampaignId, Campaign> {
   fn add_keys(edit self, _id: CampaignId, campaign: Campaign) {
-    @game_master.add_amount(campaign.game_master, campaign.name.size)
+    @game_master.add_amount(campaign.game_master, campaign.words())
   }
 }
 

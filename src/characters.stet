@@ -9,7 +9,7 @@ data CharacterIndexes { name: store.Index<(CampaignId, Text)>, words: store.Inde
 CharacterIndexes is store.Indexes<(CampaignId, CharacterId), Character> {
   fn add_keys(edit self, key: (CampaignId, CharacterId), character: Character) {
     @name.add((key.0, alphabetical(character.name)))
-    @words.add_amount(key.0, character.name.size)
+    @words.add_amount(key.0, character.words())
   }
 }
 

@@ -10,7 +10,7 @@ data FactIndexes { title: store.Index<(CampaignId, Text)>, words: store.Index<Ca
 FactIndexes is store.Indexes<(CampaignId, FactId), Fact> {
   fn add_keys(edit self, key: (CampaignId, FactId), fact: Fact) {
     @title.add((key.0, alphabetical(fact.title)))
-    @words.add_amount(key.0, fact.title.size + fact.text.size)
+    @words.add_amount(key.0, fact.words())
   }
 }
 

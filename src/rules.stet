@@ -122,49 +122,47 @@ fn guard_quotas(before: State, after: State, edit tx: Tx) {
 
   tx.guard_rule(
     "the quota of campaigns",
-    campaigns.count_by(it => it.game_master, tx.user_id) <= 50,
-    message: "You can run at most 50 campaigns.",
+    campaigns.count_by(it => it.game_master, tx.user_id) <= limits.campaigns,
+    message: limits.too_many_campaigns,
   )
+
+  // The game master has a seat too.
   tx.guard_rule(
     "the quota of seats",
-    seats.all_changes(before.seats, ((id, _), _, _) => seats.count_under(id) <= 1 + 25),
-    message: "A campaign can have at most 25 players, counting those who left after having a character.",
+    seats.all_changes(before.seats, ((id, _), _, _) => seats.count_under(id) <= 1 + limits.players),
+    message: limits.too_many_players,
   )
   tx.guard_rule(
     "the quota of characters",
-    characters.all_changes(before.characters, ((id, _), _, _) => characters.count_under(id) <= 500),
-    message: "A campaign can have at most 500 characters.",
+    characters.all_changes(before.characters, ((id, _), _, _) => {
+      characters.count_under(id) <= limits.characters
+    }),
+    message: limits.too_many_characters,
   )
   tx.guard_rule(
     "the quota of scenes",
-    scenes.all_changes(before.scenes, ((id, _), _, _) => scenes.count_under(id) <= 5_000),
-    message: "A campaign can have at most 5,000 scenes.",
+    scenes.all_changes(before.scenes, ((id, _), _, _) => scenes.count_under(id) <= limits.scenes),
+    message: limits.too_many_scenes,
   )
   tx.guard_rule(
     "the quota of facts",
-    facts.all_changes(before.facts, ((id, _), _, _) => facts.count_under(id) <= 2_000),
-    message: "A campaign can have at most 2,000 facts.",
+    facts.all_changes(before.facts, ((id, _), _, _) => facts.count_under(id) <= limits.facts),
+    message: limits.too_many_facts,
   )
-
-  // Each person has their own allowance. With one for the whole campaign, a player could count the
-  // hidden tellings by using it up.
   tx.guard_rule(
     "the quota of tellings",
     seats.all_changes(before.seats, ((id, holder), _, new_row) => {
       seat = new_row else return true
-      seat.tellings_entered <= if runs(before, after, holder, id) { 25_000 } else { 3_000 }
+      seat.tellings_entered <= limits.tellings.of(is_game_master: runs(before, after, holder, id))
     }),
-    message: "In one campaign, a player can enter 3,000 tellings, and the game master 25,000.",
+    message: limits.too_many_tellings,
   )
-
-  // With the quota of seats, this keeps a ledger under 1 MB. Every telling rewrites its ledger, and
-  // larger rows make the store's journal grow by gigabytes.
   tx.guard_rule(
     "the quota of one fact's tellings",
     tallies.all_changes(before.tallies, ((id, _, holder), _, new_row) => {
       tally = new_row else return true
-      tally <= if runs(before, after, holder, id) { 2_000 } else { 250 }
+      tally <= limits.tellings_of_one_fact.of(is_game_master: runs(before, after, holder, id))
     }),
-    message: "Of one fact, a player can enter 250 tellings, and the game master 2,000.",
+    message: limits.too_many_of_one_fact,
   )
 }

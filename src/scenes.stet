@@ -8,7 +8,7 @@ data SceneIndexes { time: store.Index<(CampaignId, Int)>, words: store.Index<Cam
 SceneIndexes is store.Indexes<(CampaignId, SceneId), Scene> {
   fn add_keys(edit self, key: (CampaignId, SceneId), scene: Scene) {
     @time.add((key.0, scene.time))
-    @words.add_amount(key.0, scene.title.size)
+    @words.add_amount(key.0, scene.words())
   }
 }
 

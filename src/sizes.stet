@@ -42,7 +42,7 @@ pub fn State.share_bytes(self, teller: Viewpoint, fact: FactId) -> Int {
 }
 
 fn oversized_bytes(row: Ledger) -> Int {
-  if row.size() > 2_000 + 25 * 250 { ledger_bytes(row) } else { 0 }
+  if row.size() > limits.full_ledger { ledger_bytes(row) } else { 0 }
 }
 
 // A correction that leaves the time as it is touches no ledger.

@@ -29,6 +29,7 @@ import server/store
 import ./alphabet { alphabetical }
 import ./ids { CampaignId, CharacterId, FactId, SceneId }
 import ./ledger { Cause, Choice, Entry, Ledger, Retraction, Rewind, StoryTime, Telling }
+import ./limits
 import ./loss { Loss, Setback }
 import ./paging { Paging }
 
