@@ -53,9 +53,13 @@ import ./disk
 import ./routes/accounts
 import ./routes/campaigns
 import ./routes/characters
+import ./routes/corrections
 import ./routes/facts
 import ./routes/history
 import ./routes/knowledge
+import ./routes/previews
+import ./routes/retractions
+import ./routes/rewinds
 import ./routes/scenes
 import ./state { database }
 
@@ -76,6 +80,10 @@ fn add_routes(edit router: http.Router<Text>) {
   facts.add_routes(edit router)
   knowledge.add_routes(edit router)
   history.add_routes(edit router)
+  rewinds.add_routes(edit router)
+  retractions.add_routes(edit router)
+  previews.add_routes(edit router)
+  corrections.add_routes(edit router)
   router.health("/healthz", () => true)
   router.background(disk.compact_when_due)
 }

@@ -12,6 +12,7 @@ part invariants
 part previews
 part privacy
 part retractions
+part rewinds
 part rules
 part scenes
 part sizes

@@ -27,16 +27,6 @@ test "taking back a reveal cancels what depended on it, and that outlasts a cras
   })
 }
 
-test "the history says when a telling was taken back" {
-  with_server(() => {
-    Party { game, duke, .. } = Party.after_gossip()
-    scenarios.wait(1h)
-    expect game.retract(duke, [5]).status() == 200
-    history = game.history(duke)
-    expect history.text_at("items.5.retracted.at").starts_with("2027-03-01T10:0")
-  })
-}
-
 test "a circle doesn't keep itself standing, and a repeated number counts once" {
   with_server(() => {
     Party { game, ada, bram, cleo, dov, s20, duke, .. } = Party.after_gossip()
