@@ -81,7 +81,7 @@ test "characters who told each other don't keep a rewound fact alive" {
   expect ledger.standing.is_empty()
 }
 
-// NOTES.md asks the owner about this.
+// This follows from the rule for ties, and README.md says so.
 test "a rewind can leave two characters who name each other as their source" {
   var ledger = Ledger()
   ledger.reveal_to(ada, 10)

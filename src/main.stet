@@ -12,7 +12,7 @@
 // - An action with a stamp does something that its preview didn't show. The claims in previews.stet
 //   tie a preview to its action, and the stamp is compared in the action's own change.
 // - A stamp is sent, and goes unread. A rewind and a retraction refuse any query, and any body that
-//   isn't wholly theirs. routes/stamps.tests draws such requests.
+//   isn't wholly theirs. routes/strict.tests draws such requests.
 // - A player tells a retraction from a rewind. Both are `Ledger.cancel`, and only the history reads
 //   which it was. secrecy.tests compares the two.
 // - Something canceled comes back, or a telling has another time than its scene. Every route has to
