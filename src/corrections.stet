@@ -73,7 +73,7 @@ fn State.moved_ledgers(
 
     prove key == (campaign_id, key.1)
     var row = @ledgers.get(key) else panic("the key has just been listed")
-    if not row.standing.any(entry => entry.telling.scene == scene) { continue }
+    if not row.is_touched_by_move(scene) { continue }
 
     row.move_scene(scene, time) catch stranded {
       fail StrandedShare { fact: key.1, number: stranded.number }

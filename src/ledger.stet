@@ -164,7 +164,7 @@ pub fn Ledger.record(edit self, tellings: [Telling]) -> Bool {
   times = @earliest_times()
   if not tellings.all(telling => telling.is_possible(times)) { return false }
 
-  first_number = @standing.size + @canceled.size
+  first_number = @size()
   @standing.append(List.filled_by(tellings.size, i => Entry {
     number: first_number + i,
     telling: tellings[i],

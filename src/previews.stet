@@ -54,9 +54,7 @@ pub fn State.preview_rewind(self, master: GameMaster, scene: SceneId) -> Preview
 
     prove key == (master.campaign_id, key.1)
     row = @ledgers.get(key) else panic("the key has just been listed")
-    if row.standing.any(entry => entry.telling.is_reveal_in(scene)) {
-      losses[key.1] = Loss.of(row, :reveals_in(scene))
-    }
+    if row.is_touched_by_rewind(scene) { losses[key.1] = Loss.of(row, :reveals_in(scene)) }
   }
 
   Preview { campaign_id: master.campaign_id, losses }

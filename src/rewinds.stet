@@ -62,7 +62,7 @@ pub fn State.rewind_scene(edit self, master: GameMaster, rewind: Rewind) -> List
 
     prove key == (master.campaign_id, key.1)
     var row = @ledgers.get(key) else panic("the key has just been listed")
-    if not row.standing.any(entry => entry.telling.is_reveal_in(rewind.scene)) { continue }
+    if not row.is_touched_by_rewind(rewind.scene) { continue }
 
     canceled_before = row.canceled.size
     row.cancel(:reveals_in(rewind.scene), rewind.at)

@@ -18,7 +18,7 @@ pub fn State.stored_bytes(self) -> Int {
 }
 
 pub fn State.rewind_bytes(self, master: GameMaster, scene: SceneId) -> Int {
-  @bytes_of_ledgers_with(master, telling => telling.is_reveal_in(scene))
+  @touched_bytes(master, row => row.is_touched_by_rewind(scene))
 }
 
 pub fn State.retraction_bytes(self, master: GameMaster, fact: FactId) -> Int {
@@ -48,15 +48,13 @@ fn oversized_bytes(row: Ledger) -> Int {
 // A correction that leaves the time as it is touches no ledger.
 pub fn State.correction_bytes(self, master: GameMaster, scene: SceneId, time: StoryTime) -> Int {
   if @scenes.get((master.campaign_id, scene))?.time == time { return 0 }
-  @bytes_of_ledgers_with(master, telling => telling.scene == scene)
+  @touched_bytes(master, row => row.is_touched_by_move(scene))
 }
 
-fn State.bytes_of_ledgers_with(self, master: GameMaster, is_touched: fn(Telling) -> Bool) -> Int {
+fn State.touched_bytes(self, master: GameMaster, is_touched: fn(Ledger) -> Bool) -> Int {
   var bytes = 0
   for stored in @ledgers.all().under(master.campaign_id) {
-    bytes += stored.read(row => {
-      if row.standing.any(entry => is_touched(entry.telling)) { ledger_bytes(row) } else { 0 }
-    })
+    bytes += stored.read(row => if is_touched(row) { ledger_bytes(row) } else { 0 })
   }
 
   bytes

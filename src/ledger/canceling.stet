@@ -37,6 +37,12 @@ pub spec fn record_of(entry: Entry, choice: Choice, at: Moment) -> Canceled {
   }
 }
 
+// Whether rewinding the scene would cancel anything here. A rewind, its preview and its cost all
+// go by this.
+pub fn Ledger.is_touched_by_rewind(self, scene: SceneId) -> Bool {
+  @standing.any(entry => entry.telling.is_reveal_in(scene))
+}
+
 // Cancels the chosen tellings, and every share that's left with no way back to another reveal.
 pub fn Ledger.cancel(edit self, choice: Choice, at: Moment) {
   claim is_founded(@standing)

@@ -4,6 +4,11 @@ part of ledger
 // The number of a share that would have no way back to a reveal.
 pub data Stranded { number: Size }
 
+// Whether moving the scene would change anything here. A correction and its cost both go by this.
+pub fn Ledger.is_touched_by_move(self, scene: SceneId) -> Bool {
+  @standing.any(entry => entry.telling.scene == scene)
+}
+
 // Gives the scene's standing tellings a new time, unless that would strand a share. A share may now
 // rest on another source than it did, so they're all traced afresh.
 pub fn Ledger.move_scene(edit self, scene: SceneId, time: StoryTime) {
