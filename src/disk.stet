@@ -7,7 +7,7 @@ import error
 import semaphore { Semaphore }
 import tasks
 import server/http { Request, Response, SignedIn }
-import server/saved_state
+import server/marks
 import ./state { database, State }
 
 const small_change = 500_000
@@ -48,39 +48,75 @@ fn Backlog.clear(edit self, compacted: Int) {
   backlog_changed.wake_all()
 }
 
-// The status with which a large change is put off. It's never sent.
-const too_early = 425
+// A route's change. Once it has checked its caller, and before anything else, it has to call
+// `will_save`.
+pub type Change =
+  pure fn(edit State, Attempt) -> Response fails error.Error | TooLarge allowing marks.InTx
 
-// Use this in place of `database.write` for a change that rewrites ledgers. `cost` says how many
-// bytes of them it would save.
-pub fn write(
-  request: Request,
-  caller: SignedIn<Text>,
-  cost: pure fn(State) -> Int fails error.Error,
-  change: saved_state.Edit<State, Response>,
-) -> Response {
-  // This is decided in the change, since another could make it large after any earlier look.
-  response = database.write(request, caller, (state, tx) => {
-    if cost(state) <= small_change { return change(edit state, edit tx) }
-    tx.rollback()
-    http.empty(too_early)
-  })
+// One try at a change. `now` is the time on the real clock.
+pub type Attempt { pub readonly now: Moment, most_bytes: Int }
 
+pub data TooLarge { bytes: Int }
+
+// Says how many bytes of ledgers the change will save, and stops it if this try allows fewer.
+pub fn Attempt.will_save(self, bytes: Int) {
+  if bytes > @most_bytes { fail TooLarge { bytes } }
+}
+
+// Use this in place of `database.write` for a change that rewrites ledgers.
+pub fn write(request: Request, caller: SignedIn<Text>, change: Change) -> Response {
+  // Its size is found in the write itself, since another could make it large after an earlier look.
+  response = try_write(request, caller, change, most_bytes: small_change)
   if response.status != too_early { return response }
 
-  // They go one at a time, or any number could find room before the first was counted.
+  // Large ones go one at a time, or any number could find room before the first was counted.
   semaphore.with_permit_from(
     turn => Rewrites.handle_turn(turn),
-    () => {
-      bytes = database.read(request, cost)
-      if not backlog_changed.wait_until(forever, () => Rewrites.has_room(bytes)) { fail busy() }
-      answer = database.write(request, caller, change)
-      if answer.status < 400 { Rewrites.add(bytes) }
-      answer
-    },
+    () => write_large(request, caller, change),
   ) catch tasks.CancelReason(_) {
     fail busy()
   }
+}
+
+// How `try_write` says that a change was too large. Only a response or an error can come out of
+// `database.write`, and a request may write again only if its first try was rolled back and
+// rejected. So this has to be an error's status, and no route uses 425 (Too Early). It's never
+// sent.
+const too_early = 425
+
+fn try_write(
+  request: Request,
+  caller: SignedIn<Text>,
+  change: Change,
+  most_bytes: Int,
+) -> Response {
+  database.write(request, caller, (state, tx) => {
+    change(edit state, Attempt { now: tx.now, most_bytes }) catch TooLarge(_) {
+      tx.rollback()
+      http.empty(too_early)
+    }
+  })
+}
+
+fn write_large(request: Request, caller: SignedIn<Text>, change: Change) -> Response {
+  // It's measured again, since those that were ahead of it may have changed its size.
+  bytes = database.read(request, state => size_of(change, state))
+  if not backlog_changed.wait_until(forever, () => Rewrites.has_room(bytes)) { fail busy() }
+  response = try_write(request, caller, change, most_bytes: Int.max_value())
+  if response.status < 400 { Rewrites.add(bytes) }
+  response
+}
+
+// Runs the change on a copy, just as far as its `will_save`, where any size stops it.
+fn size_of(change: Change, state: State) -> Int {
+  var scratch = copy state
+
+  // allow(lost-edit): it stops before it edits anything.
+  _ = change(edit scratch, Attempt { now: Moment.epoch(), most_bytes: -1 }) catch TooLarge(it) {
+    return it.bytes
+  }
+
+  panic("every change calls will_save")
 }
 
 fn busy() -> error.Error {

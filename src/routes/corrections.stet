@@ -24,24 +24,17 @@ fn correct(
   scene: SceneId,
   body: http.Later<Correction>,
 ) -> Response {
-  disk.write(
-    request,
-    caller,
-    cost: state => {
-      master = state.game_master(caller, campaign)
-      state.correction_bytes(master, scene, body.read().time)
-    },
-    (state, _) => {
-      master = state.game_master(caller, campaign)
-      new = body.read()
-      corrected = Scene { title: new.title, time: new.time }
-      state.correct_scene(master, scene, corrected) catch StrandedShare(share) {
-        return refusal(share)
-      }
+  disk.write(request, caller, (state, attempt) => {
+    master = state.game_master(caller, campaign)
+    new = body.read()
+    attempt.will_save(state.correction_bytes(master, scene, new.time))
+    corrected = Scene { title: new.title, time: new.time }
+    state.correct_scene(master, scene, corrected) catch StrandedShare(share) {
+      return refusal(share)
+    }
 
-      http.json_of(200, SceneView(scene, corrected))
-    },
-  )
+    http.json_of(200, SceneView(scene, corrected))
+  })
 }
 
 data ShareError is Json { error: Text, message: Text, fact: FactId, number: Int }

@@ -38,15 +38,12 @@ fn reveal_fact(
   scene: SceneId,
   new: NewReveal,
 ) -> Response {
-  disk.write(
-    request,
-    caller,
-    cost: state => state.reveal_bytes(state.game_master(caller, campaign), new.fact),
-    (state, _) => {
-      state.reveal_fact(state.game_master(caller, campaign), scene, new.fact, new.to)
-      http.empty(204)
-    },
-  )
+  disk.write(request, caller, (state, attempt) => {
+    master = state.game_master(caller, campaign)
+    attempt.will_save(state.reveal_bytes(master, new.fact))
+    state.reveal_fact(master, scene, new.fact, new.to)
+    http.empty(204)
+  })
 }
 
 data NewShare is Json { fact: FactId, from: CharacterId, to: Listeners }
@@ -60,13 +57,10 @@ fn share_fact(
   scene: SceneId,
   new: NewShare,
 ) -> Response {
-  disk.write(
-    request,
-    caller,
-    cost: state => state.share_bytes(state.viewpoint(caller, campaign, new.from, scene), new.fact),
-    (state, _) => {
-      state.share_fact(state.viewpoint(caller, campaign, new.from, scene), new.fact, new.to)
-      http.empty(204)
-    },
-  )
+  disk.write(request, caller, (state, attempt) => {
+    teller = state.viewpoint(caller, campaign, new.from, scene)
+    attempt.will_save(state.share_bytes(teller, new.fact))
+    state.share_fact(teller, new.fact, new.to)
+    http.empty(204)
+  })
 }

@@ -25,21 +25,16 @@ fn retract(
   fact: FactId,
   body: http.Later<NewRetraction>,
 ) -> Response {
-  disk.write(
-    request,
-    caller,
-    cost: state => state.retraction_bytes(state.game_master(caller, campaign), fact),
-    (state, tx) => {
-      master = state.game_master(caller, campaign)
-      refuse_query(request)
-      new = body.read()
-      if new.stamp is some(seen) {
-        state.preview_retraction(master, fact, new.numbers).check_stamp(seen)
-      }
+  disk.write(request, caller, (state, attempt) => {
+    master = state.game_master(caller, campaign)
+    attempt.will_save(state.retraction_bytes(master, fact))
+    refuse_query(request)
+    new = body.read()
+    if new.stamp is some(seen) {
+      state.preview_retraction(master, fact, new.numbers).check_stamp(seen)
+    }
 
-      http.json_of(200, RetractionView {
-        canceled: state.retract(master, fact, new.numbers, tx.now),
-      })
-    },
-  )
+    canceled = state.retract(master, fact, new.numbers, attempt.now)
+    http.json_of(200, RetractionView { canceled })
+  })
 }

@@ -27,19 +27,15 @@ fn rewind(
   raw: http.Body,
   body: http.Later<NewRewind>,
 ) -> Response {
-  disk.write(
-    request,
-    caller,
-    cost: state => state.rewind_bytes(state.game_master(caller, campaign), scene),
-    (state, tx) => {
-      master = state.game_master(caller, campaign)
-      refuse_query(request)
-      if not raw.bytes.is_empty() and body.read().stamp is some(seen) {
-        state.preview_rewind(master, scene).check_stamp(seen)
-      }
+  disk.write(request, caller, (state, attempt) => {
+    master = state.game_master(caller, campaign)
+    attempt.will_save(state.rewind_bytes(master, scene))
+    refuse_query(request)
+    if not raw.bytes.is_empty() and body.read().stamp is some(seen) {
+      state.preview_rewind(master, scene).check_stamp(seen)
+    }
 
-      canceled = state.rewind_scene(master, Rewind { scene, at: tx.now })
-      http.json_of(200, RewindView { canceled })
-    },
-  )
+    canceled = state.rewind_scene(master, Rewind { scene, at: attempt.now })
+    http.json_of(200, RewindView { canceled })
+  })
 }
