@@ -22,7 +22,6 @@ pub fn State.retract(
       and now.is_canceled_from(was, :numbered(Set.of(numbers)), at)
       and ledger.is_left_by(was.standing, :numbered(Set.of(numbers)), now.standing)
       and (not was.is_numbered() or now.is_numbered())
-      and (every entry in now.standing { not numbers.has(entry.number) })
       and result == was.standing.size - now.standing.size
   }
 

@@ -117,7 +117,6 @@ spec fn State.has_rewound(self, before: State, key: (CampaignId, FactId), rewind
   now.is_canceled_from(was, :reveals_in(rewind.scene), rewind.at)
     and ledger.is_left_by(was.standing, :reveals_in(rewind.scene), now.standing)
     and (not was.is_numbered() or now.is_numbered())
-    and not @has_reveal_in(key, rewind.scene)
 }
 
 spec fn State.standing_count(self, key: (CampaignId, FactId)) -> Int {

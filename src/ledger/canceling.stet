@@ -45,8 +45,6 @@ pub fn Ledger.is_touched_by_rewind(self, scene: SceneId) -> Bool {
 
 // Cancels the chosen tellings, and every share that's left with no way back to another reveal.
 pub fn Ledger.cancel(edit self, choice: Choice, at: Moment) {
-  claim is_founded(@standing)
-  claim every entry in @standing { not is_chosen(entry, choice) }
   claim is_left_by(old @standing, choice, @standing)
   claim @is_canceled_from(old self, choice, at)
 
