@@ -1,8 +1,9 @@
 // Keeps the data folder in proportion to the data.
 //
 // A change saves the whole of each ledger that it touches, and the store's own compaction falls
-// behind a run of changes of over 1 MB. So large ones are counted here, and the store is compacted
-// once they add up to half of what it holds. Compacting then costs in proportion to what they did.
+// behind a run of large ones. So those go one at a time, and are counted in a backlog. Once that
+// comes to half of what the server holds, the store is compacted in the background, which then
+// costs in proportion to what they did. They wait only if they get too far ahead of it.
 import error
 import semaphore { Semaphore }
 import tasks
@@ -10,15 +11,32 @@ import server/http { Request, Response, SignedIn }
 import server/marks
 import ./state { database, State }
 
+// The store doesn't document when it falls behind, so this was found by watching the data folder
+// during long runs of changes of one size. It kept up until each saved about 1 MB, and this is half
+// of that, for a margin. It's about 4,000 tellings. test/disk.stet would notice if it were too
+// high.
 const small_change = 500_000
+
+// A backlog of up to this is left alone however little the server holds, so that a small server
+// isn't compacted after every large change. It's about what one move of a full campaign saves. The
+// value isn't critical: in a run of moves of 24,000 tellings, 1 MB was a little slower, and 64 MB
+// was no faster and took more disk.
 const first_limit = 8_000_000
+
 const backlog_changed = tasks.Notify.new()
 
-// The bytes that large changes have saved since the last compaction began. Past `limit`
-// it's time to see about another, and one that would then go past twice that has to wait for it.
-pub type Backlog { turn: Semaphore, bytes: Int = 0, limit: Int = first_limit }
+pub type Backlog {
+  // The line that large changes wait in. There's one for the whole server.
+  turn: Semaphore,
 
-pub locked port Rewrites = Backlog { handle_turn, has_room, add, overdue_bytes, raise_limit, clear }
+  // What large changes have saved since the last compaction began.
+  bytes: Int = 0,
+
+  // Past this many bytes, `compact_when_due` either compacts or raises it.
+  due_after: Int = first_limit,
+}
+
+pub locked port Rewrites = Backlog { handle_turn, has_room, add, overdue_bytes, postpone, clear }
 
 pub fn Backlog.new() -> Backlog { Backlog { turn: Semaphore(1) } }
 
@@ -26,7 +44,14 @@ fn Backlog.handle_turn(edit self, request: semaphore.Request) -> semaphore.Respo
   @turn.handle(request)
 }
 
-fn Backlog.has_room(self, bytes: Int) -> Bool { @bytes <= @limit or @bytes + bytes <= 2 * @limit }
+fn Backlog.is_due(self) -> Bool { @bytes > @due_after }
+
+// How far the backlog may grow while the store is being compacted.
+fn Backlog.ceiling(self) -> Int { 2 * @due_after }
+
+// Whether a large change may go ahead now. With no compaction due there's nothing to wait for, so
+// one of any size may. Otherwise it has to fit under the ceiling.
+fn Backlog.has_room(self, bytes: Int) -> Bool { not @is_due() or @bytes + bytes <= @ceiling() }
 
 fn Backlog.add(edit self, bytes: Int) {
   @bytes += bytes
@@ -34,17 +59,17 @@ fn Backlog.add(edit self, bytes: Int) {
 }
 
 fn Backlog.overdue_bytes(self) -> Int? {
-  if @bytes > @limit { @bytes } else { none }
+  if @is_due() { @bytes } else { none }
 }
 
-fn Backlog.raise_limit(edit self, limit: Int) {
-  @limit = limit
+fn Backlog.postpone(edit self, due_after: Int) {
+  @due_after = due_after
   backlog_changed.wake_all()
 }
 
 fn Backlog.clear(edit self, compacted: Int) {
   @bytes -= compacted
-  @limit = first_limit
+  @due_after = first_limit
   backlog_changed.wake_all()
 }
 
@@ -128,8 +153,8 @@ pub fn compact_when_due() {
   while backlog_changed.wait_for_item(() => Rewrites.overdue_bytes()) is :ok(bytes) {
     allowed = database.state().stored_bytes() / 2
     if bytes <= allowed {
-      // It rises in steps, so that it doesn't stay high once campaigns are deleted.
-      Rewrites.raise_limit(min(2 * bytes, allowed))
+      // It's put off in steps, so that `due_after` doesn't stay high once campaigns are deleted.
+      Rewrites.postpone(min(2 * bytes, allowed))
     } else {
       database.erase_removed_data()
       Rewrites.clear(bytes)

@@ -3,7 +3,7 @@ import ./helpers { body_with, counts_by_fact, Game }
 import ./main { with_server }
 import ./party { Party }
 
-test "a large change waits only if a compaction is due, and it would pass twice the limit" {
+test "a large change waits only if a compaction is due, and it would pass the ceiling" {
   var backlog = Backlog()
   backlog.add(first_limit)
   expect backlog.overdue_bytes() is none and backlog.has_room(10 * first_limit)

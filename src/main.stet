@@ -1,45 +1,52 @@
 // A server that tracks which characters in a role-playing campaign know which secrets.
 //
-// ledger.stet has the rules of knowing, sharing, canceling and moving, and loss.stet says what
-// canceling would cost. state.stet and its parts have the stored data, and routes/ has the
-// handlers.
+// ledger.stet and its parts have the rules of knowing, sharing, canceling and moving, and loss.stet
+// says what canceling would cost. state.stet and its parts have the stored data, and routes/ has
+// the handlers. A rule is *proved* for every input, *checked* on every change as the server runs,
+// or
+// *tested* on the inputs that the tests try.
 //
 // What must never happen, and what stops it:
+//
+// Secrets
 // - A player sees a fact too soon. They only get facts from `State.handouts`, whose claims rule it
 //   out.
-// - A share has no source, or a rewind or a retraction takes too much or too little. The claims of
-//   Ledger, `State.rewind_scene` and `State.retract` rule those out.
+// - A hidden fact leaves a trace. Ids are random and quotas aren't shared. privacy.stet rules it
+//   out for the functions that it names, so add any new one that answers a player. secrecy.tests
+//   and handouts.tests compare what a player is sent with and without a secret.
+// - A player tells a retraction from a rewind. Both are `Ledger.cancel`, and only the history reads
+//   which it was. secrecy.tests compares the two.
+//
+// Changing the past
+// - A share has no source, or a rewind, a retraction or a correction changes too much or too
+//   little. The claims of Ledger, `State.rewind_scene`, `State.retract` and `State.correct_scene`
+//   rule those out.
+// - Something canceled comes back, or a telling has another time than its scene. Every route has to
+//   prove what's in invariants.stet, and rules.stet checks every change.
+// - A rewind, a retraction or a correction is half done. Each is one change to the store.
 // - An action with a stamp does something that its preview didn't show. The claims in previews.stet
 //   tie a preview to its action, and the stamp is compared in the action's own change.
 // - A stamp is sent, and goes unread. A rewind and a retraction refuse any query, and any body that
 //   isn't wholly theirs. routes/strict.tests draws such requests.
-// - A player tells a retraction from a rewind. Both are `Ledger.cancel`, and only the history reads
-//   which it was. secrecy.tests compares the two.
-// - Something canceled comes back, or a telling has another time than its scene. Every route has to
-//   prove what's in invariants.stet, and rules.stet tests every change.
-// - A correction adds, cancels or revives a telling, or puts a share before its source. The claims
-//   of `State.correct_scene` rule those out.
-// - A hidden fact leaves a trace. Ids are random and quotas aren't shared. privacy.stet rules it
-//   out for the functions that it names, so add any new one that answers a player. secrecy.tests
-//   and handouts.tests compare what a player is sent with and without a secret.
+//
+// People
 // - Someone oversteps their role. State's methods take a check from access.stet, and rules.stet
-//   tests every change.
-// - A rewind, a retraction or a correction is half done. Each is one change to the store.
-// - One fact's ledger grows so large that rewriting it fills the disk. A quota in rules.stet stops
-//   that, and sizes.tests measures the largest ledger that it allows.
-// - A run of rewinds, retractions or corrections fills the disk. Whatever rewrites ledgers goes
-//   through `disk.write`, which keeps the store compacted. test/disk.stet watches the data folder.
-// - One of those is slow because of what other campaigns hold. The store is compacted in the
-//   background, and test/neighbors.stet compares their times.
-// - A game master's words pass their allowance, or count against someone else's. allowance.stet
-//   tests every change, by totals that the indexes keep, and allowance.tests compares those with
-//   what's typed.
-// - Leaving and coming back renews a quota, or costs someone who has had a character their place.
-//   Every route has to prove `State.renews_no_quota`.
-// - An earlier code lets someone in after a dismissal. The claims of `State.unseat_player` and
-//   `State.accept_invitation` rule it out.
+//   checks every change.
 // - Someone gets an account without the code while sign-up is closed. The claims below, and that of
 //   `SignUp.check_code`, rule it out.
+// - An earlier code lets someone in after a dismissal. The claims of `State.unseat_player` and
+//   `State.accept_invitation` rule it out.
+// - Leaving and coming back renews a quota, or costs someone who has had a character their place.
+//   Every route has to prove `State.renews_no_quota`.
+//
+// Sharing the server
+// - A game master's words pass their allowance, or count against someone else's. allowance.stet
+//   checks every change, and allowance.tests compares its totals with what's typed.
+// - Rewriting ledgers fills the disk. A quota in limits.stet keeps each one small, and sizes.tests
+//   measures the largest that it allows. Whatever rewrites them goes through `disk.write`, which
+//   keeps the store compacted, and test/disk.stet watches the data folder.
+// - A rewind, a retraction or a correction is slow because of how much other campaigns hold. The
+//   store is compacted in the background, and test/neighbors.stet compares their times.
 
 import cores
 import settings

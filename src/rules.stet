@@ -116,7 +116,7 @@ fn State.is_all_told_at(self, id: CampaignId, scene: SceneId, time: StoryTime) -
   true
 }
 
-// A request may break these, and then gets 409 with the message.
+// A request may break these, and then gets 409 with the message. limits.stet has the numbers.
 fn guard_quotas(before: State, after: State, edit tx: Tx) {
   State { campaigns, seats, characters, scenes, facts, ledgers: _, tallies } = after
 
