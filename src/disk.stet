@@ -13,14 +13,13 @@ import ./state { database, State }
 
 // The store doesn't document when it falls behind, so this was found by watching the data folder
 // during long runs of changes of one size. It kept up until each saved about 1 MB, and this is half
-// of that, for a margin. It's about 4,000 tellings. test/disk.stet would notice if it were too
-// high.
+// of that, for a margin. It's about 4,000 tellings. test/disk.stet watches the folder.
 const small_change = 500_000
 
 // A backlog of up to this is left alone however little the server holds, so that a small server
-// isn't compacted after every large change. It's about what one move of a full campaign saves. The
-// value isn't critical: in a run of moves of 24,000 tellings, 1 MB was a little slower, and 64 MB
-// was no faster and took more disk.
+// isn't compacted after every large change. It's a round figure, and isn't critical: in a 12 s run
+// of moves of 24,000 tellings, 1 MB was a little slower, and 64 MB was no faster and took more
+// disk.
 const first_limit = 8_000_000
 
 const backlog_changed = tasks.Notify.new()
@@ -73,19 +72,23 @@ fn Backlog.clear(edit self, compacted: Int) {
   backlog_changed.wake_all()
 }
 
-// A route's change. Once it has checked its caller, and before anything else, it has to call
-// `will_save`.
+// A route's change. Once it has checked its caller, and before it edits anything, it has to call
+// `will_save`. What comes before that call runs three times for a large change.
 pub type Change =
   pure fn(edit State, Attempt) -> Response fails error.Error | TooLarge allowing marks.InTx
 
-// One try at a change. `now` is the time on the real clock.
-pub type Attempt { pub readonly now: Moment, most_bytes: Int }
+// One try at a change. `now` is the time on the real clock, and `most_bytes` is none once a large
+// change has its turn.
+pub type Attempt { pub readonly now: Moment, most_bytes: Int? }
 
 pub data TooLarge { bytes: Int }
 
-// Says how many bytes of ledgers the change will save, and stops it if this try allows fewer.
-pub fn Attempt.will_save(self, bytes: Int) {
-  if bytes > @most_bytes { fail TooLarge { bytes } }
+// Stops the change if it will save more bytes of ledgers than this try allows. Finding its size can
+// take a pass over the whole campaign, so that's skipped when there's no limit.
+pub fn Attempt.will_save(self, size: fn() -> Int) {
+  most = @most_bytes else return
+  bytes = size()
+  if bytes > most { fail TooLarge { bytes } }
 }
 
 // Use this in place of `database.write` for a change that rewrites ledgers.
@@ -113,7 +116,7 @@ fn try_write(
   request: Request,
   caller: SignedIn<Text>,
   change: Change,
-  most_bytes: Int,
+  most_bytes: Int?,
 ) -> Response {
   database.write(request, caller, (state, tx) => {
     change(edit state, Attempt { now: tx.now, most_bytes }) catch TooLarge(_) {
@@ -127,7 +130,7 @@ fn write_large(request: Request, caller: SignedIn<Text>, change: Change) -> Resp
   // It's measured again, since those that were ahead of it may have changed its size.
   bytes = database.read(request, state => size_of(change, state))
   if not backlog_changed.wait_until(forever, () => Rewrites.has_room(bytes)) { fail busy() }
-  response = try_write(request, caller, change, most_bytes: Int.max_value())
+  response = try_write(request, caller, change, most_bytes: none)
   if response.status < 400 { Rewrites.add(bytes) }
   response
 }

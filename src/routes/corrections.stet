@@ -27,7 +27,7 @@ fn correct(
   disk.write(request, caller, (state, attempt) => {
     master = state.game_master(caller, campaign)
     new = body.read()
-    attempt.will_save(state.correction_bytes(master, scene, new.time))
+    attempt.will_save(() => state.correction_bytes(master, scene, new.time))
     corrected = Scene { title: new.title, time: new.time }
     state.correct_scene(master, scene, corrected) catch StrandedShare(share) {
       return refusal(share)

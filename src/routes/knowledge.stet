@@ -40,7 +40,7 @@ fn reveal_fact(
 ) -> Response {
   disk.write(request, caller, (state, attempt) => {
     master = state.game_master(caller, campaign)
-    attempt.will_save(state.reveal_bytes(master, new.fact))
+    attempt.will_save(() => state.reveal_bytes(master, new.fact))
     state.reveal_fact(master, scene, new.fact, new.to)
     http.empty(204)
   })
@@ -59,7 +59,7 @@ fn share_fact(
 ) -> Response {
   disk.write(request, caller, (state, attempt) => {
     teller = state.viewpoint(caller, campaign, new.from, scene)
-    attempt.will_save(state.share_bytes(teller, new.fact))
+    attempt.will_save(() => state.share_bytes(teller, new.fact))
     state.share_fact(teller, new.fact, new.to)
     http.empty(204)
   })

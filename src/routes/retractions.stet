@@ -27,7 +27,7 @@ fn retract(
 ) -> Response {
   disk.write(request, caller, (state, attempt) => {
     master = state.game_master(caller, campaign)
-    attempt.will_save(state.retraction_bytes(master, fact))
+    attempt.will_save(() => state.retraction_bytes(master, fact))
     refuse_query(request)
     new = body.read()
     if new.stamp is some(seen) {

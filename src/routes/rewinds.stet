@@ -29,7 +29,7 @@ fn rewind(
 ) -> Response {
   disk.write(request, caller, (state, attempt) => {
     master = state.game_master(caller, campaign)
-    attempt.will_save(state.rewind_bytes(master, scene))
+    attempt.will_save(() => state.rewind_bytes(master, scene))
     refuse_query(request)
     if not raw.bytes.is_empty() and body.read().stamp is some(seen) {
       state.preview_rewind(master, scene).check_stamp(seen)
