@@ -1,5 +1,5 @@
 // The table that the server's tests play at, and two stories that many of them start from.
-import ./helpers { Character, Game, Player }
+import ./helpers { Character, Game, new_player, Player }
 
 // Gail runs the game. Ann plays Ada and Dov, Bo plays Bram, and Cy plays Cleo. The scenes are named
 // for their story times, and `duke` and `well` are facts.
@@ -24,7 +24,12 @@ pub data Party {
 // that two parties can share a server.
 pub fn Party.new(prefix: Str = "") -> Party {
   game = Game("{prefix}gail")
-  players = ["ann", "bo", "cy"].map(name => game.add_player("{prefix}{name}"))
+
+  // They share one invitation, since a shorter set-up lets a simulation try more orders.
+  invitation = game.invitation()
+  players = ["ann", "bo", "cy"].map(name => new_player("{prefix}{name}"))
+  for player in players { expect game.join(player, invitation) == 204 }
+
   scenes = [10, 20, 30, 40].map(time => game.add_scene("{prefix}S{time}", time))
   game.play(scenes[0])
   Party {
